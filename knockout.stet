@@ -1,0 +1,1 @@
+// A double-elimination tournament, for a program in C to call.
