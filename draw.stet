@@ -1,0 +1,102 @@
+// Lays out the matches for a field of a given size. The layout never depends on results, so a match
+// keeps its number and its place through any correction.
+
+// A player's position in the seeding, where 0 is the best.
+pub type Seed = Size
+
+// Where one of a match's players comes from. A match is named by its index in the draw.
+pub type Source = seed(Seed) | winner_of(Size) | loser_of(Size)
+
+// The `decider` is a second final, for when the unbeaten finalist loses the first.
+pub type Stage = winners | losers | final | decider
+
+// One match in the draw. Each stage counts its own rounds from 1.
+pub data Fixture { stage: Stage, round: Int, top: Source, bottom: Source }
+
+// The matches, in an order that they can be played in. A bye isn't a match: its player starts in
+// the match that follows, so there's nothing that could be counted as a win or a loss.
+pub data Draw { fixtures: List<Fixture>, champion: Source }
+
+// A line of the bracket, which is empty where the field is too small to fill it.
+type Line = Source?
+
+// The lines that lead out of a round, in the order of its pairs.
+data Exits { winners: List<Line>, losers: List<Line> }
+
+pub fn Draw.new(field_size: Size) -> Draw {
+  require field_size >= 1
+
+  var fixtures = List<Fixture>()
+  opening = add_round(edit fixtures, :winners, neighbours(opening_lines(field_size)))
+  var unbeaten = opening.winners, beaten = opening.losers, rounds_dropped = 1
+  while unbeaten.size > 1 {
+    survivors = add_round(edit fixtures, :losers, neighbours(beaten)).winners
+    upper = add_round(edit fixtures, :winners, neighbours(unbeaten))
+    beaten =
+      add_round(edit fixtures, :losers, drops(upper.losers, survivors, rounds_dropped)).winners
+    unbeaten = upper.winners
+    rounds_dropped += 1
+  }
+
+  final = add_round(edit fixtures, :final, [(unbeaten[0], beaten[0])])
+  decider = add_round(edit fixtures, :decider, [(final.losers[0], final.winners[0])])
+  Draw {
+    fixtures,
+    champion: decider.winners[0] else panic("someone wins a field that has players"),
+  }
+}
+
+// Returns the seeds in bracket order, as in 1 8 4 5 2 7 3 6. The best seed faces the worst, so the
+// lines that nobody fills are opposite the highest seeds.
+fn opening_lines(field_size: Size) -> List<Line> {
+  var seeds: List<Seed> = [0, 1]
+  while seeds.size < field_size {
+    worst = 2 * seeds.size - 1
+    seeds = seeds.flat_map(seed => [seed, worst - seed])
+  }
+
+  seeds.map(seed => if seed < field_size { some(Source.seed(seed)) } else { none })
+}
+
+fn neighbours(lines: [Line]) -> List<(Line, Line)> {
+  List.filled_by(lines.size / 2, pair => (lines[2 * pair], lines[2 * pair + 1]))
+}
+
+// Pairs the players who drop from a round of the winners' bracket with the losers' survivors.
+//
+// Two players from one part of the winners' bracket may have met, so each round's losers are sent
+// as far as possible from where that part's earlier losers went. The rounds take turns between the
+// halves, then between the quarters of each half, and so on, which is counting with reversed bits.
+fn drops(dropping: [Line], survivors: [Line], rounds_dropped: Int) -> List<(Line, Line)> {
+  var flip = 0, count = rounds_dropped, part = survivors.size / 2
+  while part > 0 {
+    flip += count % 2 * part
+    count /= 2
+    part /= 2
+  }
+
+  List.filled_by(survivors.size, at => (dropping[at ^ flip], survivors[at]))
+}
+
+// Adds a match for each pair that has two players. A player without an opponent has a bye.
+fn add_round(edit fixtures: List<Fixture>, stage: Stage, pairs: [(Line, Line)]) -> Exits {
+  round = if fixtures.last_where(each => each.stage == stage) is some(last) {
+    last.round + 1
+  } else {
+    1
+  }
+
+  var exits = Exits { winners: [], losers: [] }
+  for (upper, lower) in pairs {
+    if upper is some(top) and lower is some(bottom) {
+      exits.winners.push(Source.winner_of(fixtures.size))
+      exits.losers.push(Source.loser_of(fixtures.size))
+      fixtures.push(Fixture { stage, round, top, bottom })
+    } else {
+      exits.winners.push(upper else lower)
+      exits.losers.push(none)
+    }
+  }
+
+  exits
+}
