@@ -1,0 +1,105 @@
+// Tracks who is in each match of a draw, and how each match ended. Players are known by their
+// seeds.
+
+import ./draw { Draw, Fixture, Seed, Source }
+
+// A player, and the path that brought them to a match. In a fixed draw, the match that they first
+// lost settles the whole path, since they won all the others.
+pub data Run { seed: Seed, first_loss: Size? = none }
+
+// One side of a match. `nobody` is what a player's second loss leaves to drop, so it's in the
+// decider when the first final has settled the title.
+pub type Seat = pending | nobody | player(Run)
+
+pub type Side = top | bottom
+
+// A match that has ended names the side that lost it.
+pub type Outcome = open | played(Side) | not_needed
+
+pub data Game { top: Seat = :pending, bottom: Seat = :pending, outcome: Outcome = :open }
+
+pub fn Side.other(self) -> Side {
+  if self == :top { :bottom } else { :top }
+}
+
+pub fn Seat.seed(self) -> Seed? {
+  if self is :player(run) { run.seed } else { none }
+}
+
+pub fn Game.seat(self, side: Side) -> Seat {
+  if side == :top { @top } else { @bottom }
+}
+
+pub fn Game.is_ready(self) -> Bool {
+  @outcome == :open and @top is :player(_) and @bottom is :player(_)
+}
+
+pub fn Game.winner(self) -> Seat {
+  match @outcome {
+    :open => :pending
+    :played(side) => @seat(side.other())
+    :not_needed => @bottom
+  }
+}
+
+pub fn Game.loser(self) -> Seat {
+  match @outcome {
+    :open => :pending
+    :played(side) => @seat(side)
+    :not_needed => :nobody
+  }
+}
+
+// There's a game for each of the draw's fixtures, at the same index.
+pub type Bracket { pub readonly draw: Draw, pub readonly games: List<Game> }
+
+pub fn Bracket.new(field_size: Size) -> Bracket {
+  require field_size >= 1
+
+  draw = Draw.new(field_size)
+  var games = List.filled(draw.fixtures.size, Game {})
+  settle(edit games, draw.fixtures)
+  Bracket { draw, games }
+}
+
+pub fn Bracket.record(edit self, at: Size, loser: Side) {
+  require at < @games.size and @games[at].is_ready()
+
+  @games[at].outcome = :played(loser)
+  settle(edit @games, @draw.fixtures)
+}
+
+pub fn Bracket.champion(self) -> Seed? { arrival(@games, @draw.champion).seed() }
+
+pub fn Bracket.losses(self, seed: Seed) -> Size {
+  @games.count(game => game.outcome is :played(_) and game.loser().seed() == seed)
+}
+
+// Brings each game into line with the ones before it, after a change to one of them.
+fn settle(edit games: [Game], fixtures: [Fixture]) {
+  for at, fixture in fixtures {
+    games[at] = reseated(games[at], arrival(games, fixture.top), arrival(games, fixture.bottom))
+  }
+}
+
+fn arrival(games: [Game], source: Source) -> Seat {
+  match source {
+    :seed(seed) => :player(Run { seed })
+    :winner_of(at) => games[at].winner()
+    :loser_of(at) => after_losing(games[at].loser(), at)
+  }
+}
+
+fn after_losing(loser: Seat, at: Size) -> Seat {
+  :player(run) = loser else return loser
+  if run.first_loss is none { :player(Run { ..run, first_loss: at }) } else { :nobody }
+}
+
+// Returns what becomes of a game once these are in its seats.
+fn reseated(before: Game, top: Seat, bottom: Seat) -> Game {
+  if before.outcome is :played(_) and before.top == top and before.bottom == bottom {
+    return before
+  }
+
+  Game { top, bottom, outcome: if top == :nobody { :not_needed } else { :open } }
+}
