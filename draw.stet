@@ -46,6 +46,18 @@ pub fn Draw.new(field_size: Size) -> Draw {
   }
 }
 
+// Returns the seeds that start after the first round, in order.
+pub fn Draw.byes(self) -> List<Seed> {
+  var seeds = List<Seed>()
+  for fixture in @fixtures {
+    for source in [fixture.top, fixture.bottom] {
+      if fixture.round > 1 and source is :seed(seed) { seeds.push(seed) }
+    }
+  }
+
+  seeds.sorted()
+}
+
 // Returns the seeds in bracket order, as in 1 8 4 5 2 7 3 6. The best seed faces the worst, so the
 // lines that nobody fills are opposite the highest seeds.
 fn opening_lines(field_size: Size) -> List<Line> {

@@ -94,7 +94,9 @@ fn full_size(field_size: Size) -> Int {
 test "the opening byes go to the highest seeds" {
   field_size = each(2..=130)
   byes = full_size(field_size) - field_size
-  expect seeds_in(Draw.new(field_size), :winners, 1) == seeds_between(byes, field_size)
+  draw = Draw.new(field_size)
+  expect draw.byes() == seeds_between(0, byes)
+  expect seeds_in(draw, :winners, 1) == seeds_between(byes, field_size)
 }
 
 test "the best seeds are kept apart in the winners' bracket for as long as they can be" {

@@ -1,1 +1,170 @@
-// A double-elimination tournament, for a program in C to call.
+// A double-elimination tournament, for a program in C to call. That program keeps the names, the
+// scores and the saved files. The same calls in the same order always give the same tournament.
+
+import ./bracket { Bracket, Game, Seat, Side }
+import ./draw { Seed, Source, Stage }
+
+// Any number that the club uses for a player.
+pub type PlayerId = Int
+
+// Matches are numbered from 1, in an order that they can be played in. A number never changes.
+pub type MatchNumber = Int
+
+// A lower ranking is better. Unranked players are seeded last, and ties go by order of entry.
+pub data Entrant { id: PlayerId, ranking: Int? = none }
+
+// It names both players, so that a slip for a pairing that has since changed is refused.
+pub data Result { number: MatchNumber, winner: PlayerId, loser: PlayerId }
+
+// A match that can be played now.
+pub data Pairing { number: MatchNumber, top: PlayerId, bottom: PlayerId }
+
+// One side of a match: its player, or where that player will come from.
+pub type Slot = player(PlayerId) | winner_of(MatchNumber) | loser_of(MatchNumber)
+
+// Only the decider can be `not_needed`.
+pub type Progress = waiting | ready | won_by(PlayerId) | not_needed
+
+// A match as the scoreboard shows it. Each stage counts its rounds from 1.
+pub data Match {
+  number: MatchNumber,
+  stage: Stage,
+  round: Int,
+  top: Slot,
+  bottom: Slot,
+  progress: Progress,
+}
+
+pub type Status = playing | eliminated | champion
+
+// Seeds are counted from 1.
+pub data Standing { seed: Int, losses: Int, status: Status }
+
+// Why a call was refused. A call that's refused changes nothing.
+pub type Problem =
+  | no_entrants
+  | entered_twice(PlayerId)
+  | unknown_player(PlayerId)
+  | unknown_match(MatchNumber)
+  | not_ready(MatchNumber)
+  | already_played(MatchNumber)
+  | wrong_players(MatchNumber)
+
+pub type Tournament { seeding: List<PlayerId>, bracket: Bracket }
+
+// Seeds the entrants and makes the draw.
+export fn Tournament.new(entrants: [Entrant]) -> Tournament fails Problem {
+  if entrants.is_empty() { fail :no_entrants }
+
+  var entered = Set<PlayerId>()
+  for entrant in entrants {
+    if entered.has(entrant.id) { fail :entered_twice(entrant.id) }
+    entered.add(entrant.id)
+  }
+
+  ranked = entrants.sorted_by(entrant => (entrant.ranking is none, entrant.ranking else 0))
+  Tournament { seeding: ranked.map(entrant => entrant.id), bracket: Bracket.new(entrants.size) }
+}
+
+// Returns the players, from the best seed to the worst.
+export fn Tournament.seeds(self) -> List<PlayerId> { @seeding }
+
+// Returns the players who skip the first round, from the best seed to the worst.
+export fn Tournament.byes(self) -> List<PlayerId> {
+  @bracket.draw.byes().map(seed => @seeding[seed])
+}
+
+// Returns every match in the draw, in order. A bye isn't a match.
+export fn Tournament.matches(self) -> List<Match> {
+  var matches = List<Match>()
+  for at, fixture in @bracket.draw.fixtures {
+    game = @bracket.games[at]
+    matches.push(Match {
+      number: at + 1,
+      stage: fixture.stage,
+      round: fixture.round,
+      top: @slot(game.top, fixture.top),
+      bottom: @slot(game.bottom, fixture.bottom),
+      progress: @progress(game),
+    })
+  }
+
+  matches
+}
+
+// Returns the matches that can be played now, in order. They can all be played at the same time.
+export fn Tournament.ready_matches(self) -> List<Pairing> {
+  var ready = List<Pairing>()
+  for at, game in @bracket.games {
+    if game.is_ready() {
+      ready.push(Pairing { number: at + 1, top: @id_in(game.top), bottom: @id_in(game.bottom) })
+    }
+  }
+
+  ready
+}
+
+// Records the result of a match that's ready.
+export fn Tournament.record(edit self, result: Result) fails Problem {
+  at = @index_of(result.number)
+  game = @bracket.games[at]
+  if game.outcome is :played(_) { fail :already_played(result.number) }
+  if not game.is_ready() { fail :not_ready(result.number) }
+
+  @bracket.record(at, @losing_side(game, result))
+}
+
+export fn Tournament.standing(self, player: PlayerId) -> Standing fails Problem {
+  seed = @seed_of(player)
+  losses = @bracket.losses(seed)
+  status: Status = if @bracket.champion() == seed {
+    :champion
+  } else if losses >= 2 {
+    :eliminated
+  } else {
+    :playing
+  }
+
+  Standing { seed: seed + 1, losses, status }
+}
+
+// Returns none until the tournament is over.
+export fn Tournament.champion(self) -> PlayerId? { @seeding[try @bracket.champion()] }
+
+fn Tournament.seed_of(self, player: PlayerId) -> Seed fails Problem {
+  @seeding.find(player) else fail :unknown_player(player)
+}
+
+fn Tournament.index_of(self, number: MatchNumber) -> Size fails Problem {
+  if not 1 <= number <= @bracket.games.size { fail :unknown_match(number) }
+  number - 1
+}
+
+fn Tournament.id_in(self, seat: Seat) -> PlayerId {
+  @seeding[seat.seed() else panic("the seat has a player")]
+}
+
+fn Tournament.losing_side(self, game: Game, result: Result) -> Side fails Problem {
+  players = (@id_in(game.top), @id_in(game.bottom))
+  if players == (result.winner, result.loser) { return :bottom }
+  if players == (result.loser, result.winner) { return :top }
+  fail :wrong_players(result.number)
+}
+
+fn Tournament.slot(self, seat: Seat, source: Source) -> Slot {
+  if seat is :player(run) { return :player(@seeding[run.seed]) }
+
+  match source {
+    :seed(seed) => :player(@seeding[seed])
+    :winner_of(at) => :winner_of(at + 1)
+    :loser_of(at) => :loser_of(at + 1)
+  }
+}
+
+fn Tournament.progress(self, game: Game) -> Progress {
+  match game.outcome {
+    :open => if game.is_ready() { :ready } else { :waiting }
+    :played(_) => :won_by(@id_in(game.winner()))
+    :not_needed => :not_needed
+  }
+}
