@@ -1,0 +1,17 @@
+Line 2 is refused: nobody has entered.
+Line 3 is refused: that isn't a command before the draw.
+Line 4 is refused: a ranking is a number.
+Line 6 is refused: that name has already entered.
+Seeds: Ana Beto
+Byes: none
+Line 9 is refused: that isn't a command after the draw.
+Line 10 is refused: there's no such match.
+Line 11 is refused: there's no such match.
+Line 12 is refused: that match isn't ready to play.
+Line 13 is refused: those aren't that match's players.
+Line 14 is refused: that isn't a command after the draw.
+Line 16 is refused: that match already has a result.
+Line 17 is refused: there's no such player.
+  1. winners 1  Ana v Beto: Ana won
+  2. final   1  Ana v Beto: ready
+  3. decider 1  loser of 2 v winner of 2

@@ -1,0 +1,18 @@
+# Commands that are refused, among a few that aren't.
+draw
+ready
+enter Ana first
+enter Ana
+enter Ana
+enter Beto
+draw
+enter Caro
+result 0 Ana Beto
+result 99999999999999999999 Ana Beto
+result 2 Ana Beto
+result 1 Ana Caro
+result 1 Ana Beto 11-9
+result 1 Ana Beto
+result 1 Beto Ana
+player Caro
+board

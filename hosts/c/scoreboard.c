@@ -1,0 +1,203 @@
+// A small scoreboard that calls the library. It reads one command from each line of its input, so
+// a file of the day's commands is also a saved tournament. README.md lists the commands.
+#include <errno.h>
+#include <inttypes.h>
+#include <stdio.h>
+#include <stdlib.h>
+#include <string.h>
+
+#include "knockout.h"
+
+// A player's id is their position in these arrays.
+static char **names;
+static knockout_Entrant *entrants;
+static size_t entrant_count;
+
+static knockout_Tournament tournament;
+static bool is_drawn;
+
+static const char *const stages[] = {
+    [knockout_Stage_winners] = "winners",
+    [knockout_Stage_losers] = "losers",
+    [knockout_Stage_final] = "final",
+    [knockout_Stage_decider] = "decider",
+};
+
+static const char *const statuses[] = {
+    [knockout_Status_playing] = "playing",
+    [knockout_Status_eliminated] = "eliminated",
+    [knockout_Status_champion] = "champion",
+};
+
+static const char *const problems[] = {
+    [knockout_Problem_no_entrants] = "nobody has entered",
+    [knockout_Problem_entered_twice] = "a player has entered twice",
+    [knockout_Problem_unknown_player] = "there's no such player",
+    [knockout_Problem_unknown_match] = "there's no such match",
+    [knockout_Problem_not_ready] = "that match isn't ready to play",
+    [knockout_Problem_already_played] = "that match already has a result",
+    [knockout_Problem_wrong_players] = "those aren't that match's players",
+};
+
+static void *or_exit(void *allocated) {
+  if (allocated) return allocated;
+  perror("scoreboard");
+  exit(2);
+}
+
+// Returns -1, which is nobody's id, for a name that hasn't entered.
+static int64_t id_of(const char *name) {
+  for (size_t id = 0; id < entrant_count; id++) {
+    if (strcmp(names[id], name) == 0) return (int64_t)id;
+  }
+  return -1;
+}
+
+static bool parse_number(const char *word, int64_t *number) {
+  char *end;
+  errno = 0;
+  *number = strtoll(word, &end, 10);
+  return errno == 0 && *end == '\0';
+}
+
+// Reads the three words MATCH WINNER LOSER.
+static bool parse_result(char **words, knockout_Result *result) {
+  result->winner = id_of(words[1]);
+  result->loser = id_of(words[2]);
+  return parse_number(words[0], &result->number);
+}
+
+// Prints a list of players that the library returned, and frees it.
+static void print_players(const char *title, knockout_IntList players) {
+  printf("%s:", title);
+  for (size_t i = 0; i < players.size; i++) printf(" %s", names[players.data[i]]);
+  puts(players.size ? "" : " none");
+  knockout_drop_IntList(&players);
+}
+
+static void print_slot(knockout_Slot slot) {
+  if (slot.kind == knockout_Slot_player) printf("%s", names[slot.player]);
+  if (slot.kind == knockout_Slot_winner_of) printf("winner of %" PRId64, slot.winner_of);
+  if (slot.kind == knockout_Slot_loser_of) printf("loser of %" PRId64, slot.loser_of);
+}
+
+// Each command returns why it was refused, or NULL if it wasn't.
+
+static const char *enter(const char *name, const char *ranking) {
+  knockout_Entrant entrant = {.id = (int64_t)entrant_count, .ranking.is_some = ranking != NULL};
+  if (ranking && !parse_number(ranking, &entrant.ranking.value)) return "a ranking is a number";
+  if (id_of(name) >= 0) return "that name has already entered";
+
+  names = or_exit(realloc(names, (entrant_count + 1) * sizeof *names));
+  entrants = or_exit(realloc(entrants, (entrant_count + 1) * sizeof *entrants));
+  names[entrant_count] = or_exit(strdup(name));
+  entrants[entrant_count++] = entrant;
+  return NULL;
+}
+
+static const char *draw(void) {
+  knockout_TournamentOrProblem made =
+      knockout_Tournament_new((knockout_EntrantSlice){entrants, entrant_count});
+  if (made.kind == knockout_TournamentOrProblem_failed) return problems[made.failed.kind];
+
+  tournament = made.ok;
+  is_drawn = true;
+  print_players("Seeds", knockout_Tournament_seeds(&tournament));
+  print_players("Byes", knockout_Tournament_byes(&tournament));
+  return NULL;
+}
+
+static const char *ready(void) {
+  knockout_PairingList pairings = knockout_Tournament_ready_matches(&tournament);
+  for (size_t i = 0; i < pairings.size; i++) {
+    knockout_Pairing pairing = pairings.data[i];
+    printf("Ready: %" PRId64 ". %s v %s\n", pairing.number, names[pairing.top],
+           names[pairing.bottom]);
+  }
+  knockout_drop_PairingList(&pairings);
+
+  knockout_IntOrNone champion = knockout_Tournament_champion(&tournament);
+  if (champion.is_some) printf("Champion: %s\n", names[champion.value]);
+  return NULL;
+}
+
+static const char *board(void) {
+  knockout_MatchList matches = knockout_Tournament_matches(&tournament);
+  for (size_t i = 0; i < matches.size; i++) {
+    knockout_Match match = matches.data[i];
+    knockout_Progress progress = match.progress;
+    if (progress.kind == knockout_Progress_not_needed) continue;
+
+    printf("%3" PRId64 ". %-7s %" PRId64 "  ", match.number, stages[match.stage], match.round);
+    print_slot(match.top);
+    printf(" v ");
+    print_slot(match.bottom);
+    if (progress.kind == knockout_Progress_ready) printf(": ready");
+    if (progress.kind == knockout_Progress_won_by) printf(": %s won", names[progress.won_by]);
+    putchar('\n');
+  }
+  knockout_drop_MatchList(&matches);
+  return NULL;
+}
+
+static const char *record(char **words) {
+  knockout_Result result;
+  if (!parse_result(words, &result)) return problems[knockout_Problem_unknown_match];
+
+  knockout_NothingOrProblem done = knockout_Tournament_record(&tournament, &result);
+  return done.kind == knockout_NothingOrProblem_failed ? problems[done.failed.kind] : NULL;
+}
+
+static const char *player(const char *name) {
+  knockout_StandingOrProblem found = knockout_Tournament_standing(&tournament, id_of(name));
+  if (found.kind == knockout_StandingOrProblem_failed) return problems[found.failed.kind];
+
+  printf("%s: seed %" PRId64 ", lost %" PRId64 ", %s\n", name, found.ok.seed, found.ok.losses,
+         statuses[found.ok.status]);
+  return NULL;
+}
+
+static const char *run(char **words, int count) {
+#define IS(command, arguments) (strcmp(words[0], command) == 0 && count == 1 + (arguments))
+  if (!is_drawn) {
+    if (IS("enter", 1)) return enter(words[1], NULL);
+    if (IS("enter", 2)) return enter(words[1], words[2]);
+    if (IS("draw", 0)) return draw();
+    return "that isn't a command before the draw";
+  }
+
+  if (IS("ready", 0)) return ready();
+  if (IS("board", 0)) return board();
+  if (IS("result", 3)) return record(words + 1);
+  if (IS("player", 1)) return player(words[1]);
+  return "that isn't a command after the draw";
+#undef IS
+}
+
+// Exits with 1 if any command was refused.
+int main(void) {
+  enum { MAX_WORDS = 5 };  // This is one more than any command has.
+  char *line = NULL;
+  size_t capacity = 0;
+  int status = 0;
+  setvbuf(stdout, NULL, _IOLBF, 0);
+  for (long number = 1; getline(&line, &capacity, stdin) >= 0; number++) {
+    char *words[MAX_WORDS];
+    int count = 0;
+    while (count < MAX_WORDS && (words[count] = strtok(count ? NULL : line, " \t\r\n"))) count++;
+    if (count == 0 || words[0][0] == '#') continue;
+
+    const char *refusal = run(words, count);
+    if (refusal) {
+      fprintf(stderr, "Line %ld is refused: %s.\n", number, refusal);
+      status = 1;
+    }
+  }
+
+  if (is_drawn) knockout_drop_Tournament(&tournament);
+  for (size_t id = 0; id < entrant_count; id++) free(names[id]);
+  free(names);
+  free(entrants);
+  free(line);
+  return status;
+}

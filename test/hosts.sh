@@ -1,0 +1,21 @@
+#!/bin/sh
+set -e
+# Builds the library for C, and tests it through the callers in hosts/c.
+
+stet build --lib c knockout.stet -o dist/c
+
+compile() {
+  cc -O2 -Wall -Wextra -Werror -iquote dist/c "hosts/c/$1.c" dist/c/libknockout.a -pthread -o "dist/$1"
+}
+
+# Runs hosts/c/NAME.txt, which has to end with the given status and print hosts/c/NAME.expected.
+replay() {
+  status=0
+  dist/scoreboard <"hosts/c/$1.txt" >"dist/$1.printed" 2>&1 || status=$?
+  diff -u "hosts/c/$1.expected" "dist/$1.printed"
+  test "$status" = "$2"
+}
+
+compile scoreboard
+replay saturday 0
+replay refusals 1
