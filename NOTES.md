@@ -21,3 +21,11 @@
    until there's a champion.
 6. My possible next opponents are just the players that I could really play next.
 7. I don't meet someone again in the losers' bracket while it's wide enough to keep us apart.
+
+## Other rules
+- A player who withdraws forfeits each match as soon as they reach it, even if their opponent isn't
+  known yet. A forfeit isn't counted as a loss, and the field is never seeded again.
+- Anyone may withdraw at any time, and more than once. A champion or an eliminated player stays so,
+  but forfeits if a correction gives them another match.
+- If both of a match's players have withdrawn, the first to forfeit it loses. The other goes through,
+  and forfeits the next.

@@ -14,7 +14,7 @@ pub type Seat = pending | nobody | player(Run)
 pub type Side = top | bottom
 
 // A match that has ended names the side that lost it.
-pub type Outcome = open | played(Side) | not_needed
+pub type Outcome = open | played(Side) | forfeited(Side) | not_needed
 
 pub data Game { top: Seat = :pending, bottom: Seat = :pending, outcome: Outcome = :open }
 
@@ -37,7 +37,7 @@ pub fn Game.is_ready(self) -> Bool {
 pub fn Game.winner(self) -> Seat {
   match @outcome {
     :open => :pending
-    :played(side) => @seat(side.other())
+    :played(side) | :forfeited(side) => @seat(side.other())
     :not_needed => @bottom
   }
 }
@@ -45,40 +45,52 @@ pub fn Game.winner(self) -> Seat {
 pub fn Game.loser(self) -> Seat {
   match @outcome {
     :open => :pending
-    :played(side) => @seat(side)
+    :played(side) | :forfeited(side) => @seat(side)
     :not_needed => :nobody
   }
 }
 
 // There's a game for each of the draw's fixtures, at the same index.
-pub type Bracket { pub readonly draw: Draw, pub readonly games: List<Game> }
+pub type Bracket {
+  pub readonly draw: Draw,
+  pub readonly games: List<Game>,
+  pub readonly withdrawn: Set<Seed>,
+}
 
 pub fn Bracket.new(field_size: Size) -> Bracket {
   require field_size >= 1
 
   draw = Draw.new(field_size)
   var games = List.filled(draw.fixtures.size, Game {})
-  settle(edit games, draw.fixtures)
-  Bracket { draw, games }
+  withdrawn = Set<Seed>()
+  settle(edit games, draw.fixtures, withdrawn)
+  Bracket { draw, games, withdrawn }
 }
 
 pub fn Bracket.record(edit self, at: Size, loser: Side) {
   require at < @games.size and @games[at].is_ready()
 
   @games[at].outcome = :played(loser)
-  settle(edit @games, @draw.fixtures)
+  settle(edit @games, @draw.fixtures, @withdrawn)
+}
+
+pub fn Bracket.withdraw(edit self, seed: Seed) {
+  @withdrawn.add(seed)
+  settle(edit @games, @draw.fixtures, @withdrawn)
 }
 
 pub fn Bracket.champion(self) -> Seed? { arrival(@games, @draw.champion).seed() }
 
+// Counts only matches that were played.
 pub fn Bracket.losses(self, seed: Seed) -> Size {
   @games.count(game => game.outcome is :played(_) and game.loser().seed() == seed)
 }
 
 // Brings each game into line with the ones before it, after a change to one of them.
-fn settle(edit games: [Game], fixtures: [Fixture]) {
+fn settle(edit games: [Game], fixtures: [Fixture], withdrawn: Set<Seed>) {
   for at, fixture in fixtures {
-    games[at] = reseated(games[at], arrival(games, fixture.top), arrival(games, fixture.bottom))
+    (top, bottom) = (arrival(games, fixture.top), arrival(games, fixture.bottom))
+    games[at] = reseated(games[at], top, bottom, withdrawn)
   }
 }
 
@@ -96,10 +108,29 @@ fn after_losing(loser: Seat, at: Size) -> Seat {
 }
 
 // Returns what becomes of a game once these are in its seats.
-fn reseated(before: Game, top: Seat, bottom: Seat) -> Game {
+//
+// A player who has withdrawn forfeits at once, even if their opponent isn't known yet, and drops
+// like any other loser. So nobody waits for a match whose outcome can't matter to them.
+fn reseated(before: Game, top: Seat, bottom: Seat, withdrawn: Set<Seed>) -> Game {
   if before.outcome is :played(_) and before.top == top and before.bottom == bottom {
     return before
   }
 
-  Game { top, bottom, outcome: if top == :nobody { :not_needed } else { :open } }
+  // If both have withdrawn, the same side loses as before, since the other may have played on.
+  top_lost = before.outcome is :played(:top) | :forfeited(:top)
+  outcome: Outcome = if top == :nobody {
+    :not_needed
+  } else if is_absent(top, withdrawn) and (top_lost or not is_absent(bottom, withdrawn)) {
+    :forfeited(:top)
+  } else if is_absent(bottom, withdrawn) {
+    :forfeited(:bottom)
+  } else {
+    :open
+  }
+
+  Game { top, bottom, outcome }
+}
+
+fn is_absent(seat: Seat, withdrawn: Set<Seed>) -> Bool {
+  seat is :player(run) and withdrawn.has(run.seed)
 }

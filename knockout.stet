@@ -22,8 +22,8 @@ pub data Pairing { number: MatchNumber, top: PlayerId, bottom: PlayerId }
 // One side of a match: its player, or where that player will come from.
 pub type Slot = player(PlayerId) | winner_of(MatchNumber) | loser_of(MatchNumber)
 
-// Only the decider can be `not_needed`.
-pub type Progress = waiting | ready | won_by(PlayerId) | not_needed
+// A match is forfeited by a player who has withdrawn. Only the decider can be `not_needed`.
+pub type Progress = waiting | ready | won_by(PlayerId) | forfeited_by(PlayerId) | not_needed
 
 // A match as the scoreboard shows it. Each stage counts its rounds from 1.
 pub data Match {
@@ -35,9 +35,10 @@ pub data Match {
   progress: Progress,
 }
 
-pub type Status = playing | eliminated | champion
+// A player who was already eliminated or champion stays so if they withdraw.
+pub type Status = playing | withdrawn | eliminated | champion
 
-// Seeds are counted from 1.
+// Seeds are counted from 1. Only matches that were played count as losses.
 pub data Standing { seed: Int, losses: Int, status: Status }
 
 // Why a call was refused. A call that's refused changes nothing.
@@ -114,6 +115,11 @@ export fn Tournament.record(edit self, result: Result) fails Problem {
   @bracket.record(at, @losing_side(game, result))
 }
 
+// Has a player forfeit all that they haven't played. Their results stay.
+export fn Tournament.withdraw(edit self, player: PlayerId) fails Problem {
+  @bracket.withdraw(@seed_of(player))
+}
+
 export fn Tournament.standing(self, player: PlayerId) -> Standing fails Problem {
   seed = @seed_of(player)
   losses = @bracket.losses(seed)
@@ -121,6 +127,8 @@ export fn Tournament.standing(self, player: PlayerId) -> Standing fails Problem 
     :champion
   } else if losses >= 2 {
     :eliminated
+  } else if @bracket.withdrawn.has(seed) {
+    :withdrawn
   } else {
     :playing
   }
@@ -165,6 +173,7 @@ fn Tournament.progress(self, game: Game) -> Progress {
   match game.outcome {
     :open => if game.is_ready() { :ready } else { :waiting }
     :played(_) => :won_by(@id_in(game.winner()))
+    :forfeited(_) => :forfeited_by(@id_in(game.loser()))
     :not_needed => :not_needed
   }
 }

@@ -12,6 +12,7 @@ Line 13 is refused: those aren't that match's players.
 Line 14 is refused: that isn't a command after the draw.
 Line 16 is refused: that match already has a result.
 Line 17 is refused: there's no such player.
+Line 18 is refused: there's no such player.
   1. winners 1  Ana v Beto: Ana won
   2. final   1  Ana v Beto: ready
   3. decider 1  loser of 2 v winner of 2

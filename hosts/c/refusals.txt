@@ -15,4 +15,5 @@ result 1 Ana Beto 11-9
 result 1 Ana Beto
 result 1 Beto Ana
 player Caro
+withdraw Caro
 board

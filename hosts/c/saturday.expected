@@ -11,7 +11,17 @@ Ready: 3. Beto v Caro
   7. losers  3  loser of 6 v winner of 5
   8. final   1  winner of 6 v winner of 7
   9. decider 1  loser of 8 v winner of 8
+Caro: seed 3, lost 1, withdrawn
 Beto: seed 2, lost 1, playing
 Ready: 9. Beto v Ana
 Beto: seed 2, lost 2, eliminated
+  1. winners 1  Dani v Eva: Dani won
+  2. winners 2  Ana v Dani: Dani won
+  3. winners 2  Beto v Caro: Beto won
+  4. losers  1  Caro v Eva: Caro forfeited
+  5. losers  2  Eva v Ana: Ana won
+  6. winners 3  Dani v Beto: Beto won
+  7. losers  3  Dani v Ana: Ana won
+  8. final   1  Beto v Ana: Ana won
+  9. decider 1  Beto v Ana: Ana won
 Champion: Ana

@@ -10,7 +10,8 @@ result 1 Dani Eva
 result 3 Beto Caro
 result 2 Dani Ana
 board
-result 4 Eva Caro
+withdraw Caro
+player Caro
 result 5 Ana Eva
 result 6 Beto Dani
 result 7 Ana Dani
@@ -19,4 +20,5 @@ player Beto
 ready
 result 9 Ana Beto
 player Beto
+board
 ready

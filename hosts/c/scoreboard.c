@@ -25,6 +25,7 @@ static const char *const stages[] = {
 
 static const char *const statuses[] = {
     [knockout_Status_playing] = "playing",
+    [knockout_Status_withdrawn] = "withdrawn",
     [knockout_Status_eliminated] = "eliminated",
     [knockout_Status_champion] = "champion",
 };
@@ -134,6 +135,9 @@ static const char *board(void) {
     print_slot(match.bottom);
     if (progress.kind == knockout_Progress_ready) printf(": ready");
     if (progress.kind == knockout_Progress_won_by) printf(": %s won", names[progress.won_by]);
+    if (progress.kind == knockout_Progress_forfeited_by) {
+      printf(": %s forfeited", names[progress.forfeited_by]);
+    }
     putchar('\n');
   }
   knockout_drop_MatchList(&matches);
@@ -145,6 +149,11 @@ static const char *record(char **words) {
   if (!parse_result(words, &result)) return problems[knockout_Problem_unknown_match];
 
   knockout_NothingOrProblem done = knockout_Tournament_record(&tournament, &result);
+  return done.kind == knockout_NothingOrProblem_failed ? problems[done.failed.kind] : NULL;
+}
+
+static const char *withdraw(const char *name) {
+  knockout_NothingOrProblem done = knockout_Tournament_withdraw(&tournament, id_of(name));
   return done.kind == knockout_NothingOrProblem_failed ? problems[done.failed.kind] : NULL;
 }
 
@@ -169,6 +178,7 @@ static const char *run(char **words, int count) {
   if (IS("ready", 0)) return ready();
   if (IS("board", 0)) return board();
   if (IS("result", 3)) return record(words + 1);
+  if (IS("withdraw", 1)) return withdraw(words[1]);
   if (IS("player", 1)) return player(words[1]);
   return "that isn't a command after the draw";
 #undef IS
