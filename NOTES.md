@@ -27,5 +27,8 @@
   known yet. A forfeit isn't counted as a loss, and the field is never seeded again.
 - Anyone may withdraw at any time, and more than once. A champion or an eliminated player stays so,
   but forfeits if a correction gives them another match.
-- If both of a match's players have withdrawn, the first to forfeit it loses. The other goes through,
-  and forfeits the next.
+- If both of a match's players have withdrawn, the side that had lost or forfeited it still loses,
+  or else the bottom one. The other goes through. So a player who has withdrawn can be champion, but
+  only if everyone else has withdrawn or lost twice.
+- A void result is gone. Playing the match before it again, with the same outcome, or reversing the
+  correction, doesn't bring it back. The list of void results leaves out the one that was corrected.

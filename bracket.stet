@@ -79,6 +79,36 @@ pub fn Bracket.withdraw(edit self, seed: Seed) {
   settle(edit @games, @draw.fixtures, @withdrawn)
 }
 
+// Gives a played game another loser, or takes its result away if `loser` is none.
+pub fn Bracket.correct(edit self, at: Size, loser: Side?) {
+  require at < @games.size and @games[at].outcome is :played(_)
+
+  @games = @corrected(at, loser)
+}
+
+// Returns the other games whose results `correct` would take away, in order.
+pub fn Bracket.voided_by(self, at: Size, loser: Side?) -> List<Size> {
+  require at < @games.size and @games[at].outcome is :played(_)
+
+  after = @corrected(at, loser)
+  var voided = List<Size>()
+  for index, game in @games {
+    if index != at and game.outcome is :played(_) and after[index] != game { voided.push(index) }
+  }
+
+  voided
+}
+
+fn Bracket.corrected(self, at: Size, loser: Side?) -> List<Game> {
+  :played(recorded) = @games[at].outcome else panic("only a played game is corrected")
+  var games = copy @games
+
+  // Settling opens a forfeited game again, unless one of its players has really withdrawn.
+  games[at].outcome = if loser is some(side) { :played(side) } else { :forfeited(recorded) }
+  settle(edit games, @draw.fixtures, @withdrawn)
+  games
+}
+
 pub fn Bracket.champion(self) -> Seed? { arrival(@games, @draw.champion).seed() }
 
 // Counts only matches that were played.

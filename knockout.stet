@@ -16,6 +16,10 @@ pub data Entrant { id: PlayerId, ranking: Int? = none }
 // It names both players, so that a slip for a pairing that has since changed is refused.
 pub data Result { number: MatchNumber, winner: PlayerId, loser: PlayerId }
 
+// `replace` gives the right result for a match that has a wrong one. `erase` takes away a result
+// that was entered for a match that wasn't played.
+pub type Correction = replace(Result) | erase(MatchNumber)
+
 // A match that can be played now.
 pub data Pairing { number: MatchNumber, top: PlayerId, bottom: PlayerId }
 
@@ -49,6 +53,7 @@ pub type Problem =
   | unknown_match(MatchNumber)
   | not_ready(MatchNumber)
   | already_played(MatchNumber)
+  | not_played(MatchNumber)
   | wrong_players(MatchNumber)
 
 pub type Tournament { seeding: List<PlayerId>, bracket: Bracket }
@@ -115,6 +120,21 @@ export fn Tournament.record(edit self, result: Result) fails Problem {
   @bracket.record(at, @losing_side(game, result))
 }
 
+// Returns the later results that a correction would void, in order, and changes nothing. A result
+// is void unless the same two players still reach its match by the same paths.
+export fn Tournament.voided_by(self, correction: Correction) -> List<Result> fails Problem {
+  (at, loser) = @checked(correction)
+  @bracket.voided_by(at, loser).map(index => @result_at(index))
+}
+
+// Makes a correction, and returns the results that it voided.
+export fn Tournament.correct(edit self, correction: Correction) -> List<Result> fails Problem {
+  voided = @voided_by(correction)
+  (at, loser) = @checked(correction)
+  @bracket.correct(at, loser)
+  voided
+}
+
 // Has a player forfeit all that they haven't played. Their results stay.
 export fn Tournament.withdraw(edit self, player: PlayerId) fails Problem {
   @bracket.withdraw(@seed_of(player))
@@ -157,6 +177,24 @@ fn Tournament.losing_side(self, game: Game, result: Result) -> Side fails Proble
   if players == (result.winner, result.loser) { return :bottom }
   if players == (result.loser, result.winner) { return :top }
   fail :wrong_players(result.number)
+}
+
+// Returns the game that a correction is for, and the side that lost it, if either did.
+fn Tournament.checked(self, correction: Correction) -> (Size, Side?) fails Problem {
+  number = match correction {
+    :replace(right) => right.number
+    :erase(erased) => erased
+  }
+
+  at = @index_of(number)
+  game = @bracket.games[at]
+  if game.outcome is not :played(_) { fail :not_played(number) }
+  if correction is :replace(right) { (at, @losing_side(game, right)) } else { (at, none) }
+}
+
+fn Tournament.result_at(self, at: Size) -> Result {
+  game = @bracket.games[at]
+  Result { number: at + 1, winner: @id_in(game.winner()), loser: @id_in(game.loser()) }
 }
 
 fn Tournament.slot(self, seat: Seat, source: Source) -> Slot {

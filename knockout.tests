@@ -146,3 +146,107 @@ test "withdrawing twice, or after the end, changes nothing" {
   expect tournament.matches() == before
   expect tournament.standing(1).status == :champion and tournament.standing(2).status == :eliminated
 }
+
+// Makes a correction, and returns the numbers of the matches that it voided.
+fn Tournament.amend(edit self, correction: Correction) -> List<MatchNumber> {
+  preview = @voided_by(correction)
+  expect @correct(correction) == preview
+  preview.map(voided => voided.number)
+}
+
+// Eight players, after two rounds of each bracket.
+fn halfway() -> Tournament {
+  var tournament = field_of(8)
+  tournament.play([(1, 1, 8), (2, 4, 5), (3, 2, 7), (4, 3, 6), (5, 5, 8), (6, 6, 7)])
+  tournament.play([(7, 1, 4), (8, 2, 3), (9, 3, 5), (10, 4, 6)])
+  tournament
+}
+
+test "a correction voids what followed from the wrong result, and nothing else" {
+  var tournament = halfway()
+  voided = [result(5, 5, 8), result(7, 1, 4), result(9, 3, 5), result(10, 4, 6)]
+  expect tournament.correct(:replace(result(2, 5, 4))) == voided
+  expect tournament.called() == [(5, 8, 4), (7, 1, 5)]
+  expect tournament.standing(8) == Standing { seed: 8, losses: 1, status: :playing }
+  expect tournament.standing(7).status == :eliminated
+
+  // This slip is from before the correction.
+  expect tournament.record(result(7, 1, 4)) fails :wrong_players(7)
+}
+
+test "a correction in the losers' bracket leaves the winners' alone" {
+  var tournament = halfway()
+  tournament.play([(12, 1, 2)])
+  expect tournament.amend(:replace(result(5, 8, 5))) == [9]
+}
+
+test "a correction that keeps the winner changes nothing" {
+  var tournament = halfway()
+  expect tournament.amend(:replace(result(1, 1, 8))) == []
+  expect tournament.matches() == halfway().matches()
+}
+
+test "an erased result's match is ready again" {
+  var tournament = halfway()
+  expect tournament.amend(:erase(8)) == [9]
+  expect tournament.called() == [(8, 2, 3)]
+}
+
+test "correcting the final calls for the decider, or voids it" {
+  var tournament = field_of(2)
+  tournament.play([(1, 1, 2), (2, 1, 2)])
+  expect tournament.amend(:replace(result(2, 2, 1))) == []
+  expect tournament.champion() is none
+
+  tournament.play([(3, 2, 1)])
+  expect tournament.amend(:replace(result(2, 1, 2))) == [3]
+  expect tournament.champion() == 1
+}
+
+test "a result is void if its players come by other paths, even to the same sides" {
+  var tournament = field_of(3)
+  tournament.play([(1, 2, 3), (2, 1, 2)])
+  tournament.withdraw(3)
+  tournament.play([(4, 1, 2)])
+  expect tournament.amend(:replace(result(1, 3, 2))) == [2, 4]
+  expect tournament.called() == [(4, 1, 2)]
+}
+
+test "results beyond a walkover are kept, though its other player is no longer known" {
+  var tournament = field_of(8)
+  tournament.play([(1, 1, 8), (2, 4, 5), (3, 2, 7), (4, 3, 6), (6, 6, 7), (7, 4, 1)])
+  tournament.play([(10, 1, 6)])
+  tournament.withdraw(1)
+
+  // Player 1 now forfeits match 7, and drops to the same match against player 6.
+  expect tournament.amend(:erase(2)) == [7]
+  expect tournament.matches()[9].progress == :won_by(1)
+}
+
+test "a win that becomes a walkover keeps the winner's later results" {
+  var tournament = halfway()
+  tournament.play([(12, 1, 2)])
+  tournament.withdraw(5)
+  expect tournament.amend(:replace(result(2, 5, 4))) == [5, 7, 9, 10]
+  expect tournament.matches()[11].progress == :won_by(1)
+}
+
+test "erasing a match between two players who have left keeps what they went on to play" {
+  var tournament = field_of(4)
+  (winner, loser) = each((1, 4), (4, 1))
+  tournament.play([(1, winner, loser), (2, 2, 3), (3, 3, loser), (4, 2, winner)])
+  for player in [1, 4] { tournament.withdraw(player) }
+  expect tournament.amend(:erase(1)) == []
+}
+
+test "only a match that was played can be corrected, and only between its players" {
+  var tournament = field_of(4)
+  tournament.play([(1, 1, 4)])
+  tournament.withdraw(3)
+  before = tournament.matches()
+  expect tournament.correct(:erase(0)) fails :unknown_match(0)
+  expect tournament.correct(:erase(4)) fails :not_played(4)
+  expect tournament.correct(:replace(result(2, 3, 2))) fails :not_played(2)
+  expect tournament.correct(:replace(result(1, 2, 1))) fails :wrong_players(1)
+  expect tournament.matches() == before
+}

@@ -16,3 +16,5 @@ Line 18 is refused: there's no such player.
   1. winners 1  Ana v Beto: Ana won
   2. final   1  Ana v Beto: ready
   3. decider 1  loser of 2 v winner of 2
+Line 20 is refused: that match has no result.
+Line 21 is refused: those aren't that match's players.

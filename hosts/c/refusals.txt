@@ -17,3 +17,5 @@ result 1 Beto Ana
 player Caro
 withdraw Caro
 board
+correct 2
+preview 1 Ana Ana

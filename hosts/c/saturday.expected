@@ -2,6 +2,9 @@ Seeds: Ana Beto Caro Dani Eva
 Byes: Ana Beto Caro
 Ready: 1. Dani v Eva
 Ready: 3. Beto v Caro
+Would void: 6. Ana beat Beto
+Void: 6. Ana beat Beto
+Void: none
   1. winners 1  Dani v Eva: Dani won
   2. winners 2  Ana v Dani: Dani won
   3. winners 2  Beto v Caro: Beto won

@@ -8,7 +8,16 @@ draw
 ready
 result 1 Dani Eva
 result 3 Beto Caro
-result 2 Dani Ana
+
+# Match 2 goes in the wrong way round, and two more are played before anyone notices.
+result 2 Ana Dani
+result 4 Caro Eva
+result 6 Ana Beto
+preview 2 Dani Ana
+correct 2 Dani Ana
+
+# Match 4 turns out not to have been played, since Caro had to leave.
+correct 4
 board
 withdraw Caro
 player Caro

@@ -37,6 +37,7 @@ static const char *const problems[] = {
     [knockout_Problem_unknown_match] = "there's no such match",
     [knockout_Problem_not_ready] = "that match isn't ready to play",
     [knockout_Problem_already_played] = "that match already has a result",
+    [knockout_Problem_not_played] = "that match has no result",
     [knockout_Problem_wrong_players] = "those aren't that match's players",
 };
 
@@ -152,6 +153,30 @@ static const char *record(char **words) {
   return done.kind == knockout_NothingOrProblem_failed ? problems[done.failed.kind] : NULL;
 }
 
+// Takes MATCH WINNER LOSER to replace a result, or just MATCH to erase it.
+static const char *correct(char **words, int count, bool is_preview) {
+  knockout_Correction correction = {
+      .kind = count == 1 ? knockout_Correction_erase : knockout_Correction_replace};
+  bool is_parsed = count == 1 ? parse_number(words[0], &correction.erase)
+                              : parse_result(words, &correction.replace);
+  if (!is_parsed) return problems[knockout_Problem_unknown_match];
+
+  knockout_ResultListOrProblem voided =
+      is_preview ? knockout_Tournament_voided_by(&tournament, &correction)
+                 : knockout_Tournament_correct(&tournament, &correction);
+  if (voided.kind == knockout_ResultListOrProblem_failed) return problems[voided.failed.kind];
+
+  const char *title = is_preview ? "Would void" : "Void";
+  if (voided.ok.size == 0) printf("%s: none\n", title);
+  for (size_t i = 0; i < voided.ok.size; i++) {
+    knockout_Result result = voided.ok.data[i];
+    printf("%s: %" PRId64 ". %s beat %s\n", title, result.number, names[result.winner],
+           names[result.loser]);
+  }
+  knockout_drop_ResultList(&voided.ok);
+  return NULL;
+}
+
 static const char *withdraw(const char *name) {
   knockout_NothingOrProblem done = knockout_Tournament_withdraw(&tournament, id_of(name));
   return done.kind == knockout_NothingOrProblem_failed ? problems[done.failed.kind] : NULL;
@@ -178,6 +203,8 @@ static const char *run(char **words, int count) {
   if (IS("ready", 0)) return ready();
   if (IS("board", 0)) return board();
   if (IS("result", 3)) return record(words + 1);
+  if (IS("preview", 1) || IS("preview", 3)) return correct(words + 1, count - 1, true);
+  if (IS("correct", 1) || IS("correct", 3)) return correct(words + 1, count - 1, false);
   if (IS("withdraw", 1)) return withdraw(words[1]);
   if (IS("player", 1)) return player(words[1]);
   return "that isn't a command after the draw";
