@@ -32,3 +32,5 @@
   only if everyone else has withdrawn or lost twice.
 - A void result is gone. Playing the match before it again, with the same outcome, or reversing the
   correction, doesn't bring it back. The list of void results leaves out the one that was corrected.
+- A player's next opponents are for the next match that they'll really play, past any bye or
+  walkover. So a player whose match is ready has just one.

@@ -1,7 +1,7 @@
 // Tracks who is in each match of a draw, and how each match ended. Players are known by their
 // seeds.
 
-import ./draw { Draw, Fixture, Seed, Source }
+import ./draw { Draw, Fixture, Seed, Side, Source }
 
 // A player, and the path that brought them to a match. In a fixed draw, the match that they first
 // lost settles the whole path, since they won all the others.
@@ -11,16 +11,10 @@ pub data Run { seed: Seed, first_loss: Size? = none }
 // decider when the first final has settled the title.
 pub type Seat = pending | nobody | player(Run)
 
-pub type Side = top | bottom
-
 // A match that has ended names the side that lost it.
 pub type Outcome = open | played(Side) | forfeited(Side) | not_needed
 
 pub data Game { top: Seat = :pending, bottom: Seat = :pending, outcome: Outcome = :open }
-
-pub fn Side.other(self) -> Side {
-  if self == :top { :bottom } else { :top }
-}
 
 pub fn Seat.seed(self) -> Seed? {
   if self is :player(run) { run.seed } else { none }
@@ -114,6 +108,39 @@ pub fn Bracket.champion(self) -> Seed? { arrival(@games, @draw.champion).seed() 
 // Counts only matches that were played.
 pub fn Bracket.losses(self, seed: Seed) -> Size {
   @games.count(game => game.outcome is :played(_) and game.loser().seed() == seed)
+}
+
+// Returns who a player could face in the next match that they play, in order, if nobody else
+// withdraws.
+pub fn Bracket.next_opponents(self, seed: Seed) -> List<Seed> {
+  for at, game in @games {
+    for side in Side.all {
+      if game.outcome == :open and game.seat(side).seed() == seed {
+        return @contenders(at, side.other())
+      }
+    }
+  }
+
+  []
+}
+
+// Returns who could come to be in a seat, in order. Either player may win a match that's open, so
+// both could go on to either of the places that it leads to.
+fn Bracket.contenders(self, at: Size, side: Side) -> List<Seed> {
+  var seeds = List<Seed>(), seats: List<(Size, Side)> = [(at, side)], visited = Set<Size>()
+  while seats.pop() is some((index, seat_side)) {
+    if @games[index].seat(seat_side) is :player(run) {
+      seeds.push(run.seed)
+    } else if @draw.fixtures[index].source(seat_side) is :winner_of(earlier) | :loser_of(earlier)
+        and not visited.has(earlier) {
+      visited.add(earlier)
+      for from in Side.all {
+        if @games[earlier].outcome != :forfeited(from) { seats.push((earlier, from)) }
+      }
+    }
+  }
+
+  seeds.sorted()
 }
 
 // Brings each game into line with the ones before it, after a change to one of them.

@@ -13,6 +13,16 @@ pub type Stage = winners | losers | final | decider
 // One match in the draw. Each stage counts its own rounds from 1.
 pub data Fixture { stage: Stage, round: Int, top: Source, bottom: Source }
 
+pub type Side = top | bottom
+
+pub fn Side.other(self) -> Side {
+  if self == :top { :bottom } else { :top }
+}
+
+pub fn Fixture.source(self, side: Side) -> Source {
+  if side == :top { @top } else { @bottom }
+}
+
 // The matches, in an order that they can be played in. A bye isn't a match: its player starts in
 // the match that follows, so there's nothing that could be counted as a win or a loss.
 pub data Draw { fixtures: List<Fixture>, champion: Source }

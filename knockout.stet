@@ -1,8 +1,8 @@
 // A double-elimination tournament, for a program in C to call. That program keeps the names, the
 // scores and the saved files. The same calls in the same order always give the same tournament.
 
-import ./bracket { Bracket, Game, Seat, Side }
-import ./draw { Seed, Source, Stage }
+import ./bracket { Bracket, Game, Seat }
+import ./draw { Seed, Side, Source, Stage }
 
 // Any number that the club uses for a player.
 pub type PlayerId = Int
@@ -154,6 +154,12 @@ export fn Tournament.standing(self, player: PlayerId) -> Standing fails Problem 
   }
 
   Standing { seed: seed + 1, losses, status }
+}
+
+// Returns who a player could face in the next match that they play, from the best seed to the
+// worst, if nobody else withdraws. It's empty for a player who has no more to play.
+export fn Tournament.next_opponents(self, player: PlayerId) -> List<PlayerId> fails Problem {
+  @bracket.next_opponents(@seed_of(player)).map(seed => @seeding[seed])
 }
 
 // Returns none until the tournament is over.

@@ -250,3 +250,29 @@ test "only a match that was played can be corrected, and only between its player
   expect tournament.correct(:replace(result(1, 2, 1))) fails :wrong_players(1)
   expect tournament.matches() == before
 }
+
+test "the possible next opponents narrow as results come in" {
+  var tournament = field_of(6)
+  expect tournament.next_opponents(1) == [4, 5]
+  expect tournament.next_opponents(4) == [5]
+
+  tournament.play([(1, 4, 5)])
+  expect tournament.next_opponents(1) == [4]
+  expect tournament.next_opponents(5) == [2, 3, 6]
+
+  tournament.play([(2, 3, 6), (4, 2, 3), (5, 3, 5)])
+  expect tournament.next_opponents(3) == [1, 4, 6]
+  expect tournament.next_opponents(5) == []
+  expect tournament.next_opponents(9) fails :unknown_player(9)
+}
+
+test "the possible next opponents are those beyond any walkover" {
+  var tournament = field_of(6)
+  tournament.play([(1, 4, 5)])
+  tournament.withdraw(2)
+  expect tournament.next_opponents(2) == []
+  expect tournament.next_opponents(5) == [1, 3, 4, 6]
+
+  tournament.play([(3, 1, 4)])
+  expect tournament.next_opponents(1) == [3, 6]
+}

@@ -18,3 +18,4 @@ Line 18 is refused: there's no such player.
   3. decider 1  loser of 2 v winner of 2
 Line 20 is refused: that match has no result.
 Line 21 is refused: those aren't that match's players.
+Line 22 is refused: there's no such player.

@@ -19,3 +19,4 @@ withdraw Caro
 board
 correct 2
 preview 1 Ana Ana
+opponents Caro

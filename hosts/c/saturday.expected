@@ -2,6 +2,7 @@ Seeds: Ana Beto Caro Dani Eva
 Byes: Ana Beto Caro
 Ready: 1. Dani v Eva
 Ready: 3. Beto v Caro
+Could play next: Dani Eva
 Would void: 6. Ana beat Beto
 Void: 6. Ana beat Beto
 Void: none
@@ -15,6 +16,7 @@ Void: none
   8. final   1  winner of 6 v winner of 7
   9. decider 1  loser of 8 v winner of 8
 Caro: seed 3, lost 1, withdrawn
+Could play next: none
 Beto: seed 2, lost 1, playing
 Ready: 9. Beto v Ana
 Beto: seed 2, lost 2, eliminated

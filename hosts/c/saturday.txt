@@ -6,6 +6,7 @@ enter Dani 40
 enter Caro 25
 draw
 ready
+opponents Ana
 result 1 Dani Eva
 result 3 Beto Caro
 
@@ -21,6 +22,7 @@ correct 4
 board
 withdraw Caro
 player Caro
+opponents Caro
 result 5 Ana Eva
 result 6 Beto Dani
 result 7 Ana Dani

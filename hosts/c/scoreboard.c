@@ -191,6 +191,14 @@ static const char *player(const char *name) {
   return NULL;
 }
 
+static const char *opponents(const char *name) {
+  knockout_IntListOrProblem found = knockout_Tournament_next_opponents(&tournament, id_of(name));
+  if (found.kind == knockout_IntListOrProblem_failed) return problems[found.failed.kind];
+
+  print_players("Could play next", found.ok);
+  return NULL;
+}
+
 static const char *run(char **words, int count) {
 #define IS(command, arguments) (strcmp(words[0], command) == 0 && count == 1 + (arguments))
   if (!is_drawn) {
@@ -207,6 +215,7 @@ static const char *run(char **words, int count) {
   if (IS("correct", 1) || IS("correct", 3)) return correct(words + 1, count - 1, false);
   if (IS("withdraw", 1)) return withdraw(words[1]);
   if (IS("player", 1)) return player(words[1]);
+  if (IS("opponents", 1)) return opponents(words[1]);
   return "that isn't a command after the draw";
 #undef IS
 }
