@@ -1,0 +1,185 @@
+// Runs tournaments with random results, withdrawals and corrections. A referee who keeps their own
+// slips, and sees only what a caller does, checks the rules in NOTES.md after every step.
+
+import random
+import ../knockout { Correction, Entrant, Match, MatchNumber, PlayerId, Result, Slot, Tournament }
+
+type Referee {
+  tournament: Tournament,
+  players: List<PlayerId>,
+
+  // The board before anything happened, which shows where each match's players come from.
+  poster: List<Match>,
+  slips: List<Result> = [],
+  gone: Set<PlayerId> = Set(),
+}
+
+fn Referee.new(field_size: Size) -> Referee {
+  // The ids run against the seeds, to show up a place that mistakes one for the other.
+  players = List.filled_by(field_size, seed => 900 - 7 * seed)
+  tournament = Tournament.new(players.reversed().map(id => Entrant { id, ranking: 1000 - id }))
+  Referee { players, poster: tournament.matches(), tournament }
+}
+
+fn has_player(entry: Match, player: PlayerId) -> Bool {
+  entry.top == :player(player) or entry.bottom == :player(player)
+}
+
+fn did_lose(entry: Match, player: PlayerId) -> Bool {
+  has_player(entry, player) and match entry.progress {
+    :won_by(winner) => winner != player
+    :forfeited_by(absent) => absent == player
+    else => false
+  }
+}
+
+// Returns each match that a player went through on the way to one, and whether they lost it.
+fn path(board: [Match], player: PlayerId, number: MatchNumber) -> List<(MatchNumber, Bool)> {
+  board[..number]
+    .filter(it => has_player(it, player))
+    .map(it => (it.number, it.number < number and did_lose(it, player)))
+}
+
+// Returns what a slot on the poster should show by now.
+fn filled(board: [Match], slot: Slot) -> Slot {
+  (:winner_of(number) | :loser_of(number)) = slot else return slot
+  entry = board[number - 1]
+  if entry.progress is :waiting | :ready { return slot }
+
+  for side in [entry.top, entry.bottom] {
+    if side is :player(player) and did_lose(entry, player) == (slot is :loser_of(_)) { return side }
+  }
+
+  slot
+}
+
+fn Referee.losses(self, player: PlayerId) -> Size { @slips.count(slip => slip.loser == player) }
+
+fn Referee.is_in(self, player: PlayerId) -> Bool { @losses(player) < 2 and not @gone.has(player) }
+
+fn Referee.check_board(self) {
+  board = @tournament.matches()
+  for at, entry in board {
+    if @slips.first_where(slip => slip.number == entry.number) is some(slip) {
+      expect entry.progress == :won_by(slip.winner) and did_lose(entry, slip.loser)
+    } else if entry.progress == :not_needed {
+      expect entry.stage == :decider
+      continue
+    } else if @gone.any(player => has_player(entry, player)) {
+      expect entry.progress is :forfeited_by(absent) and @gone.has(absent)
+    } else {
+      expect entry.progress
+        == if entry.top is :player(_) and entry.bottom is :player(_) { :ready } else { :waiting }
+    }
+
+    expect entry.top == filled(board, @poster[at].top)
+    expect entry.bottom == filled(board, @poster[at].bottom)
+  }
+
+  ready = board.filter(it => it.progress == :ready).map(it => (it.number, it.top, it.bottom))
+  expect @tournament.ready_matches()
+      .map(it => (it.number, Slot.player(it.top), Slot.player(it.bottom)))
+    == ready
+}
+
+fn Referee.check_players(self) {
+  champion = @tournament.champion()
+  called = @tournament.ready_matches().flat_map(pairing => [pairing.top, pairing.bottom])
+  expect called.is_empty() == (champion is not none)
+  expect called.all(player => @is_in(player)) and Set.of(called).size == called.size
+
+  for player in @players {
+    standing = @tournament.standing(player)
+    expect standing.losses == @losses(player)
+    expect (standing.status == :champion) == (champion == player)
+    expect (standing.status == :eliminated) == (@losses(player) == 2)
+    expect (standing.status == :playing) == (champion is none and @is_in(player))
+    expect (standing.status == :playing) == not @tournament.next_opponents(player).is_empty()
+    if champion is some(winner) and winner != player { expect not @is_in(player) }
+  }
+}
+
+fn Referee.correct(edit self, slip: Result, is_erased: Bool) {
+  right = Result { ..slip, winner: slip.loser, loser: slip.winner }
+  correction: Correction = if is_erased { :erase(slip.number) } else { :replace(right) }
+  before = @tournament.matches()
+  preview = @tournament.voided_by(correction)
+  expect @tournament.correct(correction) == preview
+  after = @tournament.matches()
+
+  @slips.retain(other => other != slip)
+  voided = @slips.filter(
+    other => [other.winner, other.loser].any(
+      player => path(before, player, other.number) != path(after, player, other.number)
+    )
+  )
+  expect preview == voided.sorted_by(other => other.number)
+
+  @slips.retain(other => not voided.has(other))
+  if not is_erased { @slips.push(right) }
+}
+
+fn Referee.take_step(edit self, edit rng: random.Rng) {
+  roll = rng.below(20)
+  if roll == 0 {
+    player = @players[rng.below(@players.size)]
+    @tournament.withdraw(player)
+    @gone.add(player)
+  } else if roll <= 2 and not @slips.is_empty() {
+    slip = @slips[rng.below(@slips.size)]
+    @correct(slip, is_erased: rng.below(3) == 0)
+  } else if rng.choice(@tournament.ready_matches()) is some(pairing) {
+    (winner, loser) = if rng.below(2) == 0 {
+      (pairing.top, pairing.bottom)
+    } else {
+      (pairing.bottom, pairing.top)
+    }
+
+    slip = Result { number: pairing.number, winner, loser }
+    @tournament.record(slip)
+    @slips.push(slip)
+  }
+}
+
+test "the rules hold through any mix of results, withdrawals and corrections" {
+  field_size = each(1, 2, 3, 4, 5, 6, 7, 8, 9, 12, 16, 21)
+  var referee = Referee.new(field_size), rng = random.new(each(0..60) * 100 + field_size)
+  for _ in 0..10 * field_size {
+    referee.take_step(edit rng)
+    referee.check_board()
+    referee.check_players()
+  }
+}
+
+// Plays a tournament out in every way, and adds who each of `waiting` meets first.
+fn add_meetings(tournament: Tournament, waiting: [PlayerId], edit met: Set<(PlayerId, PlayerId)>) {
+  pairing = tournament.ready_matches().first() else return
+  orders = [(pairing.top, pairing.bottom), (pairing.bottom, pairing.top)]
+  for (player, opponent) in orders {
+    if waiting.has(player) { met.add((player, opponent)) }
+  }
+
+  still_waiting = waiting.filter(player => player != pairing.top and player != pairing.bottom)
+  if still_waiting.is_empty() { return }
+
+  for (winner, loser) in orders {
+    var next = copy tournament
+    next.record(Result { number: pairing.number, winner, loser })
+    add_meetings(next, still_waiting, edit met)
+  }
+}
+
+test "the possible next opponents are those that some run of results would give" {
+  field_size = each(2..=9)
+  var referee = Referee.new(field_size), rng = random.new(each(0..20) * 100 + field_size)
+  for _ in 0..4 * field_size {
+    var met = Set<(PlayerId, PlayerId)>()
+    add_meetings(referee.tournament, referee.players.filter(it => referee.is_in(it)), edit met)
+    for player in referee.players {
+      expected = referee.players.filter(opponent => met.has((player, opponent)))
+      expect referee.tournament.next_opponents(player) == expected
+    }
+
+    referee.take_step(edit rng)
+  }
+}
