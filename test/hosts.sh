@@ -19,3 +19,6 @@ replay() {
 compile scoreboard
 replay saturday 0
 replay refusals 1
+
+compile large
+dist/large 3000
