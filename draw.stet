@@ -25,7 +25,29 @@ pub fn Fixture.source(self, side: Side) -> Source {
 
 // The matches, in an order that they can be played in. A bye isn't a match: its player starts in
 // the match that follows, so there's nothing that could be counted as a win or a loss.
-pub data Draw { fixtures: List<Fixture>, champion: Source }
+pub type Draw {
+  pub readonly field_size: Size,
+  pub readonly fixtures: List<Fixture>,
+  pub readonly champion: Source,
+}
+  claim is_wired(@fixtures)
+  claim @champion is not :loser_of(_) and comes_before(@champion, @fixtures.size)
+
+  // There's a place for every seed, every winner, and every loser who may have been unbeaten.
+  claim every seed in 0..@field_size { has_place(@fixtures, @champion, :seed(seed)) }
+  claim every at, fixture in @fixtures {
+    has_place(@fixtures, @champion, :winner_of(at))
+      and (fixture.stage is :losers | :decider or has_place(@fixtures, @champion, :loser_of(at)))
+  }
+
+pub spec fn has_place(fixtures: [Fixture], champion: Source, source: Source) -> Bool {
+  source == champion
+    or any fixture in fixtures { fixture.top == source or fixture.bottom == source }
+}
+
+pub spec fn is_wired(fixtures: [Fixture]) -> Bool {
+  every at in 0..fixtures.size { fits_stage(fixtures, at) }
+}
 
 // A line of the bracket, which is empty where the field is too small to fill it.
 type Line = Source?
@@ -35,6 +57,7 @@ data Exits { winners: List<Line>, losers: List<Line> }
 
 pub fn Draw.new(field_size: Size) -> Draw {
   require field_size >= 1
+  claim result.field_size == field_size
 
   var fixtures = List<Fixture>()
   opening = add_round(edit fixtures, :winners, neighbours(opening_lines(field_size)))
@@ -50,10 +73,8 @@ pub fn Draw.new(field_size: Size) -> Draw {
 
   final = add_round(edit fixtures, :final, [(unbeaten[0], beaten[0])])
   decider = add_round(edit fixtures, :decider, [(final.losers[0], final.winners[0])])
-  Draw {
-    fixtures,
-    champion: decider.winners[0] else panic("someone wins a field that has players"),
-  }
+  champion = decider.winners[0] else panic("someone wins a field that has players")
+  checked(field_size, fixtures, champion) else panic("a draw is laid out soundly")
 }
 
 // Returns the seeds that start after the first round, in order.
@@ -121,4 +142,68 @@ fn add_round(edit fixtures: List<Fixture>, stage: Stage, pairs: [(Line, Line)]) 
   }
 
   exits
+}
+
+// The proofs about brackets rest on this check, and not on how the draw was laid out.
+fn checked(field_size: Size, take fixtures: List<Fixture>, champion: Source) -> Draw? {
+  claim if result is some(draw) { draw.field_size == field_size }
+
+  if champion is :loser_of(_) or not comes_before(champion, fixtures.size) { return none }
+
+  var placed = Set.of([champion])
+  for fixture in fixtures {
+    invariant every source in placed { has_place(fixtures, champion, source) }
+
+    placed.add(fixture.top)
+    placed.add(fixture.bottom)
+  }
+
+  for seed in 0..field_size {
+    if not placed.has(:seed(seed)) { return none }
+  }
+
+  for at, fixture in fixtures {
+    if not fits_stage(fixtures, at) or not placed.has(:winner_of(at)) { return none }
+    if fixture.stage is :winners | :final and not placed.has(:loser_of(at)) { return none }
+  }
+
+  Draw { field_size, fixtures, champion }
+}
+
+// Whether a match's players come from earlier matches, with the losses that its stage is for.
+pub fn fits_stage(fixtures: [Fixture], at: Size) -> Bool {
+  require at < fixtures.size
+  claim never panics
+
+  Fixture { stage, top, bottom, .. } = fixtures[at]
+  comes_before(top, at) and comes_before(bottom, at) and match stage {
+    :winners => is_unbeaten(fixtures, top) and is_unbeaten(fixtures, bottom)
+    :losers => is_beaten(fixtures, top) and is_beaten(fixtures, bottom)
+    :final => is_unbeaten(fixtures, top) and is_beaten(fixtures, bottom)
+    :decider =>
+      top is :loser_of(final) and bottom == :winner_of(final) and fixtures[final].stage == :final
+  }
+}
+
+pub fn comes_before(source: Source, at: Size) -> Bool {
+  match source {
+    :seed(_) => true
+    :winner_of(earlier) | :loser_of(earlier) => earlier < at
+  }
+}
+
+pub fn is_unbeaten(fixtures: [Fixture], source: Source) -> Bool {
+  match source {
+    :seed(_) => true
+    :winner_of(at) => fixtures[at].stage == :winners
+    :loser_of(_) => false
+  }
+}
+
+pub fn is_beaten(fixtures: [Fixture], source: Source) -> Bool {
+  match source {
+    :seed(_) => false
+    :winner_of(at) => fixtures[at].stage == :losers
+    :loser_of(at) => fixtures[at].stage == :winners
+  }
 }
