@@ -1,7 +1,7 @@
 // Tracks who is in each match of a draw, and how each match ended. Players are known by their
 // seeds.
 
-import ./draw { Draw, Fixture, Seed, Side, Source }
+import ./draw { Draw, Fixture, Seed, Side, Source, comes_before, is_wired }
 
 // A player, and the path that brought them to a match. In a fixed draw, the match that they first
 // lost settles the whole path, since they won all the others.
@@ -24,9 +24,9 @@ pub fn Game.seat(self, side: Side) -> Seat {
   if side == :top { @top } else { @bottom }
 }
 
-pub fn Game.is_ready(self) -> Bool {
-  @outcome == :open and @top is :player(_) and @bottom is :player(_)
-}
+pub fn Game.is_ready(self) -> Bool { @outcome == :open and @has_players() }
+
+fn Game.has_players(self) -> Bool { @top is :player(_) and @bottom is :player(_) }
 
 pub fn Game.winner(self) -> Seat {
   match @outcome {
@@ -50,9 +50,34 @@ pub type Bracket {
   pub readonly games: List<Game>,
   pub readonly withdrawn: Set<Seed>,
 }
+  claim is_settled(@games, @draw.fixtures, @withdrawn)
+
+// Whether each game has the players that the earlier ones send it, and an outcome that suits them.
+pub spec fn is_settled(games: [Game], fixtures: [Fixture], withdrawn: Set<Seed>) -> Bool {
+  games.size == fixtures.size and every at, game in games {
+    is_seated(games, fixtures[at], game) and is_sound(game, withdrawn)
+  }
+}
+
+spec fn is_seated(games: [Game], fixture: Fixture, game: Game) -> Bool {
+  comes_before(fixture.top, games.size)
+    and comes_before(fixture.bottom, games.size)
+    and game.top == arrival(games, fixture.top)
+    and game.bottom == arrival(games, fixture.bottom)
+}
+
+spec fn is_sound(game: Game, withdrawn: Set<Seed>) -> Bool {
+  (game.outcome == :not_needed) == (game.top == :nobody) and match game.outcome {
+    :open => not is_absent(game.top, withdrawn) and not is_absent(game.bottom, withdrawn)
+    :played(_) => game.has_players()
+    :forfeited(side) => is_absent(game.seat(side), withdrawn)
+    :not_needed => true
+  }
+}
 
 pub fn Bracket.new(field_size: Size) -> Bracket {
   require field_size >= 1
+  claim result.draw.field_size == field_size
 
   draw = Draw.new(field_size)
   var games = List.filled(draw.fixtures.size, Game {})
@@ -94,6 +119,9 @@ pub fn Bracket.voided_by(self, at: Size, loser: Side?) -> List<Size> {
 }
 
 fn Bracket.corrected(self, at: Size, loser: Side?) -> List<Game> {
+  require at < @games.size
+  claim is_settled(result, @draw.fixtures, @withdrawn)
+
   :played(recorded) = @games[at].outcome else panic("only a played game is corrected")
   var games = copy @games
 
@@ -145,7 +173,21 @@ fn Bracket.contenders(self, at: Size, side: Side) -> List<Seed> {
 
 // Brings each game into line with the ones before it, after a change to one of them.
 fn settle(edit games: [Game], fixtures: [Fixture], withdrawn: Set<Seed>) {
+  proved require is_wired(fixtures) and games.size == fixtures.size
+  proved require every game in games { game.outcome is not :played(_) or game.has_players() }
+  claim is_settled(games, fixtures, withdrawn)
+  claim every at, game in games {
+    game == reseated((old games)[at], game.top, game.bottom, withdrawn)
+  }
+
   for at, fixture in fixtures {
+    invariant every later in at..games.size { games[later] == (old games)[later] }
+    invariant every done in 0..at {
+      is_seated(games, fixtures[done], games[done])
+        and games[done]
+          == reseated((old games)[done], games[done].top, games[done].bottom, withdrawn)
+    }
+
     (top, bottom) = (arrival(games, fixture.top), arrival(games, fixture.bottom))
     games[at] = reseated(games[at], top, bottom, withdrawn)
   }
