@@ -1,7 +1,11 @@
 // Tracks who is in each match of a draw, and how each match ended. Players are known by their
 // seeds.
 
-import ./draw { Draw, Fixture, Seed, Side, Source, comes_before, is_wired }
+part proofs/bracket
+
+import ./draw {
+  Draw, Fixture, Seed, Side, Source, comes_before, fits_stage, is_beaten, is_unbeaten, is_wired,
+}
 
 // A player, and the path that brought them to a match. In a fixed draw, the match that they first
 // lost settles the whole path, since they won all the others.
@@ -75,6 +79,13 @@ spec fn is_sound(game: Game, withdrawn: Set<Seed>) -> Bool {
   }
 }
 
+// Whether no result was added, changed or taken away.
+pub spec fn has_same_results(before: [Game], after: [Game]) -> Bool {
+  before.size == after.size and every at, game in before {
+    if game.outcome is :played(_) or after[at].outcome is :played(_) { after[at] == game }
+  }
+}
+
 pub fn Bracket.new(field_size: Size) -> Bracket {
   require field_size >= 1
   claim result.draw.field_size == field_size
@@ -88,14 +99,24 @@ pub fn Bracket.new(field_size: Size) -> Bracket {
 
 pub fn Bracket.record(edit self, at: Size, loser: Side) {
   require at < @games.size and @games[at].is_ready()
+  claim @games[at] == Game { ..(old @games)[at], outcome: :played(loser) }
+  claim has_same_results((old @games).with_item_at(at, @games[at]), @games)
 
   @games[at].outcome = :played(loser)
+  spec changed = @games
   settle(edit @games, @draw.fixtures, @withdrawn)
+  proof only_fills_in(old self, changed, @games, @withdrawn, @games.size)
 }
 
 pub fn Bracket.withdraw(edit self, seed: Seed) {
+  claim has_same_results(old @games, @games)
+  claim every other: Seed {
+    @withdrawn.has(other) == (other == seed or (old @withdrawn).has(other))
+  }
+
   @withdrawn.add(seed)
   settle(edit @games, @draw.fixtures, @withdrawn)
+  proof only_fills_in(old self, old @games, @games, @withdrawn, @games.size)
 }
 
 // Gives a played game another loser, or takes its result away if `loser` is none.
