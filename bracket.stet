@@ -122,6 +122,7 @@ pub fn Bracket.withdraw(edit self, seed: Seed) {
 // Gives a played game another loser, or takes its result away if `loser` is none.
 pub fn Bracket.correct(edit self, at: Size, loser: Side?) {
   require at < @games.size and @games[at].outcome is :played(_)
+  claim @games == (old self).corrected(at, loser)
 
   @games = @corrected(at, loser)
 }
@@ -129,19 +130,68 @@ pub fn Bracket.correct(edit self, at: Size, loser: Side?) {
 // Returns the other games whose results `correct` would take away, in order.
 pub fn Bracket.voided_by(self, at: Size, loser: Side?) -> List<Size> {
   require at < @games.size and @games[at].outcome is :played(_)
+  claim every index in result { index < @games.size }
+  claim every index, game in @games {
+    result.has(index) == (index != at and is_voided(game, @corrected(at, loser)[index]))
+  }
 
   after = @corrected(at, loser)
   var voided = List<Size>()
   for index, game in @games {
+    invariant every listed in voided { listed < index }
+    invariant every done in 0..index {
+      voided.has(done) == (done != at and is_voided(@games[done], after[done]))
+    }
+
     if index != at and game.outcome is :played(_) and after[index] != game { voided.push(index) }
   }
 
   voided
 }
 
-fn Bracket.corrected(self, at: Size, loser: Side?) -> List<Game> {
+pub spec fn is_voided(before: Game, after: Game) -> Bool {
+  before.outcome is :played(_) and after.outcome is not :played(_)
+}
+
+// Whether the same players reach a game by the same paths.
+pub spec fn has_same_runs(before: Game, after: Game) -> Bool {
+  before.top == after.top and before.bottom == after.bottom
+}
+
+// Whether `after` is `before` with the game at `at` corrected, and no more undone than has to be.
+pub spec fn is_correction(before: [Game], after: [Game], fixtures: [Fixture], at: Int) -> Bool {
+  before.size == after.size and fixtures.size == after.size and every index, game in before {
+    if index == at {
+      has_same_runs(game, after[index])
+    } else if index < at
+        or is_untouched(before, after, fixtures[index].top)
+          and is_untouched(before, after, fixtures[index].bottom) {
+      after[index] == game
+    } else if game.outcome is :played(_) and has_same_runs(game, after[index]) {
+      after[index] == game
+    } else {
+      after[index].outcome is not :played(_)
+    }
+  }
+}
+
+spec fn is_untouched(before: [Game], after: [Game], source: Source) -> Bool {
+  if source is :winner_of(at) | :loser_of(at) {
+    at < before.size and at < after.size and before[at] == after[at]
+  } else {
+    true
+  }
+}
+
+pub fn Bracket.corrected(self, at: Size, loser: Side?) -> List<Game> {
   require at < @games.size
   claim is_settled(result, @draw.fixtures, @withdrawn)
+  claim is_correction(@games, result, @draw.fixtures, at)
+  claim if loser is some(side) {
+    result[at].outcome == :played(side)
+  } else {
+    result[at].outcome is not :played(_)
+  }
 
   :played(recorded) = @games[at].outcome else panic("only a played game is corrected")
   var games = copy @games
@@ -149,6 +199,9 @@ fn Bracket.corrected(self, at: Size, loser: Side?) -> List<Game> {
   // Settling opens a forfeited game again, unless one of its players has really withdrawn.
   games[at].outcome = if loser is some(side) { :played(side) } else { :forfeited(recorded) }
   settle(edit games, @draw.fixtures, @withdrawn)
+  proof earlier_games_stay(self, games, at, at)
+  prove fits_stage(@draw.fixtures, at)
+  prove has_same_runs(@games[at], games[at])
   games
 }
 

@@ -1,7 +1,7 @@
 // A double-elimination tournament, for a program in C to call. That program keeps the names, the
 // scores and the saved files. The same calls in the same order always give the same tournament.
 
-import ./bracket { Bracket, Game, Seat }
+import ./bracket { Bracket, Game, Seat, has_same_results, is_correction, is_voided }
 import ./draw { Seed, Side, Source, Stage }
 
 // Any number that the club uses for a player.
@@ -57,6 +57,7 @@ pub type Problem =
   | wrong_players(MatchNumber)
 
 pub type Tournament { seeding: List<PlayerId>, bracket: Bracket }
+  claim @seeding.size == @bracket.draw.field_size
 
 // Seeds the entrants and makes the draw.
 export fn Tournament.new(entrants: [Entrant]) -> Tournament fails Problem {
@@ -111,13 +112,25 @@ export fn Tournament.ready_matches(self) -> List<Pairing> {
 }
 
 // Records the result of a match that's ready.
-export fn Tournament.record(edit self, result: Result) fails Problem {
-  at = @index_of(result.number)
-  game = @bracket.games[at]
-  if game.outcome is :played(_) { fail :already_played(result.number) }
-  if not game.is_ready() { fail :not_ready(result.number) }
+export fn Tournament.record(edit self, slip: Result) fails Problem {
+  claim if fails { identical(self, old self) }
 
-  @bracket.record(at, @losing_side(game, result))
+  claim if succeeds {
+    at = slip.number - 1
+    (old @bracket.games)[at].is_ready()
+      and @result_at(at) == slip
+      and has_same_results(
+        (old @bracket.games).with_item_at(at, @bracket.games[at]),
+        @bracket.games,
+      )
+  }
+
+  at = @index_of(slip.number)
+  game = @bracket.games[at]
+  if game.outcome is :played(_) { fail :already_played(slip.number) }
+  if not game.is_ready() { fail :not_ready(slip.number) }
+
+  @bracket.record(at, @losing_side(game, slip))
 }
 
 // Returns the later results that a correction would void, in order, and changes nothing. A result
@@ -129,6 +142,24 @@ export fn Tournament.voided_by(self, correction: Correction) -> List<Result> fai
 
 // Makes a correction, and returns the results that it voided.
 export fn Tournament.correct(edit self, correction: Correction) -> List<Result> fails Problem {
+  spec before = old @bracket.games
+  spec number = correction.number()
+
+  claim if fails { identical(self, old self) }
+  claim if succeeds {
+    is_correction(before, @bracket.games, @bracket.draw.fixtures, number - 1)
+  }
+
+  claim if succeeds and correction is :replace(right) { @result_at(number - 1) == right }
+  claim if succeeds { result == (old self).voided_by(correction) }
+
+  claim if succeeds {
+    every index, game in before {
+      result.any(listed => listed.number == index + 1)
+        == (index + 1 != number and is_voided(game, @bracket.games[index]))
+    }
+  }
+
   voided = @voided_by(correction)
   (at, loser) = @checked(correction)
   @bracket.correct(at, loser)
@@ -137,6 +168,10 @@ export fn Tournament.correct(edit self, correction: Correction) -> List<Result> 
 
 // Has a player forfeit all that they haven't played. Their results stay.
 export fn Tournament.withdraw(edit self, player: PlayerId) fails Problem {
+  claim fails == not @seeding.has(player)
+  claim if fails { identical(self, old self) }
+  claim has_same_results(old @bracket.games, @bracket.games)
+
   @bracket.withdraw(@seed_of(player))
 }
 
@@ -185,13 +220,16 @@ fn Tournament.losing_side(self, game: Game, result: Result) -> Side fails Proble
   fail :wrong_players(result.number)
 }
 
+fn Correction.number(self) -> MatchNumber {
+  match self {
+    :replace(right) => right.number
+    :erase(number) => number
+  }
+}
+
 // Returns the game that a correction is for, and the side that lost it, if either did.
 fn Tournament.checked(self, correction: Correction) -> (Size, Side?) fails Problem {
-  number = match correction {
-    :replace(right) => right.number
-    :erase(erased) => erased
-  }
-
+  number = correction.number()
   at = @index_of(number)
   game = @bracket.games[at]
   if game.outcome is not :played(_) { fail :not_played(number) }

@@ -105,3 +105,24 @@ proof fn only_decider_has_nobody(
     lives_fit_source(fixtures, games, withdrawn, fixtures[final].bottom)
   }
 }
+
+// Settling after a change to the game at `at` leaves the first `count` games as they were.
+proof fn earlier_games_stay(before: Bracket, after: [Game], at: Size, count: Size) {
+  require count <= at < after.size and is_settled(after, before.draw.fixtures, before.withdrawn)
+  require every index in 0..at {
+    after[index]
+      == reseated(before.games[index], after[index].top, after[index].bottom, before.withdrawn)
+  }
+
+  claim every index in 0..count { after[index] == before.games[index] }
+  decreases count
+
+  if count > 0 {
+    last = count - 1
+    earlier_games_stay(before, after, at, last)
+    prove fits_stage(before.draw.fixtures, last)
+    prove is_seated(before.games, before.draw.fixtures[last], before.games[last])
+    prove is_seated(after, before.draw.fixtures[last], after[last])
+    prove has_same_runs(before.games[last], after[last])
+  }
+}
