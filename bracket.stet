@@ -4,7 +4,8 @@
 part proofs/bracket
 
 import ./draw {
-  Draw, Fixture, Seed, Side, Source, comes_before, fits_stage, is_beaten, is_unbeaten, is_wired,
+  Draw, Fixture, Seed, Side, Source, comes_before, fits_stage, has_place, is_beaten, is_unbeaten,
+  is_wired,
 }
 
 // A player, and the path that brought them to a match. In a fixed draw, the match that they first
@@ -88,7 +89,7 @@ pub spec fn has_same_results(before: [Game], after: [Game]) -> Bool {
 
 pub fn Bracket.new(field_size: Size) -> Bracket {
   require field_size >= 1
-  claim result.draw.field_size == field_size
+  claim result.draw.field_size == field_size and result.withdrawn.is_empty()
 
   draw = Draw.new(field_size)
   var games = List.filled(draw.fixtures.size, Game {})
@@ -205,7 +206,18 @@ pub fn Bracket.corrected(self, at: Size, loser: Side?) -> List<Game> {
   games
 }
 
-pub fn Bracket.champion(self) -> Seed? { arrival(@games, @draw.champion).seed() }
+pub fn Bracket.champion(self) -> Seed? {
+  claim (result is none) == @games.any(game => game.is_ready())
+  claim if result is some(champion) {
+    every seed in 0..@draw.field_size {
+      seed == champion or @withdrawn.has(seed) or @losses(seed) >= 2
+    }
+  }
+
+  proof title_waits_for_games(self)
+  proof nobody_vanishes(self)
+  arrival(@games, @draw.champion).seed()
+}
 
 // Counts only matches that were played.
 pub fn Bracket.losses(self, seed: Seed) -> Size {

@@ -58,9 +58,17 @@ pub type Problem =
 
 pub type Tournament { seeding: List<PlayerId>, bracket: Bracket }
   claim @seeding.size == @bracket.draw.field_size
+  claim every method {
+    @seeding == old @seeding and identical(@bracket.draw, old @bracket.draw)
+  }
+  claim every method except [withdraw] { identical(@bracket.withdrawn, old @bracket.withdrawn) }
 
 // Seeds the entrants and makes the draw.
 export fn Tournament.new(entrants: [Entrant]) -> Tournament fails Problem {
+  claim if succeeds {
+    result.seeding.size == entrants.size and result.bracket.withdrawn.is_empty()
+  }
+
   if entrants.is_empty() { fail :no_entrants }
 
   var entered = Set<PlayerId>()
@@ -101,6 +109,8 @@ export fn Tournament.matches(self) -> List<Match> {
 
 // Returns the matches that can be played now, in order. They can all be played at the same time.
 export fn Tournament.ready_matches(self) -> List<Pairing> {
+  claim result.size == @bracket.games.count(game => game.is_ready())
+
   var ready = List<Pairing>()
   for at, game in @bracket.games {
     if game.is_ready() {
@@ -171,11 +181,23 @@ export fn Tournament.withdraw(edit self, player: PlayerId) fails Problem {
   claim fails == not @seeding.has(player)
   claim if fails { identical(self, old self) }
   claim has_same_results(old @bracket.games, @bracket.games)
+  claim every seed in @bracket.withdrawn {
+    (old @bracket.withdrawn).has(seed) or @seeding.get(seed) == player
+  }
 
   @bracket.withdraw(@seed_of(player))
 }
 
 export fn Tournament.standing(self, player: PlayerId) -> Standing fails Problem {
+  claim fails == not @seeding.has(player)
+  claim if succeeds {
+    seed = result.seed - 1
+    @seeding[seed] == player
+      and result.losses == @bracket.losses(seed)
+      and (result.status != :eliminated or result.losses >= 2)
+      and (result.status != :withdrawn or @bracket.withdrawn.has(seed))
+  }
+
   seed = @seed_of(player)
   losses = @bracket.losses(seed)
   status: Status = if @bracket.champion() == seed {
@@ -198,7 +220,16 @@ export fn Tournament.next_opponents(self, player: PlayerId) -> List<PlayerId> fa
 }
 
 // Returns none until the tournament is over.
-export fn Tournament.champion(self) -> PlayerId? { @seeding[try @bracket.champion()] }
+export fn Tournament.champion(self) -> PlayerId? {
+  claim (result is none) == @bracket.games.any(game => game.is_ready())
+  claim if result is some(champion) {
+    every seed, player in @seeding {
+      player == champion or @bracket.withdrawn.has(seed) or @bracket.losses(seed) >= 2
+    }
+  }
+
+  @seeding[try @bracket.champion()]
+}
 
 fn Tournament.seed_of(self, player: PlayerId) -> Seed fails Problem {
   @seeding.find(player) else fail :unknown_player(player)

@@ -126,3 +126,132 @@ proof fn earlier_games_stay(before: Bracket, after: [Game], at: Size, count: Siz
     prove has_same_runs(before.games[last], after[last])
   }
 }
+
+// The title is pending just as long as a game is open, and then one is ready.
+proof fn title_waits_for_games(bracket: Bracket) {
+  spec title = arrival(bracket.games, bracket.draw.champion)
+  claim title != :nobody
+  claim (title == :pending) == bracket.games.any(game => game.is_ready())
+  claim title == :pending or every game in bracket.games { game.outcome != :open }
+
+  if bracket.draw.champion is :winner_of(last) {
+    only_decider_has_nobody(bracket.draw.fixtures, bracket.games, bracket.withdrawn, last)
+  }
+
+  pending_has_cause(bracket, bracket.draw.champion)
+  prove every at, game in bracket.games { game.outcome != :open or title == :pending } by {
+    pending_reaches_title(bracket, at)
+  }
+}
+
+proof fn pending_has_cause(bracket: Bracket, source: Source) {
+  require comes_before(source, bracket.games.size)
+  claim arrival(bracket.games, source) != :pending or bracket.games.any(game => game.is_ready())
+  decreases rank(source)
+
+  if source is :winner_of(at) | :loser_of(at) {
+    prove fits_stage(bracket.draw.fixtures, at)
+    only_decider_has_nobody(bracket.draw.fixtures, bracket.games, bracket.withdrawn, at)
+    pending_has_cause(bracket, bracket.draw.fixtures[at].top)
+    pending_has_cause(bracket, bracket.draw.fixtures[at].bottom)
+  }
+}
+
+proof fn pending_reaches_title(bracket: Bracket, at: Size) {
+  require at < bracket.games.size
+  claim bracket.games[at].winner() != :pending
+    or arrival(bracket.games, bracket.draw.champion) == :pending
+  decreases bracket.games.size - at
+
+  prove has_place(bracket.draw.fixtures, bracket.draw.champion, :winner_of(at))
+
+  if place_of(bracket.draw.fixtures, :winner_of(at)) is some(next) {
+    prove fits_stage(bracket.draw.fixtures, next)
+    pending_reaches_title(bracket, next)
+  }
+}
+
+spec fn place_of(fixtures: [Fixture], source: Source) -> Int? {
+  fixtures.find_where(fixture => fixture.top == source or fixture.bottom == source)
+}
+
+// Whether a player is champion, has a match to come, or has lost two that were played.
+spec fn is_accounted_for(bracket: Bracket, seed: Seed) -> Bool {
+  arrival(bracket.games, bracket.draw.champion).seed() == seed
+    or bracket.games.any(
+      game => game.outcome == :open and (game.top.seed() == seed or game.bottom.seed() == seed)
+    )
+    or bracket.losses(seed) >= 2
+}
+
+spec fn is_loss(game: Game, seed: Seed) -> Bool {
+  game.outcome is :played(_) and game.loser().seed() == seed
+}
+
+proof fn nobody_vanishes(bracket: Bracket) {
+  claim every seed in 0..bracket.draw.field_size {
+    bracket.withdrawn.has(seed) or is_accounted_for(bracket, seed)
+  }
+
+  prove every seed in 0..bracket.draw.field_size {
+    if not bracket.withdrawn.has(seed) { is_accounted_for(bracket, seed) }
+  } by {
+    follow_player(bracket, :seed(seed), Run { seed })
+  }
+}
+
+// Follows a player who hasn't withdrawn from one source to the next, until their run ends.
+proof fn follow_player(bracket: Bracket, source: Source, run: Run) {
+  require comes_before(source, bracket.games.size)
+  require has_place(bracket.draw.fixtures, bracket.draw.champion, source)
+  require arrival(bracket.games, source) == :player(run) and not bracket.withdrawn.has(run.seed)
+  require if run.first_loss is some(lost) {
+    lost < rank(source) and is_loss(bracket.games[lost], run.seed)
+  }
+
+  claim is_accounted_for(bracket, run.seed)
+  decreases bracket.games.size - rank(source)
+
+  if place_of(bracket.draw.fixtures, source) is some(at) {
+    game = bracket.games[at]
+    prove fits_stage(bracket.draw.fixtures, at)
+    prove game.top == :player(run) or game.bottom == :player(run)
+    if game.winner() == :player(run) {
+      follow_player(bracket, :winner_of(at), run)
+    } else if game.outcome != :open {
+      prove is_loss(game, run.seed) and game.loser() == :player(run)
+      if run.first_loss is some(lost) {
+        two_losses(bracket, run.seed, lost, at)
+      } else {
+        last_lives(bracket, at)
+        follow_player(bracket, :loser_of(at), Run { ..run, first_loss: at })
+      }
+    }
+  }
+}
+
+proof fn two_losses(bracket: Bracket, seed: Seed, first: Size, second: Size) {
+  require first < second < bracket.games.size
+  require is_loss(bracket.games[first], seed) and is_loss(bracket.games[second], seed)
+  claim bracket.losses(seed) >= 2
+
+  prove bracket.games[..second].count(game => is_loss(game, seed)) >= 1
+  prove bracket.games[second..].count(game => is_loss(game, seed)) >= 1
+  prove bracket.games.count(game => is_loss(game, seed)) >= 2
+}
+
+// A game whose loser has nowhere to drop is only played by those who have lost before.
+proof fn last_lives(bracket: Bracket, at: Size) {
+  require at < bracket.games.size and bracket.games[at].outcome is :played(_)
+  claim bracket.draw.fixtures[at].stage is :winners | :final
+    or has_dropped(bracket.games[at].loser())
+
+  fixtures = bracket.draw.fixtures
+  prove fits_stage(fixtures, at)
+  lives_fit_source(fixtures, bracket.games, bracket.withdrawn, fixtures[at].top)
+  lives_fit_source(fixtures, bracket.games, bracket.withdrawn, fixtures[at].bottom)
+  if fixtures[at].stage == :decider and fixtures[at].bottom is :winner_of(final) {
+    prove fits_stage(fixtures, final)
+    lives_fit_source(fixtures, bracket.games, bracket.withdrawn, fixtures[final].bottom)
+  }
+}
