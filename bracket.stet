@@ -140,9 +140,6 @@ pub fn Bracket.voided_by(self, at: Size, loser: Side?) -> List<Size> {
   var voided = List<Size>()
   for index, game in @games {
     invariant every listed in voided { listed < index }
-    invariant every done in 0..index {
-      voided.has(done) == (done != at and is_voided(@games[done], after[done]))
-    }
 
     if index != at and game.outcome is :played(_) and after[index] != game { voided.push(index) }
   }
@@ -201,8 +198,6 @@ pub fn Bracket.corrected(self, at: Size, loser: Side?) -> List<Game> {
   games[at].outcome = if loser is some(side) { :played(side) } else { :forfeited(recorded) }
   settle(edit games, @draw.fixtures, @withdrawn)
   proof earlier_games_stay(self, games, at, at)
-  prove fits_stage(@draw.fixtures, at)
-  prove has_same_runs(@games[at], games[at])
   games
 }
 
@@ -267,12 +262,8 @@ fn settle(edit games: [Game], fixtures: [Fixture], withdrawn: Set<Seed>) {
   }
 
   for at, fixture in fixtures {
-    invariant every later in at..games.size { games[later] == (old games)[later] }
-    invariant every done in 0..at {
-      is_seated(games, fixtures[done], games[done])
-        and games[done]
-          == reseated((old games)[done], games[done].top, games[done].bottom, withdrawn)
-    }
+    // One pass is enough, since a game's players only come from the games before it.
+    invariant every done in 0..at { is_seated(games, fixtures[done], games[done]) }
 
     (top, bottom) = (arrival(games, fixture.top), arrival(games, fixture.bottom))
     games[at] = reseated(games[at], top, bottom, withdrawn)

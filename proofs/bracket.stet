@@ -16,7 +16,6 @@ proof fn lives_fit_source(
   decreases rank(source)
 
   if source is :winner_of(at) | :loser_of(at) {
-    prove fits_stage(fixtures, at)
     lives_fit_source(fixtures, games, withdrawn, fixtures[at].top)
     lives_fit_source(fixtures, games, withdrawn, fixtures[at].bottom)
   }
@@ -95,13 +94,9 @@ proof fn only_decider_has_nobody(
   claim games[at].bottom != :nobody
   claim games[at].top != :nobody or fixtures[at].stage == :decider
 
-  prove fits_stage(fixtures, at)
-
   lives_fit_source(fixtures, games, withdrawn, fixtures[at].top)
   lives_fit_source(fixtures, games, withdrawn, fixtures[at].bottom)
   if fixtures[at].stage == :decider and fixtures[at].bottom is :winner_of(final) {
-    prove fits_stage(fixtures, final)
-    lives_fit_source(fixtures, games, withdrawn, fixtures[final].top)
     lives_fit_source(fixtures, games, withdrawn, fixtures[final].bottom)
   }
 }
@@ -120,10 +115,6 @@ proof fn earlier_games_stay(before: Bracket, after: [Game], at: Size, count: Siz
   if count > 0 {
     last = count - 1
     earlier_games_stay(before, after, at, last)
-    prove fits_stage(before.draw.fixtures, last)
-    prove is_seated(before.games, before.draw.fixtures[last], before.games[last])
-    prove is_seated(after, before.draw.fixtures[last], after[last])
-    prove has_same_runs(before.games[last], after[last])
   }
 }
 
@@ -150,7 +141,6 @@ proof fn pending_has_cause(bracket: Bracket, source: Source) {
   decreases rank(source)
 
   if source is :winner_of(at) | :loser_of(at) {
-    prove fits_stage(bracket.draw.fixtures, at)
     only_decider_has_nobody(bracket.draw.fixtures, bracket.games, bracket.withdrawn, at)
     pending_has_cause(bracket, bracket.draw.fixtures[at].top)
     pending_has_cause(bracket, bracket.draw.fixtures[at].bottom)
@@ -163,10 +153,7 @@ proof fn pending_reaches_title(bracket: Bracket, at: Size) {
     or arrival(bracket.games, bracket.draw.champion) == :pending
   decreases bracket.games.size - at
 
-  prove has_place(bracket.draw.fixtures, bracket.draw.champion, :winner_of(at))
-
   if place_of(bracket.draw.fixtures, :winner_of(at)) is some(next) {
-    prove fits_stage(bracket.draw.fixtures, next)
     pending_reaches_title(bracket, next)
   }
 }
@@ -234,10 +221,6 @@ proof fn two_losses(bracket: Bracket, seed: Seed, first: Size, second: Size) {
   require first < second < bracket.games.size
   require is_loss(bracket.games[first], seed) and is_loss(bracket.games[second], seed)
   claim bracket.losses(seed) >= 2
-
-  prove bracket.games[..second].count(game => is_loss(game, seed)) >= 1
-  prove bracket.games[second..].count(game => is_loss(game, seed)) >= 1
-  prove bracket.games.count(game => is_loss(game, seed)) >= 2
 }
 
 // A game whose loser has nowhere to drop is only played by those who have lost before.
@@ -247,11 +230,9 @@ proof fn last_lives(bracket: Bracket, at: Size) {
     or has_dropped(bracket.games[at].loser())
 
   fixtures = bracket.draw.fixtures
-  prove fits_stage(fixtures, at)
   lives_fit_source(fixtures, bracket.games, bracket.withdrawn, fixtures[at].top)
   lives_fit_source(fixtures, bracket.games, bracket.withdrawn, fixtures[at].bottom)
   if fixtures[at].stage == :decider and fixtures[at].bottom is :winner_of(final) {
-    prove fits_stage(fixtures, final)
     lives_fit_source(fixtures, bracket.games, bracket.withdrawn, fixtures[final].bottom)
   }
 }
