@@ -57,36 +57,6 @@ pub type Bracket {
 }
   claim is_settled(@games, @draw.fixtures, @withdrawn)
 
-// Whether each game has the players that the earlier ones send it, and an outcome that suits them.
-pub spec fn is_settled(games: [Game], fixtures: [Fixture], withdrawn: Set<Seed>) -> Bool {
-  games.size == fixtures.size and every at, game in games {
-    is_seated(games, fixtures[at], game) and is_sound(game, withdrawn)
-  }
-}
-
-spec fn is_seated(games: [Game], fixture: Fixture, game: Game) -> Bool {
-  comes_before(fixture.top, games.size)
-    and comes_before(fixture.bottom, games.size)
-    and game.top == arrival(games, fixture.top)
-    and game.bottom == arrival(games, fixture.bottom)
-}
-
-spec fn is_sound(game: Game, withdrawn: Set<Seed>) -> Bool {
-  (game.outcome == :not_needed) == (game.top == :nobody) and match game.outcome {
-    :open => not is_absent(game.top, withdrawn) and not is_absent(game.bottom, withdrawn)
-    :played(_) => game.has_players()
-    :forfeited(side) => is_absent(game.seat(side), withdrawn)
-    :not_needed => true
-  }
-}
-
-// Whether no result was added, changed or taken away.
-pub spec fn has_same_results(before: [Game], after: [Game]) -> Bool {
-  before.size == after.size and every at, game in before {
-    if game.outcome is :played(_) or after[at].outcome is :played(_) { after[at] == game }
-  }
-}
-
 pub fn Bracket.new(field_size: Size) -> Bracket {
   require field_size >= 1
   claim result.draw.field_size == field_size and result.withdrawn.is_empty()
@@ -147,41 +117,8 @@ pub fn Bracket.voided_by(self, at: Size, loser: Side?) -> List<Size> {
   voided
 }
 
-pub spec fn is_voided(before: Game, after: Game) -> Bool {
-  before.outcome is :played(_) and after.outcome is not :played(_)
-}
-
-// Whether the same players reach a game by the same paths.
-pub spec fn has_same_runs(before: Game, after: Game) -> Bool {
-  before.top == after.top and before.bottom == after.bottom
-}
-
-// Whether `after` is `before` with the game at `at` corrected, and no more undone than has to be.
-pub spec fn is_correction(before: [Game], after: [Game], fixtures: [Fixture], at: Int) -> Bool {
-  before.size == after.size and fixtures.size == after.size and every index, game in before {
-    if index == at {
-      has_same_runs(game, after[index])
-    } else if index < at
-        or is_untouched(before, after, fixtures[index].top)
-          and is_untouched(before, after, fixtures[index].bottom) {
-      after[index] == game
-    } else if game.outcome is :played(_) and has_same_runs(game, after[index]) {
-      after[index] == game
-    } else {
-      after[index].outcome is not :played(_)
-    }
-  }
-}
-
-spec fn is_untouched(before: [Game], after: [Game], source: Source) -> Bool {
-  if source is :winner_of(at) | :loser_of(at) {
-    at < before.size and at < after.size and before[at] == after[at]
-  } else {
-    true
-  }
-}
-
-pub fn Bracket.corrected(self, at: Size, loser: Side?) -> List<Game> {
+// Returns the games as `correct` would leave them.
+fn Bracket.corrected(self, at: Size, loser: Side?) -> List<Game> {
   require at < @games.size
   claim is_settled(result, @draw.fixtures, @withdrawn)
   claim is_correction(@games, result, @draw.fixtures, at)
@@ -309,4 +246,70 @@ fn reseated(before: Game, top: Seat, bottom: Seat, withdrawn: Set<Seed>) -> Game
 
 fn is_absent(seat: Seat, withdrawn: Set<Seed>) -> Bool {
   seat is :player(run) and withdrawn.has(run.seed)
+}
+
+// The rest are the terms that the claims use.
+
+// Whether each game has the players that the earlier ones send it, and an outcome that suits them.
+pub spec fn is_settled(games: [Game], fixtures: [Fixture], withdrawn: Set<Seed>) -> Bool {
+  games.size == fixtures.size and every at, game in games {
+    is_seated(games, fixtures[at], game) and is_sound(game, withdrawn)
+  }
+}
+
+spec fn is_seated(games: [Game], fixture: Fixture, game: Game) -> Bool {
+  comes_before(fixture.top, games.size)
+    and comes_before(fixture.bottom, games.size)
+    and game.top == arrival(games, fixture.top)
+    and game.bottom == arrival(games, fixture.bottom)
+}
+
+spec fn is_sound(game: Game, withdrawn: Set<Seed>) -> Bool {
+  (game.outcome == :not_needed) == (game.top == :nobody) and match game.outcome {
+    :open => not is_absent(game.top, withdrawn) and not is_absent(game.bottom, withdrawn)
+    :played(_) => game.has_players()
+    :forfeited(side) => is_absent(game.seat(side), withdrawn)
+    :not_needed => true
+  }
+}
+
+// Whether no result was added, changed or taken away.
+pub spec fn has_same_results(before: [Game], after: [Game]) -> Bool {
+  before.size == after.size and every at, game in before {
+    if game.outcome is :played(_) or after[at].outcome is :played(_) { after[at] == game }
+  }
+}
+
+pub spec fn is_voided(before: Game, after: Game) -> Bool {
+  before.outcome is :played(_) and after.outcome is not :played(_)
+}
+
+// Whether the same players reach a game by the same paths.
+pub spec fn has_same_runs(before: Game, after: Game) -> Bool {
+  before.top == after.top and before.bottom == after.bottom
+}
+
+// Whether `after` is `before` with the game at `at` corrected, and no more undone than has to be.
+pub spec fn is_correction(before: [Game], after: [Game], fixtures: [Fixture], at: Int) -> Bool {
+  before.size == after.size and fixtures.size == after.size and every index, game in before {
+    if index == at {
+      has_same_runs(game, after[index])
+    } else if index < at
+        or is_untouched(before, after, fixtures[index].top)
+          and is_untouched(before, after, fixtures[index].bottom) {
+      after[index] == game
+    } else if game.outcome is :played(_) and has_same_runs(game, after[index]) {
+      after[index] == game
+    } else {
+      after[index].outcome is not :played(_)
+    }
+  }
+}
+
+spec fn is_untouched(before: [Game], after: [Game], source: Source) -> Bool {
+  if source is :winner_of(at) | :loser_of(at) {
+    at < before.size and at < after.size and before[at] == after[at]
+  } else {
+    true
+  }
 }
