@@ -56,7 +56,7 @@ Each name below begins with `knockout_Tournament_`, and out/knockout.h has the d
 
 Free each list and tournament with its `knockout_drop_` function. To save a tournament, keep the
 entrants and each `record`, `withdraw` and `correct` that was accepted, and make the same calls again
-to load it. Playing a whole field of 256 takes milliseconds, and one of 10,000 about 8 seconds.
+to load it. Playing a whole field of 256 takes milliseconds, and one of 10,000 a few seconds.
 
 NOTES.md has the rules, and the choices that were made where SPEC.md is silent.
 
