@@ -58,6 +58,7 @@ pub type Problem =
 
 pub type Tournament { seeding: List<PlayerId>, bracket: Bracket }
   claim @seeding.size == @bracket.draw.field_size
+  claim @seeding.all_distinct(player => player)
   claim every method {
     @seeding == old @seeding and identical(@bracket.draw, old @bracket.draw)
   }
@@ -65,14 +66,17 @@ pub type Tournament { seeding: List<PlayerId>, bracket: Bracket }
 
 // Seeds the entrants and makes the draw.
 export fn Tournament.new(entrants: [Entrant]) -> Tournament fails Problem {
-  claim if succeeds {
-    result.seeding.size == entrants.size and result.bracket.withdrawn.is_empty()
-  }
+  claim succeeds == (entrants.size > 0 and entrants.all_distinct(entrant => entrant.id))
+  claim if succeeds { is_seeding(result.seeding, entrants) }
+  claim if succeeds { result.bracket.withdrawn.is_empty() }
 
   if entrants.is_empty() { fail :no_entrants }
 
   var entered = Set<PlayerId>()
-  for entrant in entrants {
+  for at, entrant in entrants {
+    invariant every id: PlayerId { entered.has(id) == entrants[..at].any(each => each.id == id) }
+    invariant entrants[..at].all_distinct(each => each.id)
+
     if entered.has(entrant.id) { fail :entered_twice(entrant.id) }
     entered.add(entrant.id)
   }
@@ -82,7 +86,11 @@ export fn Tournament.new(entrants: [Entrant]) -> Tournament fails Problem {
 }
 
 // Returns the players, from the best seed to the worst.
-export fn Tournament.seeds(self) -> List<PlayerId> { @seeding }
+export fn Tournament.seeds(self) -> List<PlayerId> {
+  claim result == @seeding
+
+  @seeding
+}
 
 // Returns the players who skip the first round, from the best seed to the worst.
 export fn Tournament.byes(self) -> List<PlayerId> {
@@ -289,4 +297,28 @@ fn Tournament.progress(self, game: Game) -> Progress {
     :forfeited(_) => :forfeited_by(@id_in(game.loser()))
     :not_needed => :not_needed
   }
+}
+
+// The rest are the terms that the claims use.
+
+// Whether these are the entrants, each once, with everyone above those that they outrank.
+spec fn is_seeding(seeding: [PlayerId], entrants: [Entrant]) -> Bool {
+  seeding.size == entrants.size
+    and every entrant in entrants { seeding.has(entrant.id) }
+    and every lower, below in seeding {
+      every above in seeding[..lower] {
+        every first, one in entrants {
+          every second, other in entrants {
+            if one.id == above and other.id == below { outranks(one, other, first < second) }
+          }
+        }
+      }
+    }
+}
+
+spec fn outranks(one: Entrant, other: Entrant, entered_first: Bool) -> Bool {
+  if one.ranking == other.ranking { return entered_first }
+  ranking = one.ranking else return false
+  other_ranking = other.ranking else return true
+  ranking < other_ranking
 }
