@@ -101,7 +101,7 @@ pub fn Bracket.correct(edit self, at: Size, loser: Side?) {
 // Returns the other games whose results `correct` would take away, in order.
 pub fn Bracket.voided_by(self, at: Size, loser: Side?) -> List<Size> {
   require at < @games.size and @games[at].outcome is :played(_)
-  claim every index in result { index < @games.size }
+  claim every index in result { index < @games.size and @games[index].outcome is :played(_) }
   claim every index, game in @games {
     result.has(index) == (index != at and is_voided(game, @corrected(at, loser)[index]))
   }

@@ -1,7 +1,7 @@
 // A double-elimination tournament, for a program in C to call. That program keeps the names, the
 // scores and the saved files. The same calls in the same order always give the same tournament.
 
-import ./bracket { Bracket, Game, Seat, has_same_results, is_correction, is_voided }
+import ./bracket { Bracket, Game, Outcome, Seat, has_same_results, is_correction, is_voided }
 import ./draw { Seed, Side, Source, Stage }
 
 // Any number that the club uses for a player.
@@ -131,16 +131,13 @@ export fn Tournament.ready_matches(self) -> List<Pairing> {
 
 // Records the result of a match that's ready.
 export fn Tournament.record(edit self, slip: Result) fails Problem {
+  claim succeeds == (old self).can_record(slip)
   claim if fails { identical(self, old self) }
+  claim if succeeds { @has_result(slip) }
 
   claim if succeeds {
     at = slip.number - 1
-    (old @bracket.games)[at].is_ready()
-      and @result_at(at) == slip
-      and has_same_results(
-        (old @bracket.games).with_item_at(at, @bracket.games[at]),
-        @bracket.games,
-      )
+    has_same_results((old @bracket.games).with_item_at(at, @bracket.games[at]), @bracket.games)
   }
 
   at = @index_of(slip.number)
@@ -154,6 +151,11 @@ export fn Tournament.record(edit self, slip: Result) fails Problem {
 // Returns the later results that a correction would void, in order, and changes nothing. A result
 // is void unless the same two players still reach its match by the same paths.
 export fn Tournament.voided_by(self, correction: Correction) -> List<Result> fails Problem {
+  claim succeeds == @can_correct(correction)
+  claim if succeeds {
+    every listed in result { @has_result(listed) }
+  }
+
   (at, loser) = @checked(correction)
   @bracket.voided_by(at, loser).map(index => @result_at(index))
 }
@@ -163,12 +165,14 @@ export fn Tournament.correct(edit self, correction: Correction) -> List<Result> 
   spec before = old @bracket.games
   spec number = correction.number()
 
+  claim succeeds == (old self).can_correct(correction)
   claim if fails { identical(self, old self) }
   claim if succeeds {
     is_correction(before, @bracket.games, @bracket.draw.fixtures, number - 1)
   }
 
-  claim if succeeds and correction is :replace(right) { @result_at(number - 1) == right }
+  claim if succeeds and correction is :replace(right) { @has_result(right) }
+  claim if succeeds and correction is :erase(_) { not @is_played(number) }
   claim if succeeds { result == (old self).voided_by(correction) }
 
   claim if succeeds {
@@ -189,8 +193,9 @@ export fn Tournament.withdraw(edit self, player: PlayerId) fails Problem {
   claim fails == not @seeding.has(player)
   claim if fails { identical(self, old self) }
   claim has_same_results(old @bracket.games, @bracket.games)
-  claim every seed in @bracket.withdrawn {
-    (old @bracket.withdrawn).has(seed) or @seeding.get(seed) == player
+  claim every seed: Seed {
+    @bracket.withdrawn.has(seed)
+      == ((old @bracket.withdrawn).has(seed) or @seeding.get(seed) == player)
   }
 
   @bracket.withdraw(@seed_of(player))
@@ -224,6 +229,8 @@ export fn Tournament.standing(self, player: PlayerId) -> Standing fails Problem 
 // Returns who a player could face in the next match that they play, from the best seed to the
 // worst, if nobody else withdraws. It's empty for a player who has no more to play.
 export fn Tournament.next_opponents(self, player: PlayerId) -> List<PlayerId> fails Problem {
+  claim fails == not @seeding.has(player)
+
   @bracket.next_opponents(@seed_of(player)).map(seed => @seeding[seed])
 }
 
@@ -299,7 +306,7 @@ fn Tournament.progress(self, game: Game) -> Progress {
   }
 }
 
-// The rest are the terms that the claims use.
+// The rest are the terms that the claims use. They call none of the code that they judge.
 
 // Whether these are the entrants, each once, with everyone above those that they outrank.
 spec fn is_seeding(seeding: [PlayerId], entrants: [Entrant]) -> Bool {
@@ -321,4 +328,46 @@ spec fn outranks(one: Entrant, other: Entrant, entered_first: Bool) -> Bool {
   ranking = one.ranking else return false
   other_ranking = other.ranking else return true
   ranking < other_ranking
+}
+
+spec fn Tournament.is_in_seat(self, player: PlayerId, seat: Seat) -> Bool {
+  seat is :player(run) and @seeding.get(run.seed) == player
+}
+
+// Whether a match has these players, on these sides, and this outcome.
+spec fn Tournament.has_game(
+  self,
+  number: MatchNumber,
+  top: PlayerId,
+  bottom: PlayerId,
+  outcome: Outcome,
+) -> Bool {
+  @bracket.games.get(number - 1) is some(game)
+    and @is_in_seat(top, game.top)
+    and @is_in_seat(bottom, game.bottom)
+    and game.outcome == outcome
+}
+
+spec fn Tournament.has_result(self, result: Result) -> Bool {
+  @has_game(result.number, result.winner, result.loser, :played(:bottom))
+    or @has_game(result.number, result.loser, result.winner, :played(:top))
+}
+
+spec fn Tournament.is_played(self, number: MatchNumber) -> Bool {
+  @bracket.games.get(number - 1) is some(game) and game.outcome is :played(_)
+}
+
+// Whether a slip names both players of a match that's still to be played.
+spec fn Tournament.can_record(self, slip: Result) -> Bool {
+  @has_game(slip.number, slip.winner, slip.loser, :open)
+    or @has_game(slip.number, slip.loser, slip.winner, :open)
+}
+
+// Whether a correction is for a match that was played, and names no players but that match's.
+spec fn Tournament.can_correct(self, correction: Correction) -> Bool {
+  match correction {
+    :replace(right) => @has_result(right)
+      or @has_result(Result { ..right, winner: right.loser, loser: right.winner })
+    :erase(number) => @is_played(number)
+  }
 }
