@@ -1,6 +1,8 @@
 // Lays out the matches for a field of a given size. The layout never depends on results, so a match
 // keeps its number and its place through any correction.
 
+part proofs/draw
+
 // A player's position in the seeding, where 0 is the best.
 pub type Seed = Size
 
@@ -63,6 +65,10 @@ pub fn Draw.new(field_size: Size) -> Draw {
   opening = add_round(edit fixtures, :winners, neighbours(opening_lines(field_size)))
   var unbeaten = opening.winners, beaten = opening.losers, rounds_dropped = 1
   while unbeaten.size > 1 {
+    invariant unbeaten.size.is_power_of_two() and beaten.size == unbeaten.size
+    invariant rounds_dropped >= 1
+
+    proof powers_double(unbeaten.size)
     survivors = add_round(edit fixtures, :losers, neighbours(beaten)).winners
     upper = add_round(edit fixtures, :winners, neighbours(unbeaten))
     beaten =
@@ -92,16 +98,44 @@ pub fn Draw.byes(self) -> List<Seed> {
 // Returns the seeds in bracket order, as in 1 8 4 5 2 7 3 6. The best seed faces the worst, so the
 // lines that nobody fills are opposite the highest seeds.
 fn opening_lines(field_size: Size) -> List<Line> {
-  var seeds: List<Seed> = [0, 1]
-  while seeds.size < field_size {
-    worst = 2 * seeds.size - 1
-    seeds = seeds.flat_map(seed => [seed, worst - seed])
+  proved require field_size >= 1
+  claim is_full_size(result.size, field_size)
+  claim every source: Source {
+    result.count_of(source) == Int(source is :seed(seed) and seed < field_size)
   }
 
-  seeds.map(seed => if seed < field_size { some(Source.seed(seed)) } else { none })
+  claim every pair in 0..result.size / 2 {
+    is_opening_pair(result[2 * pair], result[2 * pair + 1], result.size, field_size)
+  }
+
+  var seeds: List<Seed> = [0, 1]
+  while seeds.size < field_size {
+    invariant is_bracket_order(seeds) and (seeds.size == 2 or seeds.size / 2 < field_size)
+
+    worst = 2 * seeds.size - 1
+    spec half = seeds
+    seeds = seeds.flat_map(seed => [seed, worst - seed])
+    proof order_doubles(half, seeds, worst)
+  }
+
+  lines = seeds.map(seed => if seed < field_size { some(Source.seed(seed)) } else { none })
+  prove every source: Source {
+    lines.count_of(source) == Int(source is :seed(seed) and seed < field_size)
+  } by {
+    lines_have_field(seeds, lines, field_size, source)
+  }
+
+  lines
 }
 
 fn neighbours(lines: [Line]) -> List<(Line, Line)> {
+  proved require lines.size % 2 == 0
+  claim result.size == lines.size / 2
+  claim every at, pair in result { pair == (lines[2 * at], lines[2 * at + 1]) }
+  claim every source: Source { times_paired(result, source) == lines.count_of(source) } by {
+    neighbours_keep_lines(lines, result, source)
+  }
+
   List.filled_by(lines.size / 2, pair => (lines[2 * pair], lines[2 * pair + 1]))
 }
 
@@ -111,18 +145,47 @@ fn neighbours(lines: [Line]) -> List<(Line, Line)> {
 // as far as possible from where that part's earlier losers went. The rounds take turns between the
 // halves, then between the quarters of each half, and so on, which is counting with reversed bits.
 fn drops(dropping: [Line], survivors: [Line], rounds_dropped: Int) -> List<(Line, Line)> {
+  proved require dropping.size == survivors.size and survivors.size.is_power_of_two()
+  proved require rounds_dropped >= 0
+  claim result.size == survivors.size
+  claim every at, pair in result { dropping.has(pair.0) and pair.1 == survivors[at] }
+  claim every source: Source {
+    times_paired(result, source) == dropping.count_of(source) + survivors.count_of(source)
+  }
+
   var flip = 0, count = rounds_dropped, part = survivors.size / 2
   while part > 0 {
+    invariant count >= 0 and 0 <= flip < survivors.size and flip + 2 * part <= survivors.size
+
     flip += count % 2 * part
     count /= 2
     part /= 2
   }
 
-  List.filled_by(survivors.size, at => (dropping[at ^ flip], survivors[at]))
+  prove every at in 0..survivors.size { 0 <= at ^ flip < survivors.size } by {
+    flip_stays_inside(at, flip, survivors.size)
+  }
+
+  pairs = List.filled_by(survivors.size, at => (dropping[at ^ flip], survivors[at]))
+  prove every source: Source {
+    times_paired(pairs, source) == dropping.count_of(source) + survivors.count_of(source)
+  } by {
+    flip_keeps_lines(dropping, survivors, pairs, flip, pairs.size, source)
+    count_same(
+      range_list(0, pairs.size),
+      at => dropping[at] == source and at ^ flip < pairs.size,
+      at => dropping[at] == source,
+    )
+    count_by_index(dropping, source)
+  }
+
+  pairs
 }
 
 // Adds a match for each pair that has two players. A player without an opponent has a bye.
 fn add_round(edit fixtures: List<Fixture>, stage: Stage, pairs: [(Line, Line)]) -> Exits {
+  claim result.winners.size == pairs.size and result.losers.size == pairs.size
+
   round = if fixtures.last_where(each => each.stage == stage) is some(last) {
     last.round + 1
   } else {
@@ -206,4 +269,12 @@ pub fn is_beaten(fixtures: [Fixture], source: Source) -> Bool {
     :winner_of(at) => fixtures[at].stage == :losers
     :loser_of(at) => fixtures[at].stage == :winners
   }
+}
+
+// Whether `size` is that of the smallest full bracket that has room for the field.
+pub spec fn is_full_size(size: Size, field_size: Int) -> Bool {
+  size >= 2
+    and size.is_power_of_two()
+    and field_size <= size
+    and (size == 2 or size / 2 < field_size)
 }

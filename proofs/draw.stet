@@ -1,0 +1,146 @@
+// The lemmas behind the claims in draw.stet.
+
+part of draw
+
+// Whether a full bracket has each seed once, and pairs them from the outside in.
+spec fn is_bracket_order(seeds: [Int]) -> Bool {
+  2 <= seeds.size <= 1 << 56
+    and seeds.size.is_power_of_two()
+    and every seed in seeds { 0 <= seed < seeds.size }
+    and every seed in 0..seeds.size { seeds.count_of(seed) == 1 }
+    and every pair in 0..seeds.size / 2 {
+      seeds[2 * pair] < seeds.size / 2 and seeds[2 * pair + 1] == seeds.size - 1 - seeds[2 * pair]
+    }
+}
+
+spec fn is_opening_pair(upper: Line, lower: Line, full_size: Int, field_size: Int) -> Bool {
+  upper is some(:seed(better)) and better < full_size / 2 and match lower {
+    some(:seed(worse)) => worse < field_size and better + worse == full_size - 1
+    some(_) => false
+    none => better < full_size - field_size
+  }
+}
+
+spec fn times_paired(pairs: [(Line, Line)], source: Source) -> Int {
+  pairs.sum(pair => Int(pair.0 == source) + Int(pair.1 == source))
+}
+
+proof fn order_doubles(seeds: [Int], doubled: [Int], worst: Int) {
+  require is_bracket_order(seeds) and worst == 2 * seeds.size - 1 and doubled.size <= 1 << 56
+  require doubled == seeds.flat_map(seed => [seed, worst - seed])
+  claim is_bracket_order(doubled) and doubled.size == 2 * seeds.size
+
+  mirrors_follow(seeds, worst)
+  powers_double(seeds.size)
+  prove every at in 0..doubled.size { 0 <= doubled[at] < doubled.size } by {
+    prove doubled[2 * (at / 2)] == seeds[at / 2]
+      and doubled[2 * (at / 2) + 1] == worst - seeds[at / 2]
+  }
+
+  prove every seed in 0..doubled.size { doubled.count_of(seed) == 1 } by {
+    mirrors_count(seeds, worst, seed)
+  }
+}
+
+proof fn mirrors_follow(seeds: [Int], worst: Int) {
+  spec doubled = seeds.flat_map(seed => [seed, worst - seed])
+  claim doubled.size == 2 * seeds.size
+  claim every at, seed in seeds {
+    doubled[2 * at] == seed and doubled[2 * at + 1] == worst - seed
+  }
+}
+
+proof fn mirrors_count(seeds: [Int], worst: Int, wanted: Int) {
+  claim seeds.flat_map(seed => [seed, worst - seed]).count_of(wanted)
+    == seeds.count_of(wanted) + seeds.count_of(worst - wanted)
+}
+
+proof fn powers_double(size: Size) {
+  require size.is_power_of_two()
+  claim (2 * size).is_power_of_two()
+  claim size == 1 or size % 2 == 0 and (size / 2).is_power_of_two()
+}
+
+spec fn are_lines_of(lines: [Line], seeds: [Int], field_size: Int) -> Bool {
+  lines.size == seeds.size and every at, seed in seeds {
+    if seed < field_size {
+      lines[at] is some(:seed(same)) and same == seed
+    } else {
+      lines[at] is none
+    }
+  }
+}
+
+proof fn lines_have_field(seeds: [Int], lines: [Line], field_size: Size, source: Source) {
+  require is_bracket_order(seeds) and field_size <= seeds.size
+  require are_lines_of(lines, seeds, field_size)
+  claim lines.count_of(source) == Int(source is :seed(seed) and seed < field_size)
+
+  lines_count_as_seeds(seeds, lines, field_size, source)
+}
+
+proof fn lines_count_as_seeds(seeds: [Int], lines: [Line], field_size: Size, source: Source) {
+  require are_lines_of(lines, seeds, field_size)
+  claim lines.count_of(source)
+    == if source is :seed(seed) and seed < field_size { seeds.count_of(Int(seed)) } else { 0 }
+}
+
+proof fn neighbours_keep_lines(lines: [Line], pairs: [(Line, Line)], source: Source) {
+  require lines.size == 2 * pairs.size
+  require every at, pair in pairs { pair == (lines[2 * at], lines[2 * at + 1]) }
+  claim times_paired(pairs, source) == lines.count_of(source)
+  decreases pairs.size
+
+  if pairs.size > 0 {
+    neighbours_keep_lines(lines[..lines.size - 2], pairs[..pairs.size - 1], source)
+  }
+}
+
+proof fn flip_stays_inside(at: Size, flip: Size, size: Size) {
+  require size.is_power_of_two() and at < size and flip < size
+  claim 0 <= at ^ flip < size
+  claim (at ^ flip) ^ flip == at
+}
+
+// Flipping is its own inverse, so the first `count` pairs have the lines that flip to below
+// `count`.
+proof fn flip_keeps_lines(
+  dropping: [Line],
+  survivors: [Line],
+  pairs: [(Line, Line)],
+  flip: Size,
+  count: Size,
+  source: Source,
+) {
+  require dropping.size == pairs.size
+    and survivors.size == pairs.size
+    and count <= pairs.size <= 1 << 56
+  require pairs.size.is_power_of_two() and flip < pairs.size
+  require every at in 0..pairs.size {
+    0 <= at ^ flip < pairs.size and pairs[at] == (dropping[at ^ flip], survivors[at])
+  }
+
+  claim times_paired(pairs[..count], source)
+    == survivors[..count].count_of(source)
+      + range_list(0, pairs.size).count(at => dropping[at] == source and at ^ flip < count)
+  decreases count
+
+  if count > 0 {
+    last = count - 1
+    flip_keeps_lines(dropping, survivors, pairs, flip, last, source)
+    prove every at in 0..pairs.size { (at ^ flip) ^ flip == at } by {
+      flip_stays_inside(at, flip, pairs.size)
+    }
+
+    count_differs_at(
+      range_list(0, pairs.size),
+      last ^ flip,
+      at => dropping[at] == source and at ^ flip < count,
+      at => dropping[at] == source and at ^ flip < last,
+    )
+  }
+}
+
+proof fn count_by_index(lines: [Line], source: Source) {
+  claim range_list(0, lines.size).count(at => lines[at] == source) == lines.count_of(source)
+}
