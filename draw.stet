@@ -42,14 +42,8 @@ pub type Draw {
       and (fixture.stage is :losers | :decider or has_place(@fixtures, @champion, :loser_of(at)))
   }
 
-pub spec fn has_place(fixtures: [Fixture], champion: Source, source: Source) -> Bool {
-  source == champion
-    or any fixture in fixtures { fixture.top == source or fixture.bottom == source }
-}
-
-pub spec fn is_wired(fixtures: [Fixture]) -> Bool {
-  every at in 0..fixtures.size { fits_stage(fixtures, at) }
-}
+  // Each of them has just one, and nobody else has any.
+  claim is_placed_once(@field_size, @fixtures, @champion)
 
 // A line of the bracket, which is empty where the field is too small to fill it.
 type Line = Source?
@@ -67,6 +61,13 @@ pub fn Draw.new(field_size: Size) -> Draw {
   while unbeaten.size > 1 {
     invariant unbeaten.size.is_power_of_two() and beaten.size == unbeaten.size
     invariant rounds_dropped >= 1
+    invariant is_wired(fixtures)
+      and are_unbeaten(fixtures, unbeaten)
+      and are_beaten(fixtures, beaten)
+    invariant every source: Source {
+      times_placed(fixtures, source) + unbeaten.count_of(source) + beaten.count_of(source)
+        == Int(needs_place(field_size, fixtures, source))
+    }
 
     proof powers_double(unbeaten.size)
     survivors = add_round(edit fixtures, :losers, neighbours(beaten)).winners
@@ -80,7 +81,9 @@ pub fn Draw.new(field_size: Size) -> Draw {
   final = add_round(edit fixtures, :final, [(unbeaten[0], beaten[0])])
   decider = add_round(edit fixtures, :decider, [(final.losers[0], final.winners[0])])
   champion = decider.winners[0] else panic("someone wins a field that has players")
-  checked(field_size, fixtures, champion) else panic("a draw is laid out soundly")
+  prove is_placed_once(field_size, fixtures, champion)
+  proof places_exist(field_size, fixtures, champion)
+  Draw { field_size, fixtures, champion }
 }
 
 // Returns the seeds that start after the first round, in order.
@@ -184,7 +187,14 @@ fn drops(dropping: [Line], survivors: [Line], rounds_dropped: Int) -> List<(Line
 
 // Adds a match for each pair that has two players. A player without an opponent has a bye.
 fn add_round(edit fixtures: List<Fixture>, stage: Stage, pairs: [(Line, Line)]) -> Exits {
-  claim result.winners.size == pairs.size and result.losers.size == pairs.size
+  claim is_round(old fixtures, fixtures, stage, pairs, result.winners, result.losers)
+  claim every source: Source {
+    keeps_count(old fixtures, fixtures, pairs, result.winners, result.losers, source)
+  }
+
+  claim if is_wired(old fixtures) and may_all_meet(old fixtures, stage, pairs) {
+    is_wired(fixtures)
+  }
 
   round = if fixtures.last_where(each => each.stage == stage) is some(last) {
     last.round + 1
@@ -193,7 +203,16 @@ fn add_round(edit fixtures: List<Fixture>, stage: Stage, pairs: [(Line, Line)]) 
   }
 
   var exits = Exits { winners: [], losers: [] }
-  for (upper, lower) in pairs {
+  for done, (upper, lower) in pairs {
+    invariant is_round(old fixtures, fixtures, stage, pairs[..done], exits.winners, exits.losers)
+    invariant every source: Source {
+      keeps_count(old fixtures, fixtures, pairs[..done], exits.winners, exits.losers, source)
+    }
+
+    invariant if is_wired(old fixtures) and may_all_meet(old fixtures, stage, pairs) {
+      is_wired(fixtures)
+    }
+
     if upper is some(top) and lower is some(bottom) {
       exits.winners.push(Source.winner_of(fixtures.size))
       exits.losers.push(Source.loser_of(fixtures.size))
@@ -207,68 +226,80 @@ fn add_round(edit fixtures: List<Fixture>, stage: Stage, pairs: [(Line, Line)]) 
   exits
 }
 
-// The proofs about brackets rest on this check, and not on how the draw was laid out.
-fn checked(field_size: Size, take fixtures: List<Fixture>, champion: Source) -> Draw? {
-  claim if result is some(draw) { draw.field_size == field_size }
+// The rest are the terms that the claims use.
 
-  if champion is :loser_of(_) or not comes_before(champion, fixtures.size) { return none }
+pub spec fn has_place(fixtures: [Fixture], champion: Source, source: Source) -> Bool {
+  source == champion
+    or any fixture in fixtures { fixture.top == source or fixture.bottom == source }
+}
 
-  var placed = Set.of([champion])
-  for fixture in fixtures {
-    invariant every source in placed { has_place(fixtures, champion, source) }
-
-    placed.add(fixture.top)
-    placed.add(fixture.bottom)
+pub spec fn is_placed_once(field_size: Int, fixtures: [Fixture], champion: Source) -> Bool {
+  opaque
+  every source: Source {
+    times_placed(fixtures, source) + Int(source == champion)
+      == Int(needs_place(field_size, fixtures, source))
   }
+}
 
-  for seed in 0..field_size {
-    if not placed.has(:seed(seed)) { return none }
+spec fn times_placed(fixtures: [Fixture], source: Source) -> Int {
+  fixtures.sum(fixture => Int(fixture.top == source) + Int(fixture.bottom == source))
+}
+
+pub spec fn needs_place(field_size: Int, fixtures: [Fixture], source: Source) -> Bool {
+  match source {
+    :seed(seed) => seed < field_size
+    :winner_of(at) => at < fixtures.size
+    :loser_of(at) => at < fixtures.size and fixtures[at].stage is :winners | :final
   }
+}
 
-  for at, fixture in fixtures {
-    if not fits_stage(fixtures, at) or not placed.has(:winner_of(at)) { return none }
-    if fixture.stage is :winners | :final and not placed.has(:loser_of(at)) { return none }
-  }
-
-  Draw { field_size, fixtures, champion }
+pub spec fn is_wired(fixtures: [Fixture]) -> Bool {
+  every at in 0..fixtures.size { fits_stage(fixtures, at) }
 }
 
 // Whether a match's players come from earlier matches, with the losses that its stage is for.
-pub fn fits_stage(fixtures: [Fixture], at: Size) -> Bool {
-  require at < fixtures.size
-  claim never panics
+pub spec fn fits_stage(fixtures: [Fixture], at: Int) -> Bool {
+  require 0 <= at < fixtures.size
 
   Fixture { stage, top, bottom, .. } = fixtures[at]
-  comes_before(top, at) and comes_before(bottom, at) and match stage {
+  comes_before(top, at) and comes_before(bottom, at) and may_meet(fixtures, stage, top, bottom)
+}
+
+spec fn may_meet(fixtures: [Fixture], stage: Stage, top: Source, bottom: Source) -> Bool {
+  match stage {
     :winners => is_unbeaten(fixtures, top) and is_unbeaten(fixtures, bottom)
     :losers => is_beaten(fixtures, top) and is_beaten(fixtures, bottom)
     :final => is_unbeaten(fixtures, top) and is_beaten(fixtures, bottom)
     :decider =>
-      top is :loser_of(final) and bottom == :winner_of(final) and fixtures[final].stage == :final
+      top is :loser_of(final) and bottom == :winner_of(final) and is_in(fixtures, final, :final)
   }
 }
 
-pub fn comes_before(source: Source, at: Size) -> Bool {
+pub spec fn comes_before(source: Source, at: Int) -> Bool {
   match source {
     :seed(_) => true
     :winner_of(earlier) | :loser_of(earlier) => earlier < at
   }
 }
 
-pub fn is_unbeaten(fixtures: [Fixture], source: Source) -> Bool {
+pub spec fn is_unbeaten(fixtures: [Fixture], source: Source) -> Bool {
   match source {
     :seed(_) => true
-    :winner_of(at) => fixtures[at].stage == :winners
+    :winner_of(at) => is_in(fixtures, at, :winners)
     :loser_of(_) => false
   }
 }
 
-pub fn is_beaten(fixtures: [Fixture], source: Source) -> Bool {
+pub spec fn is_beaten(fixtures: [Fixture], source: Source) -> Bool {
   match source {
     :seed(_) => false
-    :winner_of(at) => fixtures[at].stage == :losers
-    :loser_of(at) => fixtures[at].stage == :winners
+    :winner_of(at) => is_in(fixtures, at, :losers)
+    :loser_of(at) => is_in(fixtures, at, :winners)
   }
+}
+
+spec fn is_in(fixtures: [Fixture], at: Size, stage: Stage) -> Bool {
+  at < fixtures.size and fixtures[at].stage == stage
 }
 
 // Whether `size` is that of the smallest full bracket that has room for the field.

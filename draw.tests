@@ -166,14 +166,3 @@ test "no results can bring a rematch before the last rounds of the losers' brack
     if fixture.round <= last_round - late_rounds { expect not may_be_rematch(fixtures, fixture) }
   }
 }
-
-test "a draw that would lose or misplace a player doesn't pass the check" {
-  Draw { fixtures, champion, .. } = Draw.new(4)
-  expect checked(4, fixtures, champion) is not none
-  expect checked(5, fixtures, champion) is none
-  expect checked(4, fixtures[..6], :winner_of(5)) is none
-
-  var swapped = copy fixtures
-  (swapped[5].top, swapped[5].bottom) = (fixtures[5].bottom, fixtures[5].top)
-  expect checked(4, swapped, champion) is none
-}

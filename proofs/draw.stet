@@ -144,3 +144,68 @@ proof fn flip_keeps_lines(
 proof fn count_by_index(lines: [Line], source: Source) {
   claim range_list(0, lines.size).count(at => lines[at] == source) == lines.count_of(source)
 }
+
+// Whether `after` is `before` and a round that plays these pairs, and has these lines out of it.
+spec fn is_round(
+  before: [Fixture],
+  after: [Fixture],
+  stage: Stage,
+  pairs: [(Line, Line)],
+  winners: [Line],
+  losers: [Line],
+) -> Bool {
+  before.is_prefix_of(after)
+    and every at in before.size..after.size { after[at].stage == stage }
+    and winners.size == pairs.size
+    and losers.size == pairs.size
+    and every index, pair in pairs {
+      if pair.0 is some(top) and pair.1 is some(bottom) {
+        winners[index] is some(:winner_of(at))
+          and losers[index] == Source.loser_of(at)
+          and before.size <= at < after.size
+          and after[at].top == top
+          and after[at].bottom == bottom
+      } else {
+        winners[index] == (pair.0 else pair.1) and losers[index] is none
+      }
+    }
+}
+
+// Whether a round plays or passes on a source as often as it's given it, and adds just its own.
+spec fn keeps_count(
+  before: [Fixture],
+  after: [Fixture],
+  pairs: [(Line, Line)],
+  winners: [Line],
+  losers: [Line],
+  source: Source,
+) -> Bool {
+  times_placed(after, source) + winners.count_of(source)
+      == times_placed(before, source)
+        + times_paired(pairs, source)
+        + Int(source is :winner_of(at) and before.size <= at < after.size)
+    and losers.count_of(source) == Int(source is :loser_of(at) and before.size <= at < after.size)
+}
+
+spec fn may_all_meet(fixtures: [Fixture], stage: Stage, pairs: [(Line, Line)]) -> Bool {
+  every pair in pairs {
+    if pair.0 is some(top) and pair.1 is some(bottom) { may_meet(fixtures, stage, top, bottom) }
+  }
+}
+
+spec fn are_unbeaten(fixtures: [Fixture], lines: [Line]) -> Bool {
+  every line in lines { line is some(source) and is_unbeaten(fixtures, source) }
+}
+
+spec fn are_beaten(fixtures: [Fixture], lines: [Line]) -> Bool {
+  every line in lines {
+    if line is some(source) { is_beaten(fixtures, source) }
+  }
+}
+
+proof fn places_exist(field_size: Size, fixtures: [Fixture], champion: Source) {
+  require is_placed_once(field_size, fixtures, champion)
+  claim every source: Source {
+    has_place(fixtures, champion, source) == needs_place(field_size, fixtures, source)
+  }
+}
