@@ -45,6 +45,10 @@ pub type Draw {
   // Each of them has just one, and nobody else has any.
   claim is_placed_once(@field_size, @fixtures, @champion)
 
+  // The highest seeds skip the first round of the winners' bracket, and nobody skips another.
+  claim are_seeded(@field_size, @fixtures)
+  claim @champion is not :seed(_) or @field_size == 1
+
 // A line of the bracket, which is empty where the field is too small to fill it.
 type Line = Source?
 
@@ -56,7 +60,17 @@ pub fn Draw.new(field_size: Size) -> Draw {
   claim result.field_size == field_size
 
   var fixtures = List<Fixture>()
-  opening = add_round(edit fixtures, :winners, neighbours(opening_lines(field_size)))
+  lines = opening_lines(field_size)
+  opening = add_round(edit fixtures, :winners, neighbours(lines))
+  proof opening_is_seeded(
+    field_size,
+    lines,
+    neighbours(lines),
+    fixtures,
+    opening.winners,
+    opening.losers,
+  )
+
   var unbeaten = opening.winners, beaten = opening.losers, rounds_dropped = 1
   while unbeaten.size > 1 {
     invariant unbeaten.size.is_power_of_two() and beaten.size == unbeaten.size
@@ -68,6 +82,8 @@ pub fn Draw.new(field_size: Size) -> Draw {
       times_placed(fixtures, source) + unbeaten.count_of(source) + beaten.count_of(source)
         == Int(needs_place(field_size, fixtures, source))
     }
+
+    invariant is_seeded_so_far(field_size, fixtures, unbeaten)
 
     proof powers_double(unbeaten.size)
     survivors = add_round(edit fixtures, :losers, neighbours(beaten)).winners
@@ -81,6 +97,7 @@ pub fn Draw.new(field_size: Size) -> Draw {
   final = add_round(edit fixtures, :final, [(unbeaten[0], beaten[0])])
   decider = add_round(edit fixtures, :decider, [(final.losers[0], final.winners[0])])
   champion = decider.winners[0] else panic("someone wins a field that has players")
+
   prove is_placed_once(field_size, fixtures, champion)
   proof places_exist(field_size, fixtures, champion)
   Draw { field_size, fixtures, champion }
@@ -88,21 +105,28 @@ pub fn Draw.new(field_size: Size) -> Draw {
 
 // Returns the seeds that start after the first round, in order.
 pub fn Draw.byes(self) -> List<Seed> {
+  claim result == range_list(0, bye_count(@field_size))
+
   var seeds = List<Seed>()
-  for fixture in @fixtures {
-    for source in [fixture.top, fixture.bottom] {
-      if fixture.round > 1 and source is :seed(seed) { seeds.push(seed) }
-    }
+  for at, fixture in @fixtures {
+    invariant has_byes_of(seeds, @field_size, @fixtures[..at])
+
+    prove is_seeded(@field_size, @fixtures, fixture)
+    if fixture.round > 1 and fixture.top is :seed(seed) { seeds.push(seed) }
+    if fixture.round > 1 and fixture.bottom is :seed(seed) { seeds.push(seed) }
   }
 
-  seeds.sorted()
+  spec found = seeds
+  byes = seeds.sorted()
+  proof byes_are_highest(self, found, byes)
+  byes
 }
 
 // Returns the seeds in bracket order, as in 1 8 4 5 2 7 3 6. The best seed faces the worst, so the
 // lines that nobody fills are opposite the highest seeds.
 fn opening_lines(field_size: Size) -> List<Line> {
   proved require field_size >= 1
-  claim is_full_size(result.size, field_size)
+  claim has_room(result.size, field_size)
   claim every source: Source {
     result.count_of(source) == Int(source is :seed(seed) and seed < field_size)
   }
@@ -188,6 +212,7 @@ fn drops(dropping: [Line], survivors: [Line], rounds_dropped: Int) -> List<(Line
 // Adds a match for each pair that has two players. A player without an opponent has a bye.
 fn add_round(edit fixtures: List<Fixture>, stage: Stage, pairs: [(Line, Line)]) -> Exits {
   claim is_round(old fixtures, fixtures, stage, pairs, result.winners, result.losers)
+  claim is_numbered(old fixtures, fixtures, stage, pairs)
   claim every source: Source {
     keeps_count(old fixtures, fixtures, pairs, result.winners, result.losers, source)
   }
@@ -205,6 +230,7 @@ fn add_round(edit fixtures: List<Fixture>, stage: Stage, pairs: [(Line, Line)]) 
   var exits = Exits { winners: [], losers: [] }
   for done, (upper, lower) in pairs {
     invariant is_round(old fixtures, fixtures, stage, pairs[..done], exits.winners, exits.losers)
+    invariant is_numbered(old fixtures, fixtures, stage, pairs)
     invariant every source: Source {
       keeps_count(old fixtures, fixtures, pairs[..done], exits.winners, exits.losers, source)
     }
@@ -302,10 +328,40 @@ spec fn is_in(fixtures: [Fixture], at: Size, stage: Stage) -> Bool {
   at < fixtures.size and fixtures[at].stage == stage
 }
 
-// Whether `size` is that of the smallest full bracket that has room for the field.
-pub spec fn is_full_size(size: Size, field_size: Int) -> Bool {
-  size >= 2
-    and size.is_power_of_two()
-    and field_size <= size
-    and (size == 2 or size / 2 < field_size)
+// How many lines the smallest full bracket that has room for the field has: 1, 2, 4, 8 and so on.
+spec fn full_size(field_size: Int) -> Int {
+  claim result >= max(field_size, 1)
+  claim field_size < 1 or result <= max(1, 2 * field_size - 2)
+  decreases max(field_size, 0)
+
+  if field_size <= 1 { 1 } else { 2 * full_size((field_size + 1) / 2) }
+}
+
+pub spec fn bye_count(field_size: Int) -> Int { full_size(field_size) - field_size }
+
+spec fn are_seeded(field_size: Int, fixtures: [Fixture]) -> Bool {
+  opaque
+  every fixture in fixtures { is_seeded(field_size, fixtures, fixture) }
+}
+
+// Whether a match's players are due in its round. The first pairs the seeds from the outside in.
+spec fn is_seeded(field_size: Int, fixtures: [Fixture], fixture: Fixture) -> Bool {
+  Fixture { stage, round, top, bottom } = fixture
+  if stage != :winners { return top is not :seed(_) and bottom is not :seed(_) }
+
+  is_due_in(field_size, fixtures, top, round)
+    and is_due_in(field_size, fixtures, bottom, round)
+    and if round == 1 {
+      top is :seed(better)
+        and bottom is :seed(worse)
+        and better + worse == full_size(field_size) - 1
+    }
+}
+
+spec fn is_due_in(field_size: Int, fixtures: [Fixture], source: Source, round: Int) -> Bool {
+  match source {
+    :seed(seed) => round == if seed < bye_count(field_size) { 2 } else { 1 }
+    :winner_of(at) => at < fixtures.size and round == fixtures[at].round + 1
+    :loser_of(_) => false
+  }
 }

@@ -85,7 +85,7 @@ fn seeds_in(draw: Draw, stage: Stage, round: Int) -> List<Seed> {
 
 fn seeds_between(from: Int, to: Int) -> List<Seed> { List.filled_by(to - from, at => from + at) }
 
-fn full_size(field_size: Size) -> Int {
+fn bracket_size(field_size: Size) -> Int {
   var size = 2
   while size < field_size { size *= 2 }
   size
@@ -93,7 +93,7 @@ fn full_size(field_size: Size) -> Int {
 
 test "the opening byes go to the highest seeds" {
   field_size = each(2..=130)
-  byes = full_size(field_size) - field_size
+  byes = bracket_size(field_size) - field_size
   draw = Draw.new(field_size)
   expect draw.byes() == seeds_between(0, byes)
   expect seeds_in(draw, :winners, 1) == seeds_between(byes, field_size)
@@ -102,7 +102,7 @@ test "the opening byes go to the highest seeds" {
 test "the best seeds are kept apart in the winners' bracket for as long as they can be" {
   field_size = each(3..=130)
   draw = Draw.new(field_size)
-  var left = full_size(field_size) / 2, round = 2
+  var left = bracket_size(field_size) / 2, round = 2
   while left > 1 {
     expect seeds_in(draw, :winners, round) == seeds_between(0, left)
     left /= 2
@@ -112,7 +112,7 @@ test "the best seeds are kept apart in the winners' bracket for as long as they 
 
 test "by form, the byes that open the losers' bracket go to its highest seeds" {
   field_size = each(5..=130)
-  full = full_size(field_size)
+  full = bracket_size(field_size)
   playing = seeds_in(Draw.new(field_size), :losers, 1)
   var expected = seeds_between(field_size - playing.size, field_size)
 
@@ -152,7 +152,7 @@ fn may_be_rematch(fixtures: [Fixture], fixture: Fixture) -> Bool {
 // or 128.
 test "no results can bring a rematch before the last rounds of the losers' bracket" {
   field_size = each(5..=128)
-  late_rounds = match full_size(field_size) {
+  late_rounds = match bracket_size(field_size) {
     8 => 2
     16 => 3
     32 | 64 => 4

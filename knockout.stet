@@ -2,7 +2,7 @@
 // scores and the saved files. The same calls in the same order always give the same tournament.
 
 import ./bracket { Bracket, Game, Outcome, Seat, has_same_results, is_correction, is_voided }
-import ./draw { Seed, Side, Source, Stage }
+import ./draw { Seed, Side, Source, Stage, bye_count }
 
 // Any number that the club uses for a player.
 pub type PlayerId = Int
@@ -94,6 +94,8 @@ export fn Tournament.seeds(self) -> List<PlayerId> {
 
 // Returns the players who skip the first round, from the best seed to the worst.
 export fn Tournament.byes(self) -> List<PlayerId> {
+  claim result == @seeding[..bye_count(@seeding.size)]
+
   @bracket.draw.byes().map(seed => @seeding[seed])
 }
 

@@ -209,3 +209,211 @@ proof fn places_exist(field_size: Size, fixtures: [Fixture], champion: Source) {
     has_place(fixtures, champion, source) == needs_place(field_size, fixtures, source)
   }
 }
+
+// Whether `size` is that of the smallest bracket of two lines or more that has room for the field.
+spec fn has_room(size: Size, field_size: Int) -> Bool {
+  size >= 2
+    and size.is_power_of_two()
+    and field_size <= size
+    and (size == 2 or size / 2 < field_size)
+}
+
+proof fn full_size_is(size: Size, field_size: Int) {
+  require has_room(size, field_size)
+  claim field_size < 2 or size == full_size(field_size)
+  decreases size
+
+  powers_double(size)
+  if size > 2 {
+    powers_double(size / 2)
+    full_size_is(size / 2, (field_size + 1) / 2)
+  }
+}
+
+// The worst seed has an opponent.
+proof fn opening_has_match(lines: [Line], field_size: Size) {
+  require lines.size <= 1 << 56 and has_room(lines.size, field_size) and field_size >= 1
+  require lines.count_of(Source.seed(field_size - 1)) == 1
+  require every pair in 0..lines.size / 2 {
+    is_opening_pair(lines[2 * pair], lines[2 * pair + 1], lines.size, field_size)
+  }
+
+  claim field_size == 1 or any pair in 0..lines.size / 2 { lines[2 * pair + 1] is not none }
+
+  powers_double(lines.size)
+  if lines.find(Source.seed(field_size - 1)) is some(at) {
+    prove is_opening_pair(lines[2 * (at / 2)], lines[2 * (at / 2) + 1], lines.size, field_size)
+  }
+}
+
+spec fn last_round(fixtures: [Fixture], stage: Stage) -> Int {
+  if fixtures.last_where(each => each.stage == stage) is some(last) { last.round } else { 0 }
+}
+
+// Whether each match that `after` adds is one of the pairs, and is in the stage's next round.
+spec fn is_numbered(
+  before: [Fixture],
+  after: [Fixture],
+  stage: Stage,
+  pairs: [(Line, Line)],
+) -> Bool {
+  opaque
+  before.is_prefix_of(after)
+    and last_round(after, :winners)
+      == last_round(before, :winners) + Int(stage == :winners and after.size > before.size)
+    and every at in before.size..after.size {
+      after[at].stage == stage
+        and after[at].round == last_round(before, stage) + 1
+        and any pair in pairs { pair.0 == after[at].top and pair.1 == after[at].bottom }
+    }
+}
+
+// Whether the matches so far are seeded, and the unbeaten are due in the next round.
+spec fn is_seeded_so_far(field_size: Int, fixtures: [Fixture], unbeaten: [Line]) -> Bool {
+  opaque
+  round = last_round(fixtures, :winners)
+  if field_size == 1 { return fixtures.size == 0 and unbeaten.size == 1 }
+
+  are_seeded(field_size, fixtures) and round >= 1 and every line in unbeaten {
+    line is some(source)
+      and is_due_in(field_size, fixtures, source, round + 1)
+      and (source is not :seed(_) or unbeaten.size > 1)
+  }
+}
+
+proof fn opening_is_seeded(
+  field_size: Size,
+  lines: [Line],
+  pairs: [(Line, Line)],
+  fixtures: [Fixture],
+  winners: [Line],
+  losers: [Line],
+) {
+  require lines.size <= 1 << 56 and has_room(lines.size, field_size) and field_size >= 1
+  require lines.count_of(Source.seed(field_size - 1)) == 1 and pairs.size == lines.size / 2
+  require every at, pair in pairs { pair == (lines[2 * at], lines[2 * at + 1]) }
+  require every pair in 0..lines.size / 2 {
+    is_opening_pair(lines[2 * pair], lines[2 * pair + 1], lines.size, field_size)
+  }
+
+  require is_round([], fixtures, :winners, pairs, winners, losers)
+  require is_numbered([], fixtures, :winners, pairs)
+  claim is_seeded_so_far(field_size, fixtures, winners)
+
+  full_size_is(lines.size, field_size)
+  opening_has_match(lines, field_size)
+  prove every pair in pairs { is_opening_pair(pair.0, pair.1, lines.size, field_size) }
+  if field_size > 1 {
+    prove any at, pair in pairs { pair.1 is not none }
+    prove fixtures.size > 0
+    prove last_round(fixtures, :winners) == 1
+    prove are_seeded(field_size, fixtures)
+  }
+}
+
+proof fn winners_stay_seeded(
+  field_size: Size,
+  before: [Fixture],
+  after: [Fixture],
+  unbeaten: [Line],
+  pairs: [(Line, Line)],
+  winners: [Line],
+  losers: [Line],
+) {
+  require is_seeded_so_far(field_size, before, unbeaten) and pairs.size == unbeaten.size / 2 > 0
+  require every at, pair in pairs { pair == (unbeaten[2 * at], unbeaten[2 * at + 1]) }
+  require is_round(before, after, :winners, pairs, winners, losers)
+  require is_numbered(before, after, :winners, pairs)
+
+  about is_seeded_so_far(field_size, before, unbeaten),
+    is_round(before, after, :winners, pairs, winners, losers)
+  claim is_seeded_so_far(field_size, after, winners)
+
+  round = last_round(before, :winners) + 1
+  prove every pair in pairs {
+    pair.0 is some(top)
+      and pair.1 is some(bottom)
+      and is_due_in(field_size, before, top, round)
+      and is_due_in(field_size, before, bottom, round)
+  }
+
+  prove winners[0] is some(:winner_of(_))
+  prove last_round(after, :winners) == round
+  prove every at in 0..before.size { is_seeded(field_size, after, after[at]) } by {
+    prove is_seeded(field_size, before, before[at])
+  }
+
+  prove are_seeded(field_size, after)
+}
+
+proof fn others_stay_seeded(
+  field_size: Size,
+  before: [Fixture],
+  after: [Fixture],
+  stage: Stage,
+  pairs: [(Line, Line)],
+  unbeaten: [Line],
+) {
+  require is_seeded_so_far(field_size, before, unbeaten)
+    and is_numbered(before, after, stage, pairs)
+  require stage != :winners and every pair in pairs {
+    if pair.0 is some(top) and pair.1 is some(bottom) {
+      field_size != 1 and top is not :seed(_) and bottom is not :seed(_)
+    }
+  }
+
+  about is_seeded_so_far(field_size, before, unbeaten), is_numbered(before, after, stage, pairs)
+  claim is_seeded_so_far(field_size, after, unbeaten)
+
+  prove every at in 0..before.size { is_seeded(field_size, after, after[at]) } by {
+    prove is_seeded(field_size, before, before[at])
+  }
+
+  prove every at in before.size..after.size {
+    is_seeded(field_size, after, after[at]) and field_size != 1
+  }
+
+  prove are_seeded(field_size, after)
+}
+
+proof fn seeded_so_far(field_size: Size, fixtures: [Fixture], unbeaten: [Line]) {
+  require is_seeded_so_far(field_size, fixtures, unbeaten)
+
+  about is_seeded_so_far(field_size, fixtures, unbeaten)
+  claim are_seeded(field_size, fixtures)
+  claim if field_size == 1 { fixtures.size == 0 and unbeaten.size == 1 }
+  claim field_size == 1 or unbeaten.size != 1 or unbeaten[0] is some(:winner_of(_))
+}
+
+spec fn has_byes_of(seeds: [Int], field_size: Int, fixtures: [Fixture]) -> Bool {
+  every seed in seeds { 0 <= seed < bye_count(field_size) } and every seed: Seed {
+    if seed < bye_count(field_size) {
+      seeds.count_of(Int(seed)) == times_placed(fixtures, :seed(seed))
+    }
+  }
+}
+
+proof fn byes_are_highest(draw: Draw, seeds: [Int], byes: [Int]) {
+  require has_byes_of(seeds, draw.field_size, draw.fixtures)
+  require is_permutation(byes, seeds) and every at in 1..byes.size { byes[at - 1] <= byes[at] }
+  claim byes == range_list(0, bye_count(draw.field_size))
+
+  highest = range_list(0, bye_count(draw.field_size))
+  prove every seed in highest { seeds.count_of(seed) == 1 } by {
+    prove times_placed(draw.fixtures, :seed(seed)) == 1
+  }
+
+  prove every seed in highest { highest.count_of(seed) == 1 } by {
+    range_has_once(highest.size, seed)
+  }
+
+  prove every seed in seeds { highest[seed] == seed }
+  prove is_permutation(highest, seeds)
+  permutation_transitive(highest, seeds, byes)
+  permutation_sorted(highest, byes, (a, b) => a < b)
+}
+
+proof fn range_has_once(size: Int, wanted: Int) {
+  require size >= 0
+  claim range_list(0, size).count_of(wanted) == Int(0 <= wanted < size)
+}
