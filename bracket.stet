@@ -139,10 +139,10 @@ fn Bracket.corrected(self, at: Size, loser: Side?) -> List<Game> {
 }
 
 pub fn Bracket.champion(self) -> Seed? {
-  claim (result is none) == @games.any(game => game.is_ready())
+  claim (result is none) == @games.any(game => is_playable(game))
   claim if result is some(champion) {
     every seed in 0..@draw.field_size {
-      seed == champion or @withdrawn.has(seed) or @losses(seed) >= 2
+      seed == champion or @withdrawn.has(seed) or defeats(@games, seed) >= 2
     }
   }
 
@@ -153,6 +153,8 @@ pub fn Bracket.champion(self) -> Seed? {
 
 // Counts only matches that were played.
 pub fn Bracket.losses(self, seed: Seed) -> Size {
+  claim result == defeats(@games, seed)
+
   @games.count(game => game.outcome is :played(_) and game.loser().seed() == seed)
 }
 
@@ -192,7 +194,7 @@ fn Bracket.contenders(self, at: Size, side: Side) -> List<Seed> {
 // Brings each game into line with the ones before it, after a change to one of them.
 fn settle(edit games: [Game], fixtures: [Fixture], withdrawn: Set<Seed>) {
   proved require is_wired(fixtures) and games.size == fixtures.size
-  proved require every game in games { game.outcome is not :played(_) or game.has_players() }
+  proved require every game in games { game.outcome is not :played(_) or is_filled(game) }
   claim is_settled(games, fixtures, withdrawn)
   claim every at, game in games {
     game == reseated((old games)[at], game.top, game.bottom, withdrawn)
@@ -208,6 +210,9 @@ fn settle(edit games: [Game], fixtures: [Fixture], withdrawn: Set<Seed>) {
 }
 
 fn arrival(games: [Game], source: Source) -> Seat {
+  proved require comes_before(source, games.size)
+  claim result == sent_by(games, source)
+
   match source {
     :seed(seed) => :player(Run { seed })
     :winner_of(at) => games[at].winner()
@@ -248,7 +253,7 @@ fn is_absent(seat: Seat, withdrawn: Set<Seed>) -> Bool {
   seat is :player(run) and withdrawn.has(run.seed)
 }
 
-// The rest are the terms that the claims use.
+// The rest are the terms that the claims use. They call none of the code that they judge.
 
 // Whether each game has the players that the earlier ones send it, and an outcome that suits them.
 pub spec fn is_settled(games: [Game], fixtures: [Fixture], withdrawn: Set<Seed>) -> Bool {
@@ -260,17 +265,60 @@ pub spec fn is_settled(games: [Game], fixtures: [Fixture], withdrawn: Set<Seed>)
 spec fn is_seated(games: [Game], fixture: Fixture, game: Game) -> Bool {
   comes_before(fixture.top, games.size)
     and comes_before(fixture.bottom, games.size)
-    and game.top == arrival(games, fixture.top)
-    and game.bottom == arrival(games, fixture.bottom)
+    and game.top == sent_by(games, fixture.top)
+    and game.bottom == sent_by(games, fixture.bottom)
+}
+
+// Who a source gives. A winner goes on as they were, and a loser only if it's their first loss.
+spec fn sent_by(games: [Game], source: Source) -> Seat {
+  require comes_before(source, games.size)
+
+  match source {
+    :seed(seed) => :player(Run { seed })
+    :winner_of(at) => parting(games[at]).0
+    :loser_of(at) => match parting(games[at]).1 {
+      :player(Run { seed, first_loss: none }) => :player(Run { seed, first_loss: at })
+      :player(_) | :nobody => :nobody
+      :pending => :pending
+    }
+  }
+}
+
+// Who leaves a game as its winner, and who as its loser.
+spec fn parting(game: Game) -> (Seat, Seat) {
+  match game.outcome {
+    :open => (:pending, :pending)
+    :played(:top) | :forfeited(:top) => (game.bottom, game.top)
+    :played(:bottom) | :forfeited(:bottom) => (game.top, game.bottom)
+    :not_needed => (game.bottom, :nobody)
+  }
 }
 
 spec fn is_sound(game: Game, withdrawn: Set<Seed>) -> Bool {
   (game.outcome == :not_needed) == (game.top == :nobody) and match game.outcome {
-    :open => not is_absent(game.top, withdrawn) and not is_absent(game.bottom, withdrawn)
-    :played(_) => game.has_players()
-    :forfeited(side) => is_absent(game.seat(side), withdrawn)
+    :open => not has_left(game.top, withdrawn) and not has_left(game.bottom, withdrawn)
+    :played(_) => is_filled(game)
+    :forfeited(side) => has_left(if side == :top { game.top } else { game.bottom }, withdrawn)
     :not_needed => true
   }
+}
+
+spec fn has_left(seat: Seat, withdrawn: Set<Seed>) -> Bool {
+  seat is :player(run) and withdrawn.has(run.seed)
+}
+
+spec fn is_filled(game: Game) -> Bool { game.top is :player(_) and game.bottom is :player(_) }
+
+pub spec fn is_playable(game: Game) -> Bool { game.outcome == :open and is_filled(game) }
+
+spec fn holds(seat: Seat, seed: Int) -> Bool { seat is :player(run) and run.seed == seed }
+
+// How many matches a player has played and lost.
+pub spec fn defeats(games: [Game], seed: Int) -> Int { games.count(game => is_defeat(game, seed)) }
+
+spec fn is_defeat(game: Game, seed: Int) -> Bool {
+  game.outcome == :played(:top) and holds(game.top, seed)
+    or game.outcome == :played(:bottom) and holds(game.bottom, seed)
 }
 
 // Whether no result was added, changed or taken away.

@@ -1,7 +1,9 @@
 // A double-elimination tournament, for a program in C to call. That program keeps the names, the
 // scores and the saved files. The same calls in the same order always give the same tournament.
 
-import ./bracket { Bracket, Game, Outcome, Seat, has_same_results, is_correction, is_voided }
+import ./bracket {
+  Bracket, Game, Outcome, Seat, defeats, has_same_results, is_correction, is_playable, is_voided,
+}
 import ./draw { Seed, Side, Source, Stage, bye_count }
 
 // Any number that the club uses for a player.
@@ -119,7 +121,7 @@ export fn Tournament.matches(self) -> List<Match> {
 
 // Returns the matches that can be played now, in order. They can all be played at the same time.
 export fn Tournament.ready_matches(self) -> List<Pairing> {
-  claim result.size == @bracket.games.count(game => game.is_ready())
+  claim result.size == @bracket.games.count(game => is_playable(game))
 
   var ready = List<Pairing>()
   for at, game in @bracket.games {
@@ -165,7 +167,7 @@ export fn Tournament.voided_by(self, correction: Correction) -> List<Result> fai
 // Makes a correction, and returns the results that it voided.
 export fn Tournament.correct(edit self, correction: Correction) -> List<Result> fails Problem {
   spec before = old @bracket.games
-  spec number = correction.number()
+  spec number = match_of(correction)
 
   claim succeeds == (old self).can_correct(correction)
   claim if fails { identical(self, old self) }
@@ -208,7 +210,7 @@ export fn Tournament.standing(self, player: PlayerId) -> Standing fails Problem 
   claim if succeeds {
     seed = result.seed - 1
     @seeding[seed] == player
-      and result.losses == @bracket.losses(seed)
+      and result.losses == defeats(@bracket.games, seed)
       and (result.status != :eliminated or result.losses >= 2)
       and (result.status != :withdrawn or @bracket.withdrawn.has(seed))
   }
@@ -238,10 +240,10 @@ export fn Tournament.next_opponents(self, player: PlayerId) -> List<PlayerId> fa
 
 // Returns none until the tournament is over.
 export fn Tournament.champion(self) -> PlayerId? {
-  claim (result is none) == @bracket.games.any(game => game.is_ready())
+  claim (result is none) == @bracket.games.any(game => is_playable(game))
   claim if result is some(champion) {
     every seed, player in @seeding {
-      player == champion or @bracket.withdrawn.has(seed) or @bracket.losses(seed) >= 2
+      player == champion or @bracket.withdrawn.has(seed) or defeats(@bracket.games, seed) >= 2
     }
   }
 
@@ -371,5 +373,11 @@ spec fn Tournament.can_correct(self, correction: Correction) -> Bool {
     :replace(right) => @has_result(right)
       or @has_result(Result { ..right, winner: right.loser, loser: right.winner })
     :erase(number) => @is_played(number)
+  }
+}
+
+spec fn match_of(correction: Correction) -> MatchNumber {
+  match correction {
+    :replace(Result { number, .. }) | :erase(number) => number
   }
 }

@@ -11,8 +11,8 @@ proof fn lives_fit_source(
 ) {
   require is_wired(fixtures) and is_settled(games, fixtures, withdrawn)
   require comes_before(source, games.size)
-  claim if is_unbeaten(fixtures, source) { is_fresh(arrival(games, source)) }
-  claim if is_beaten(fixtures, source) { has_dropped(arrival(games, source)) }
+  claim if is_unbeaten(fixtures, source) { is_fresh(sent_by(games, source)) }
+  claim if is_beaten(fixtures, source) { has_dropped(sent_by(games, source)) }
   decreases rank(source)
 
   if source is :winner_of(at) | :loser_of(at) {
@@ -55,7 +55,7 @@ proof fn only_fills_in(
   require is_settled(after, before.draw.fixtures, withdrawn)
   require every at, game in before.games {
     changed[at] == game
-      or game.is_ready() and changed[at].outcome is :played(_) and is_filled_in(game, changed[at])
+      or is_playable(game) and changed[at].outcome is :played(_) and is_filled_in(game, changed[at])
   }
 
   require every at, game in after {
@@ -120,9 +120,9 @@ proof fn earlier_games_stay(before: Bracket, after: [Game], at: Size, count: Siz
 
 // The title is pending just as long as a game is open, and then one is ready.
 proof fn title_waits_for_games(bracket: Bracket) {
-  spec title = arrival(bracket.games, bracket.draw.champion)
+  spec title = sent_by(bracket.games, bracket.draw.champion)
   claim title != :nobody
-  claim (title == :pending) == bracket.games.any(game => game.is_ready())
+  claim (title == :pending) == bracket.games.any(game => is_playable(game))
   claim title == :pending or every game in bracket.games { game.outcome != :open }
 
   if bracket.draw.champion is :winner_of(last) {
@@ -137,7 +137,7 @@ proof fn title_waits_for_games(bracket: Bracket) {
 
 proof fn pending_has_cause(bracket: Bracket, source: Source) {
   require comes_before(source, bracket.games.size)
-  claim arrival(bracket.games, source) != :pending or bracket.games.any(game => game.is_ready())
+  claim sent_by(bracket.games, source) != :pending or bracket.games.any(game => is_playable(game))
   decreases rank(source)
 
   if source is :winner_of(at) | :loser_of(at) {
@@ -149,8 +149,8 @@ proof fn pending_has_cause(bracket: Bracket, source: Source) {
 
 proof fn pending_reaches_title(bracket: Bracket, at: Size) {
   require at < bracket.games.size
-  claim bracket.games[at].winner() != :pending
-    or arrival(bracket.games, bracket.draw.champion) == :pending
+  claim parting(bracket.games[at]).0 != :pending
+    or sent_by(bracket.games, bracket.draw.champion) == :pending
   decreases bracket.games.size - at
 
   if place_of(bracket.draw.fixtures, :winner_of(at)) is some(next) {
@@ -164,15 +164,11 @@ spec fn place_of(fixtures: [Fixture], source: Source) -> Int? {
 
 // Whether a player is champion, has a match to come, or has lost two that were played.
 spec fn is_accounted_for(bracket: Bracket, seed: Seed) -> Bool {
-  arrival(bracket.games, bracket.draw.champion).seed() == seed
+  holds(sent_by(bracket.games, bracket.draw.champion), seed)
     or bracket.games.any(
-      game => game.outcome == :open and (game.top.seed() == seed or game.bottom.seed() == seed)
+      game => game.outcome == :open and (holds(game.top, seed) or holds(game.bottom, seed))
     )
-    or bracket.losses(seed) >= 2
-}
-
-spec fn is_loss(game: Game, seed: Seed) -> Bool {
-  game.outcome is :played(_) and game.loser().seed() == seed
+    or defeats(bracket.games, seed) >= 2
 }
 
 proof fn nobody_vanishes(bracket: Bracket) {
@@ -191,9 +187,9 @@ proof fn nobody_vanishes(bracket: Bracket) {
 proof fn follow_player(bracket: Bracket, source: Source, run: Run) {
   require comes_before(source, bracket.games.size)
   require has_place(bracket.draw.fixtures, bracket.draw.champion, source)
-  require arrival(bracket.games, source) == :player(run) and not bracket.withdrawn.has(run.seed)
+  require sent_by(bracket.games, source) == :player(run) and not bracket.withdrawn.has(run.seed)
   require if run.first_loss is some(lost) {
-    lost < rank(source) and is_loss(bracket.games[lost], run.seed)
+    lost < rank(source) and is_defeat(bracket.games[lost], run.seed)
   }
 
   claim is_accounted_for(bracket, run.seed)
@@ -203,10 +199,10 @@ proof fn follow_player(bracket: Bracket, source: Source, run: Run) {
     game = bracket.games[at]
     prove fits_stage(bracket.draw.fixtures, at)
     prove game.top == :player(run) or game.bottom == :player(run)
-    if game.winner() == :player(run) {
+    if parting(game).0 == :player(run) {
       follow_player(bracket, :winner_of(at), run)
     } else if game.outcome != :open {
-      prove is_loss(game, run.seed) and game.loser() == :player(run)
+      prove is_defeat(game, run.seed) and parting(game).1 == :player(run)
       if run.first_loss is some(lost) {
         two_losses(bracket, run.seed, lost, at)
       } else {
@@ -219,15 +215,15 @@ proof fn follow_player(bracket: Bracket, source: Source, run: Run) {
 
 proof fn two_losses(bracket: Bracket, seed: Seed, first: Size, second: Size) {
   require first < second < bracket.games.size
-  require is_loss(bracket.games[first], seed) and is_loss(bracket.games[second], seed)
-  claim bracket.losses(seed) >= 2
+  require is_defeat(bracket.games[first], seed) and is_defeat(bracket.games[second], seed)
+  claim defeats(bracket.games, seed) >= 2
 }
 
 // A game whose loser has nowhere to drop is only played by those who have lost before.
 proof fn last_lives(bracket: Bracket, at: Size) {
   require at < bracket.games.size and bracket.games[at].outcome is :played(_)
   claim bracket.draw.fixtures[at].stage is :winners | :final
-    or has_dropped(bracket.games[at].loser())
+    or has_dropped(parting(bracket.games[at]).1)
 
   fixtures = bracket.draw.fixtures
   lives_fit_source(fixtures, bracket.games, bracket.withdrawn, fixtures[at].top)
