@@ -1,11 +1,11 @@
 // Tracks who is in each match of a draw, and how each match ended. Players are known by their
 // seeds.
 
-part proofs/bracket
+part proofs/bracket, proofs/players
 
 import ./draw {
   Draw, Fixture, Seed, Side, Source, comes_before, fits_stage, has_place, is_beaten, is_unbeaten,
-  is_wired,
+  is_wired, is_unused, needs_place, sources_go_one_way, champion_goes_nowhere,
 }
 
 // A player, and the path that brought them to a match. In a fixed draw, the match that they first
@@ -140,14 +140,16 @@ fn Bracket.corrected(self, at: Size, loser: Side?) -> List<Game> {
 
 pub fn Bracket.champion(self) -> Seed? {
   claim (result is none) == @games.any(game => is_playable(game))
+  claim every seed in 0..@draw.field_size { @has_title(seed) == (result == seed) }
   claim if result is some(champion) {
-    every seed in 0..@draw.field_size {
-      seed == champion or @withdrawn.has(seed) or defeats(@games, seed) >= 2
-    }
+    champion < @draw.field_size
+      and defeats(@games, champion) < 2
+      and every seed in 0..@draw.field_size { seed == champion or @is_out(seed) }
   }
 
   proof title_waits_for_games(self)
   proof nobody_vanishes(self)
+  proof champion_has_history(self)
   arrival(@games, @draw.champion).seed()
 }
 
@@ -311,7 +313,7 @@ spec fn is_filled(game: Game) -> Bool { game.top is :player(_) and game.bottom i
 
 pub spec fn is_playable(game: Game) -> Bool { game.outcome == :open and is_filled(game) }
 
-spec fn holds(seat: Seat, seed: Int) -> Bool { seat is :player(run) and run.seed == seed }
+pub spec fn holds(seat: Seat, seed: Int) -> Bool { seat is :player(run) and run.seed == seed }
 
 // How many matches a player has played and lost.
 pub spec fn defeats(games: [Game], seed: Int) -> Int { games.count(game => is_defeat(game, seed)) }
@@ -319,6 +321,27 @@ pub spec fn defeats(games: [Game], seed: Int) -> Int { games.count(game => is_de
 spec fn is_defeat(game: Game, seed: Int) -> Bool {
   game.outcome == :played(:top) and holds(game.top, seed)
     or game.outcome == :played(:bottom) and holds(game.bottom, seed)
+}
+
+// What a player had to do with a game. Here a walkover is a win, and a forfeit a loss.
+pub spec type Part = absent | due | won | lost
+
+pub spec fn part_in(game: Game, seed: Int) -> Part {
+  if not holds(game.top, seed) and not holds(game.bottom, seed) { return :absent }
+  if game.outcome == :open { return :due }
+  if holds(parting(game).1, seed) { :lost } else { :won }
+}
+
+pub spec fn has_match_to_come(games: [Game], seed: Int) -> Bool {
+  any game in games { part_in(game, seed) == :due }
+}
+
+pub spec fn Bracket.has_title(self, seed: Int) -> Bool {
+  holds(sent_by(@games, @draw.champion), seed)
+}
+
+pub spec fn Bracket.is_out(self, seed: Seed) -> Bool {
+  @withdrawn.has(seed) or defeats(@games, seed) >= 2
 }
 
 // Whether no result was added, changed or taken away.

@@ -3,6 +3,7 @@
 
 import ./bracket {
   Bracket, Game, Outcome, Seat, defeats, has_same_results, is_correction, is_playable, is_voided,
+  has_match_to_come, player_has_one_status,
 }
 import ./draw { Seed, Side, Source, Stage, bye_count }
 
@@ -211,11 +212,16 @@ export fn Tournament.standing(self, player: PlayerId) -> Standing fails Problem 
     seed = result.seed - 1
     @seeding[seed] == player
       and result.losses == defeats(@bracket.games, seed)
-      and (result.status != :eliminated or result.losses >= 2)
-      and (result.status != :withdrawn or @bracket.withdrawn.has(seed))
+      and result.losses <= 2
+      and (result.status == :eliminated) == (result.losses == 2)
+      and (result.status == :playing) == has_match_to_come(@bracket.games, seed)
+      and (result.status == :champion) == @bracket.has_title(seed)
+      and (result.status == :withdrawn)
+        == (@bracket.withdrawn.has(seed) and result.losses < 2 and not @bracket.has_title(seed))
   }
 
   seed = @seed_of(player)
+  proof player_has_one_status(@bracket, seed)
   losses = @bracket.losses(seed)
   status: Status = if @bracket.champion() == seed {
     :champion
@@ -241,9 +247,11 @@ export fn Tournament.next_opponents(self, player: PlayerId) -> List<PlayerId> fa
 // Returns none until the tournament is over.
 export fn Tournament.champion(self) -> PlayerId? {
   claim (result is none) == @bracket.games.any(game => is_playable(game))
+  claim if result is some(champion) { @seeding.has(champion) }
+  claim every seed, player in @seeding { (result == player) == @bracket.has_title(seed) }
   claim if result is some(champion) {
     every seed, player in @seeding {
-      player == champion or @bracket.withdrawn.has(seed) or defeats(@bracket.games, seed) >= 2
+      if player == champion { defeats(@bracket.games, seed) < 2 } else { @bracket.is_out(seed) }
     }
   }
 

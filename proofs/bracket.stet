@@ -164,10 +164,8 @@ spec fn place_of(fixtures: [Fixture], source: Source) -> Int? {
 
 // Whether a player is champion, has a match to come, or has lost two that were played.
 spec fn is_accounted_for(bracket: Bracket, seed: Seed) -> Bool {
-  holds(sent_by(bracket.games, bracket.draw.champion), seed)
-    or bracket.games.any(
-      game => game.outcome == :open and (holds(game.top, seed) or holds(game.bottom, seed))
-    )
+  bracket.has_title(seed)
+    or has_match_to_come(bracket.games, seed)
     or defeats(bracket.games, seed) >= 2
 }
 

@@ -417,3 +417,36 @@ proof fn range_has_once(size: Int, wanted: Int) {
   require size >= 0
   claim range_list(0, size).count_of(wanted) == Int(0 <= wanted < size)
 }
+
+// A match's two sources are different, and go nowhere else.
+pub proof fn sources_go_one_way(draw: Draw, at: Size) {
+  require at < draw.fixtures.size
+
+  spec top = draw.fixtures[at].top
+  spec bottom = draw.fixtures[at].bottom
+  claim top != bottom and draw.champion != top and draw.champion != bottom
+  claim is_unused(draw.fixtures, top, at) and is_unused(draw.fixtures, bottom, at)
+  claim needs_place(draw.field_size, draw.fixtures, top)
+    and needs_place(draw.field_size, draw.fixtures, bottom)
+
+  prove times_placed(draw.fixtures, top) + Int(top == draw.champion)
+    == Int(needs_place(draw.field_size, draw.fixtures, top))
+  prove times_placed(draw.fixtures, bottom) + Int(bottom == draw.champion)
+    == Int(needs_place(draw.field_size, draw.fixtures, bottom))
+  prove fits_stage(draw.fixtures, at)
+}
+
+pub proof fn champion_goes_nowhere(draw: Draw) {
+  claim is_unused(draw.fixtures, draw.champion, draw.fixtures.size)
+  claim needs_place(draw.field_size, draw.fixtures, draw.champion)
+
+  prove times_placed(draw.fixtures, draw.champion) + 1
+    == Int(needs_place(draw.field_size, draw.fixtures, draw.champion))
+}
+
+// Whether a source is there after the first `count` matches, and none of them has taken it.
+pub spec fn is_unused(fixtures: [Fixture], source: Source, count: Int) -> Bool {
+  0 <= count <= fixtures.size
+    and comes_before(source, count)
+    and every at in 0..count { fixtures[at].top != source and fixtures[at].bottom != source }
+}
