@@ -287,7 +287,7 @@ spec fn sent_by(games: [Game], source: Source) -> Seat {
 }
 
 // Who leaves a game as its winner, and who as its loser.
-spec fn parting(game: Game) -> (Seat, Seat) {
+pub spec fn parting(game: Game) -> (Seat, Seat) {
   match game.outcome {
     :open => (:pending, :pending)
     :played(:top) | :forfeited(:top) => (game.bottom, game.top)

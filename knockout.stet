@@ -1,9 +1,11 @@
 // A double-elimination tournament, for a program in C to call. That program keeps the names, the
 // scores and the saved files. The same calls in the same order always give the same tournament.
 
+part proofs/knockout
+
 import ./bracket {
   Bracket, Game, Outcome, Seat, defeats, has_same_results, is_correction, is_playable, is_voided,
-  has_match_to_come, player_has_one_status,
+  parting, seats_have_history, due_player_is_in, has_match_to_come, player_has_one_status,
 }
 import ./draw { Seed, Side, Source, Stage, bye_count }
 
@@ -104,8 +106,13 @@ export fn Tournament.byes(self) -> List<PlayerId> {
 
 // Returns every match in the draw, in order. A bye isn't a match.
 export fn Tournament.matches(self) -> List<Match> {
+  claim result.size == @bracket.games.size
+  claim every at, entry in result { @is_shown_as(at, entry) }
+
   var matches = List<Match>()
   for at, fixture in @bracket.draw.fixtures {
+    invariant matches.size == at and every index, entry in matches { @is_shown_as(index, entry) }
+
     game = @bracket.games[at]
     matches.push(Match {
       number: at + 1,
@@ -123,9 +130,30 @@ export fn Tournament.matches(self) -> List<Match> {
 // Returns the matches that can be played now, in order. They can all be played at the same time.
 export fn Tournament.ready_matches(self) -> List<Pairing> {
   claim result.size == @bracket.games.count(game => is_playable(game))
+  claim every pairing: Pairing { result.has(pairing) == @is_called(pairing) }
 
+  // Nobody is called to play themselves, or after they're out, or to two matches at once.
+  claim every pairing in result {
+    pairing.top != pairing.bottom and @is_still_in(pairing.top) and @is_still_in(pairing.bottom)
+  }
+
+  claim every at, later in result {
+    every earlier in result[..at] { earlier.number < later.number and are_apart(earlier, later) }
+  }
+
+  proof calls_are_fair(self)
   var ready = List<Pairing>()
   for at, game in @bracket.games {
+    invariant ready.size == @bracket.games[..at].count(each => is_playable(each))
+    invariant every pairing in ready { pairing.number <= at and @is_called(pairing) }
+    invariant every pairing: Pairing {
+      if pairing.number <= at and @is_called(pairing) { ready.has(pairing) }
+    }
+
+    invariant every index, later in ready {
+      every earlier in ready[..index] { earlier.number < later.number }
+    }
+
     if game.is_ready() {
       ready.push(Pairing { number: at + 1, top: @id_in(game.top), bottom: @id_in(game.bottom) })
     }
@@ -358,6 +386,47 @@ spec fn Tournament.has_game(
     and @is_in_seat(top, game.top)
     and @is_in_seat(bottom, game.bottom)
     and game.outcome == outcome
+}
+
+spec fn Tournament.is_called(self, pairing: Pairing) -> Bool {
+  @has_game(pairing.number, pairing.top, pairing.bottom, :open)
+}
+
+spec fn Tournament.is_still_in(self, player: PlayerId) -> Bool {
+  @seeding.find(player) is some(seed) and not @bracket.is_out(seed)
+}
+
+spec fn are_apart(one: Pairing, other: Pairing) -> Bool {
+  one.top != other.top
+    and one.top != other.bottom
+    and one.bottom != other.top
+    and one.bottom != other.bottom
+}
+
+spec fn Tournament.is_shown_as(self, at: Int, entry: Match) -> Bool {
+  require 0 <= at < @bracket.games.size
+
+  (fixture, game) = (@bracket.draw.fixtures[at], @bracket.games[at])
+  entry.number == at + 1
+    and (entry.stage, entry.round) == (fixture.stage, fixture.round)
+    and @is_slot_of(entry.top, game.top, fixture.top)
+    and @is_slot_of(entry.bottom, game.bottom, fixture.bottom)
+    and match entry.progress {
+      :waiting => game.outcome == :open and not is_playable(game)
+      :ready => is_playable(game)
+      :won_by(winner) => game.outcome is :played(_) and @is_in_seat(winner, parting(game).0)
+      :forfeited_by(absent) =>
+        game.outcome is :forfeited(_) and @is_in_seat(absent, parting(game).1)
+      :not_needed => game.outcome == :not_needed
+    }
+}
+
+spec fn Tournament.is_slot_of(self, slot: Slot, seat: Seat, source: Source) -> Bool {
+  match slot {
+    :player(player) => @is_in_seat(player, seat)
+    :winner_of(number) => seat is not :player(_) and source is :winner_of(at) and number == at + 1
+    :loser_of(number) => seat is not :player(_) and source is :loser_of(at) and number == at + 1
+  }
 }
 
 spec fn Tournament.has_result(self, result: Result) -> Bool {

@@ -1,0 +1,37 @@
+// The lemmas that carry the bracket's rules from seeds over to the club's ids.
+
+part of knockout
+
+proof fn calls_are_fair(tournament: Tournament) {
+  claim every pairing: Pairing {
+    if tournament.is_called(pairing) { is_fair(tournament, pairing) }
+  } by {
+    call_is_fair(tournament, pairing)
+  }
+}
+
+spec fn is_fair(tournament: Tournament, pairing: Pairing) -> Bool {
+  pairing.top != pairing.bottom
+    and tournament.is_still_in(pairing.top)
+    and tournament.is_still_in(pairing.bottom)
+    and every other: Pairing {
+      if tournament.is_called(other) and other.number != pairing.number {
+        are_apart(pairing, other)
+      }
+    }
+}
+
+proof fn call_is_fair(tournament: Tournament, pairing: Pairing) {
+  require tournament.is_called(pairing)
+  claim is_fair(tournament, pairing)
+
+  at = pairing.number - 1
+  seats_have_history(tournament.bracket, at)
+  if tournament.bracket.games[at].top is :player(run) {
+    due_player_is_in(tournament.bracket, at, run.seed)
+  }
+
+  if tournament.bracket.games[at].bottom is :player(run) {
+    due_player_is_in(tournament.bracket, at, run.seed)
+  }
+}
