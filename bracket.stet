@@ -1,7 +1,7 @@
 // Tracks who is in each match of a draw, and how each match ended. Players are known by their
 // seeds.
 
-part proofs/bracket, proofs/players
+part proofs/bracket, proofs/players, proofs/paths
 
 import ./draw {
   Draw, Fixture, Seed, Side, Source, comes_before, fits_stage, has_place, is_beaten, is_unbeaten,
@@ -94,14 +94,17 @@ pub fn Bracket.withdraw(edit self, seed: Seed) {
 pub fn Bracket.correct(edit self, at: Size, loser: Side?) {
   require at < @games.size and @games[at].outcome is :played(_)
   claim @games == (old self).corrected(at, loser)
+  claim keeps_same_paths(old @games, @games, at)
 
   @games = @corrected(at, loser)
+  proof runs_are_paths(old self, self, at)
 }
 
 // Returns the other games whose results `correct` would take away, in order.
 pub fn Bracket.voided_by(self, at: Size, loser: Side?) -> List<Size> {
   require at < @games.size and @games[at].outcome is :played(_)
   claim every index in result { index < @games.size and @games[index].outcome is :played(_) }
+  claim every later in 1..result.size { result[later - 1] < result[later] }
   claim every index, game in @games {
     result.has(index) == (index != at and is_voided(game, @corrected(at, loser)[index]))
   }
@@ -355,7 +358,38 @@ pub spec fn is_voided(before: Game, after: Game) -> Bool {
   before.outcome is :played(_) and after.outcome is not :played(_)
 }
 
-// Whether the same players reach a game by the same paths.
+// Whether each result but the one at `at` stays if both its players still reach it by the same
+// path, and is void if not, and no other game gains one.
+pub spec fn keeps_same_paths(before: [Game], after: [Game], at: Int) -> Bool {
+  before.size == after.size and every index, game in before {
+    if index == at {
+      true
+    } else if game.outcome is :played(_)
+        and game.top is :player(top)
+        and has_same_path(before, after, top.seed, index)
+        and game.bottom is :player(bottom)
+        and has_same_path(before, after, bottom.seed, index) {
+      after[index] == game
+    } else {
+      after[index].outcome is not :played(_)
+    }
+  }
+}
+
+// Whether a player still reaches a game, through the same games, and won or lost each as before.
+spec fn has_same_path(before: [Game], after: [Game], seed: Int, at: Int) -> Bool {
+  require 0 <= at < before.size and before.size == after.size
+
+  part_in(after[at], seed) != :absent and has_same_parts(before, after, seed, at)
+}
+
+spec fn has_same_parts(before: [Game], after: [Game], seed: Int, count: Int) -> Bool {
+  require count <= before.size and before.size == after.size
+
+  every at in 0..count { part_in(before[at], seed) == part_in(after[at], seed) }
+}
+
+// Whether a game has the same players, each with the same first loss or none.
 pub spec fn has_same_runs(before: Game, after: Game) -> Bool {
   before.top == after.top and before.bottom == after.bottom
 }

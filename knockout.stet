@@ -5,7 +5,8 @@ part proofs/knockout
 
 import ./bracket {
   Bracket, Game, Outcome, Seat, defeats, has_same_results, is_correction, is_playable, is_voided,
-  parting, seats_have_history, due_player_is_in, has_match_to_come, player_has_one_status,
+  keeps_same_paths, parting, seats_have_history, due_player_is_in, has_match_to_come,
+  player_has_one_status,
 }
 import ./draw { Seed, Side, Source, Stage, bye_count }
 
@@ -186,7 +187,9 @@ export fn Tournament.record(edit self, slip: Result) fails Problem {
 export fn Tournament.voided_by(self, correction: Correction) -> List<Result> fails Problem {
   claim succeeds == @can_correct(correction)
   claim if succeeds {
-    every listed in result { @has_result(listed) }
+    every at, listed in result {
+      @has_result(listed) and (at == 0 or result[at - 1].number < listed.number)
+    }
   }
 
   (at, loser) = @checked(correction)
@@ -200,6 +203,7 @@ export fn Tournament.correct(edit self, correction: Correction) -> List<Result> 
 
   claim succeeds == (old self).can_correct(correction)
   claim if fails { identical(self, old self) }
+  claim if succeeds { keeps_same_paths(before, @bracket.games, number - 1) }
   claim if succeeds {
     is_correction(before, @bracket.games, @bracket.draw.fixtures, number - 1)
   }
