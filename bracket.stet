@@ -166,9 +166,22 @@ pub fn Bracket.losses(self, seed: Seed) -> Size {
 // Returns who a player could face in the next match that they play, in order, if nobody else
 // withdraws.
 pub fn Bracket.next_opponents(self, seed: Seed) -> List<Seed> {
+  claim every other in result { other != seed and @is_contender(other) }
+  claim has_match_to_come(@games, seed) or result.is_empty()
+  claim every game in @games {
+    if game.outcome == :open and game.top is :player(top) and game.bottom is :player(bottom) {
+      (top.seed != seed or result == [bottom.seed])
+        and (bottom.seed != seed or result == [top.seed])
+    }
+  }
+
   for at, game in @games {
+    invariant every earlier in @games[..at] { part_in(earlier, seed) != :due }
+
     for side in Side.all {
       if game.outcome == :open and game.seat(side).seed() == seed {
+        proof seats_have_history(self, at)
+        proof due_player_is_in(self, at, seed)
         return @contenders(at, side.other())
       }
     }
@@ -180,13 +193,32 @@ pub fn Bracket.next_opponents(self, seed: Seed) -> List<Seed> {
 // Returns who could come to be in a seat, in order. Either player may win a match that's open, so
 // both could go on to either of the places that it leads to.
 fn Bracket.contenders(self, at: Size, side: Side) -> List<Seed> {
+  proved require at < @games.size and @games[at].outcome == :open
+  claim every seed in result { is_due_by(self, seed, at, side) and @is_contender(seed) }
+  claim if seat_on(@games[at], side) is :player(run) { result == [run.seed] }
+  claim terminates
+
   var seeds = List<Seed>(), seats: List<(Size, Side)> = [(at, side)], visited = Set<Size>()
   while seats.pop() is some((index, seat_side)) {
+    invariant every seat in seats {
+      is_in_play(self, seat.0, seat.1) and (seat.0 < at or seat == (at, side))
+    }
+
+    invariant every seed in seeds { is_due_by(self, seed, at, side) and @is_contender(seed) }
+    invariant if seat_on(@games[at], side) is :player(run) {
+      seeds == [run.seed] and seats.is_empty() or seeds.is_empty() and seats == [(at, side)]
+    }
+
+    decreases (unvisited(visited, @games.size), seats.size)
+
+    proof seat_in_play(self, index, seat_side)
     if @games[index].seat(seat_side) is :player(run) {
       seeds.push(run.seed)
     } else if @draw.fixtures[index].source(seat_side) is :winner_of(earlier) | :loser_of(earlier)
         and not visited.has(earlier) {
+      spec before = visited
       visited.add(earlier)
+      proof one_more_visited(before, visited, earlier, @games.size)
       for from in Side.all {
         if @games[earlier].outcome != :forfeited(from) { seats.push((earlier, from)) }
       }
@@ -303,9 +335,13 @@ spec fn is_sound(game: Game, withdrawn: Set<Seed>) -> Bool {
   (game.outcome == :not_needed) == (game.top == :nobody) and match game.outcome {
     :open => not has_left(game.top, withdrawn) and not has_left(game.bottom, withdrawn)
     :played(_) => is_filled(game)
-    :forfeited(side) => has_left(if side == :top { game.top } else { game.bottom }, withdrawn)
+    :forfeited(side) => has_left(seat_on(game, side), withdrawn)
     :not_needed => true
   }
+}
+
+spec fn seat_on(game: Game, side: Side) -> Seat {
+  if side == :top { game.top } else { game.bottom }
 }
 
 spec fn has_left(seat: Seat, withdrawn: Set<Seed>) -> Bool {
@@ -345,6 +381,10 @@ pub spec fn Bracket.has_title(self, seed: Int) -> Bool {
 
 pub spec fn Bracket.is_out(self, seed: Seed) -> Bool {
   @withdrawn.has(seed) or defeats(@games, seed) >= 2
+}
+
+pub spec fn Bracket.is_contender(self, seed: Seed) -> Bool {
+  seed < @draw.field_size and not @is_out(seed)
 }
 
 // Whether no result was added, changed or taken away.

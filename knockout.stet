@@ -272,8 +272,23 @@ export fn Tournament.standing(self, player: PlayerId) -> Standing fails Problem 
 // worst, if nobody else withdraws. It's empty for a player who has no more to play.
 export fn Tournament.next_opponents(self, player: PlayerId) -> List<PlayerId> fails Problem {
   claim fails == not @seeding.has(player)
+  claim if succeeds {
+    every opponent in result { opponent != player and @is_still_in(opponent) }
+  }
 
-  @bracket.next_opponents(@seed_of(player)).map(seed => @seeding[seed])
+  claim if succeeds and not @is_still_in(player) { result.is_empty() }
+  claim if succeeds {
+    every pairing: Pairing {
+      if @is_called(pairing) {
+        (pairing.top != player or result == [pairing.bottom])
+          and (pairing.bottom != player or result == [pairing.top])
+      }
+    }
+  }
+
+  seed = @seed_of(player)
+  proof player_has_one_status(@bracket, seed)
+  @bracket.next_opponents(seed).map(opponent => @seeding[opponent])
 }
 
 // Returns none until the tournament is over.

@@ -203,3 +203,62 @@ pub proof fn player_has_one_status(bracket: Bracket, seed: Seed) {
     due_player_is_in(bracket, at, seed)
   }
 }
+
+// Whether a player is due in a given seat, or in a game before it.
+spec fn is_due_by(bracket: Bracket, seed: Int, at: Size, side: Side) -> Bool {
+  at < bracket.games.size
+    and (holds(seat_on(bracket.games[at], side), seed)
+      or any earlier in 0..at { part_in(bracket.games[earlier], seed) == :due })
+}
+
+spec fn is_in_play(bracket: Bracket, at: Size, side: Side) -> Bool {
+  at < bracket.games.size
+    and (bracket.games[at].outcome == :open or seat_on(bracket.games[at], side) == :pending)
+}
+
+// A seat that's in play has a player who's still in, or waits for seats that are in play.
+proof fn seat_in_play(bracket: Bracket, at: Size, side: Side) {
+  require is_in_play(bracket, at, side)
+
+  spec source = if side == :top {
+    bracket.draw.fixtures[at].top
+  } else {
+    bracket.draw.fixtures[at].bottom
+  }
+
+  claim if seat_on(bracket.games[at], side) is :player(run) {
+    part_in(bracket.games[at], run.seed) == :due and bracket.is_contender(run.seed)
+  } else if source is :winner_of(earlier) | :loser_of(earlier) {
+    earlier < at
+      and (bracket.games[earlier].outcome == :forfeited(:top) or is_in_play(bracket, earlier, :top))
+      and (bracket.games[earlier].outcome == :forfeited(:bottom)
+        or is_in_play(bracket, earlier, :bottom))
+  }
+
+  prove fits_stage(bracket.draw.fixtures, at)
+  prove is_seated(bracket.games, bracket.draw.fixtures[at], bracket.games[at])
+    and is_sound(bracket.games[at], bracket.withdrawn)
+  only_decider_has_nobody(bracket.draw.fixtures, bracket.games, bracket.withdrawn, at)
+  if seat_on(bracket.games[at], side) is :player(run) {
+    due_player_is_in(bracket, at, run.seed)
+  } else if source is :winner_of(earlier) | :loser_of(earlier) {
+    prove is_sound(bracket.games[earlier], bracket.withdrawn)
+    only_decider_has_nobody(bracket.draw.fixtures, bracket.games, bracket.withdrawn, earlier)
+  }
+}
+
+spec fn unvisited(visited: Set<Size>, count: Size) -> Int {
+  claim result >= 0
+
+  if count == 0 {
+    0
+  } else {
+    unvisited(visited, count - 1) + Int(not visited.has(count - 1))
+  }
+}
+
+proof fn one_more_visited(before: Set<Size>, after: Set<Size>, added: Size, count: Size) {
+  require not before.has(added)
+    and every at: Size { after.has(at) == (at == added or before.has(at)) }
+  claim unvisited(after, count) == unvisited(before, count) - Int(added < count)
+}

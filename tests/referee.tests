@@ -2,7 +2,9 @@
 // slips, and sees only what a caller does, checks the rules in NOTES.md after every step.
 
 import random
-import ../knockout { Correction, Entrant, Match, MatchNumber, PlayerId, Result, Slot, Tournament }
+import ../knockout {
+  Correction, Entrant, Match, MatchNumber, Pairing, PlayerId, Result, Slot, Tournament,
+}
 
 type Referee {
   tournament: Tournament,
@@ -178,6 +180,27 @@ test "the possible next opponents are those that some run of results would give"
     for player in referee.players {
       expected = referee.players.filter(opponent => met.has((player, opponent)))
       expect referee.tournament.next_opponents(player) == expected
+    }
+
+    referee.take_step(edit rng)
+  }
+}
+
+// These fields are too large to play out in every way. But a player who's waiting could face just
+// those that they could after one result or the other, until their match is ready.
+test "in a larger field, the possible next opponents are those that either result would leave" {
+  field_size = each(11, 16, 19, 33)
+  var referee = Referee.new(field_size), rng = random.new(each(0..5) * 100 + field_size)
+  for _ in 0..4 * field_size {
+    if rng.choice(referee.tournament.ready_matches()) is some(Pairing { number, top, bottom }) {
+      var one = copy referee.tournament, other = copy referee.tournament
+      one.record(Result { number, winner: top, loser: bottom })
+      other.record(Result { number, winner: bottom, loser: top })
+      for player in referee.players.filter(it => it != top and it != bottom) {
+        either = Set.of(one.next_opponents(player) + other.next_opponents(player))
+        expect referee.tournament.next_opponents(player)
+          == referee.players.filter(it => either.has(it))
+      }
     }
 
     referee.take_step(edit rng)
