@@ -122,7 +122,7 @@ pub fn Bracket.voided_by(self, at: Size, loser: Side?) -> List<Size> {
 
 // Returns the games as `correct` would leave them.
 fn Bracket.corrected(self, at: Size, loser: Side?) -> List<Game> {
-  require at < @games.size
+  proved require at < @games.size and @games[at].outcome is :played(_)
   claim is_settled(result, @draw.fixtures, @withdrawn)
   claim is_correction(@games, result, @draw.fixtures, at)
   claim if loser is some(side) {
@@ -196,7 +196,6 @@ fn Bracket.contenders(self, at: Size, side: Side) -> List<Seed> {
   proved require at < @games.size and @games[at].outcome == :open
   claim every seed in result { is_due_by(self, seed, at, side) and @is_contender(seed) }
   claim if seat_on(@games[at], side) is :player(run) { result == [run.seed] }
-  claim terminates
 
   var seeds = List<Seed>(), seats: List<(Size, Side)> = [(at, side)], visited = Set<Size>()
   while seats.pop() is some((index, seat_side)) {
@@ -348,7 +347,12 @@ spec fn has_left(seat: Seat, withdrawn: Set<Seed>) -> Bool {
   seat is :player(run) and withdrawn.has(run.seed)
 }
 
-spec fn is_filled(game: Game) -> Bool { game.top is :player(_) and game.bottom is :player(_) }
+pub spec fn is_filled(game: Game) -> Bool { game.top is :player(_) and game.bottom is :player(_) }
+
+pub spec fn is_of_field(game: Game, field_size: Int) -> Bool {
+  (if game.top is :player(run) { run.seed < field_size })
+    and (if game.bottom is :player(run) { run.seed < field_size })
+}
 
 pub spec fn is_playable(game: Game) -> Bool { game.outcome == :open and is_filled(game) }
 

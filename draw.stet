@@ -32,7 +32,7 @@ pub type Draw {
   pub readonly fixtures: List<Fixture>,
   pub readonly champion: Source,
 }
-  claim is_wired(@fixtures)
+  claim @field_size >= 1 and is_wired(@fixtures)
   claim @champion is not :loser_of(_) and comes_before(@champion, @fixtures.size)
 
   // There's a place for every seed, every winner, and every loser who may have been unbeaten.
@@ -74,7 +74,7 @@ pub fn Draw.new(field_size: Size) -> Draw {
   var unbeaten = opening.winners, beaten = opening.losers, rounds_dropped = 1
   while unbeaten.size > 1 {
     invariant unbeaten.size.is_power_of_two() and beaten.size == unbeaten.size
-    invariant rounds_dropped >= 1
+    invariant rounds_dropped >= 1 and has_small_rounds(fixtures)
     invariant is_wired(fixtures)
       and are_unbeaten(fixtures, unbeaten)
       and are_beaten(fixtures, beaten)
@@ -211,6 +211,8 @@ fn drops(dropping: [Line], survivors: [Line], rounds_dropped: Int) -> List<(Line
 
 // Adds a match for each pair that has two players. A player without an opponent has a bye.
 fn add_round(edit fixtures: List<Fixture>, stage: Stage, pairs: [(Line, Line)]) -> Exits {
+  proved require has_small_rounds(fixtures)
+  claim has_small_rounds(fixtures)
   claim is_round(old fixtures, fixtures, stage, pairs, result.winners, result.losers)
   claim is_numbered(old fixtures, fixtures, stage, pairs)
   claim every source: Source {

@@ -1,12 +1,16 @@
 // A double-elimination tournament, for a program in C to call. That program keeps the names, the
 // scores and the saved files. The same calls in the same order always give the same tournament.
 
+// A panic would end the club's program in the middle of a tournament, and a loop would hang it.
+must not panic
+must terminate
+
 part proofs/knockout
 
 import ./bracket {
   Bracket, Game, Outcome, Seat, defeats, has_same_results, is_correction, is_playable, is_voided,
-  keeps_same_paths, parting, seats_have_history, due_player_is_in, has_match_to_come,
-  player_has_one_status,
+  games_are_of_field, is_filled, is_of_field, keeps_same_paths, parting, seats_have_history,
+  due_player_is_in, has_match_to_come, player_has_one_status,
 }
 import ./draw { Seed, Side, Source, Stage, bye_count }
 
@@ -102,7 +106,9 @@ export fn Tournament.seeds(self) -> List<PlayerId> {
 export fn Tournament.byes(self) -> List<PlayerId> {
   claim result == @seeding[..bye_count(@seeding.size)]
 
-  @bracket.draw.byes().map(seed => @seeding[seed])
+  seeds = @bracket.draw.byes()
+  prove every at, seed in seeds { seed == at and seed < @seeding.size }
+  seeds.map(seed => @seeding[seed])
 }
 
 // Returns every match in the draw, in order. A bye isn't a match.
@@ -110,6 +116,7 @@ export fn Tournament.matches(self) -> List<Match> {
   claim result.size == @bracket.games.size
   claim every at, entry in result { @is_shown_as(at, entry) }
 
+  proof games_are_of_field(@bracket)
   var matches = List<Match>()
   for at, fixture in @bracket.draw.fixtures {
     invariant matches.size == at and every index, entry in matches { @is_shown_as(index, entry) }
@@ -143,6 +150,7 @@ export fn Tournament.ready_matches(self) -> List<Pairing> {
   }
 
   proof calls_are_fair(self)
+  proof games_are_of_field(@bracket)
   var ready = List<Pairing>()
   for at, game in @bracket.games {
     invariant ready.size == @bracket.games[..at].count(each => is_playable(each))
@@ -176,6 +184,7 @@ export fn Tournament.record(edit self, slip: Result) fails Problem {
 
   at = @index_of(slip.number)
   game = @bracket.games[at]
+  proof games_are_of_field(@bracket)
   if game.outcome is :played(_) { fail :already_played(slip.number) }
   if not game.is_ready() { fail :not_ready(slip.number) }
 
@@ -315,10 +324,14 @@ fn Tournament.index_of(self, number: MatchNumber) -> Size fails Problem {
 }
 
 fn Tournament.id_in(self, seat: Seat) -> PlayerId {
+  proved require seat is :player(run) and run.seed < @seeding.size
+
   @seeding[seat.seed() else panic("the seat has a player")]
 }
 
 fn Tournament.losing_side(self, game: Game, result: Result) -> Side fails Problem {
+  proved require is_filled(game) and is_of_field(game, @seeding.size)
+
   players = (@id_in(game.top), @id_in(game.bottom))
   if players == (result.winner, result.loser) { return :bottom }
   if players == (result.loser, result.winner) { return :top }
@@ -337,16 +350,24 @@ fn Tournament.checked(self, correction: Correction) -> (Size, Side?) fails Probl
   number = correction.number()
   at = @index_of(number)
   game = @bracket.games[at]
+  proof games_are_of_field(@bracket)
   if game.outcome is not :played(_) { fail :not_played(number) }
   if correction is :replace(right) { (at, @losing_side(game, right)) } else { (at, none) }
 }
 
 fn Tournament.result_at(self, at: Size) -> Result {
+  proved require at < @bracket.games.size and @bracket.games[at].outcome is :played(_)
+  claim result.number == at + 1 and @has_result(result)
+
   game = @bracket.games[at]
+  proof games_are_of_field(@bracket)
   Result { number: at + 1, winner: @id_in(game.winner()), loser: @id_in(game.loser()) }
 }
 
 fn Tournament.slot(self, seat: Seat, source: Source) -> Slot {
+  proved require seat is not :player(_) or seat is :player(run) and run.seed < @seeding.size
+  proved require source is not :seed(_) or seat is :player(_)
+
   if seat is :player(run) { return :player(@seeding[run.seed]) }
 
   match source {
@@ -357,6 +378,9 @@ fn Tournament.slot(self, seat: Seat, source: Source) -> Slot {
 }
 
 fn Tournament.progress(self, game: Game) -> Progress {
+  proved require @bracket.games.has(game)
+
+  proof games_are_of_field(@bracket)
   match game.outcome {
     :open => if game.is_ready() { :ready } else { :waiting }
     :played(_) => :won_by(@id_in(game.winner()))

@@ -450,3 +450,8 @@ pub spec fn is_unused(fixtures: [Fixture], source: Source, count: Int) -> Bool {
     and comes_before(source, count)
     and every at in 0..count { fixtures[at].top != source and fixtures[at].bottom != source }
 }
+
+// This keeps a round's number from overflowing.
+spec fn has_small_rounds(fixtures: [Fixture]) -> Bool {
+  every at, fixture in fixtures { fixture.round <= at + 1 }
+}

@@ -262,3 +262,9 @@ proof fn one_more_visited(before: Set<Size>, after: Set<Size>, added: Size, coun
     and every at: Size { after.has(at) == (at == added or before.has(at)) }
   claim unvisited(after, count) == unvisited(before, count) - Int(added < count)
 }
+
+pub proof fn games_are_of_field(bracket: Bracket) {
+  claim every at, game in bracket.games { is_of_field(game, bracket.draw.field_size) } by {
+    seats_have_history(bracket, at)
+  }
+}
