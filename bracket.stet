@@ -56,10 +56,12 @@ pub type Bracket {
   pub readonly withdrawn: Set<Seed>,
 }
   claim is_settled(@games, @draw.fixtures, @withdrawn)
+  claim every method { identical(@draw, old @draw) }
+  claim every method except [withdraw] { identical(@withdrawn, old @withdrawn) }
 
 pub fn Bracket.new(field_size: Size) -> Bracket {
   require field_size >= 1
-  claim result.draw.field_size == field_size and result.withdrawn.is_empty()
+  claim result.draw.field_size == field_size and result.is_unplayed()
 
   draw = Draw.new(field_size)
   var games = List.filled(draw.fixtures.size, Game {})
@@ -377,6 +379,10 @@ pub spec fn part_in(game: Game, seed: Int) -> Part {
 
 pub spec fn has_match_to_come(games: [Game], seed: Int) -> Bool {
   any game in games { part_in(game, seed) == :due }
+}
+
+pub spec fn Bracket.is_unplayed(self) -> Bool {
+  @withdrawn.is_empty() and every game in @games { game.outcome is not :played(_) }
 }
 
 pub spec fn Bracket.has_title(self, seed: Int) -> Bool {

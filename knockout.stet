@@ -66,19 +66,22 @@ pub type Problem =
   | not_played(MatchNumber)
   | wrong_players(MatchNumber)
 
-pub type Tournament { seeding: List<PlayerId>, bracket: Bracket }
+pub type Tournament {
+  entrants: ProofOnly<List<Entrant>>,
+  seeding: List<PlayerId>,
+  bracket: Bracket,
+}
   claim @seeding.size == @bracket.draw.field_size
   claim @seeding.all_distinct(player => player)
-  claim every method {
-    @seeding == old @seeding and identical(@bracket.draw, old @bracket.draw)
-  }
-  claim every method except [withdraw] { identical(@bracket.withdrawn, old @bracket.withdrawn) }
+
+  // The field is never seeded again.
+  claim is_seeding(@seeding, @entrants)
 
 // Seeds the entrants and makes the draw.
 export fn Tournament.new(entrants: [Entrant]) -> Tournament fails Problem {
   claim succeeds == (entrants.size > 0 and entrants.all_distinct(entrant => entrant.id))
   claim if succeeds { is_seeding(result.seeding, entrants) }
-  claim if succeeds { result.bracket.withdrawn.is_empty() }
+  claim if succeeds { result.bracket.is_unplayed() }
 
   if entrants.is_empty() { fail :no_entrants }
 
@@ -92,7 +95,11 @@ export fn Tournament.new(entrants: [Entrant]) -> Tournament fails Problem {
   }
 
   ranked = entrants.sorted_by(entrant => (entrant.ranking is none, entrant.ranking else 0))
-  Tournament { seeding: ranked.map(entrant => entrant.id), bracket: Bracket.new(entrants.size) }
+  Tournament {
+    entrants: proof_only(entrants),
+    seeding: ranked.map(entrant => entrant.id),
+    bracket: Bracket.new(entrants.size),
+  }
 }
 
 // Returns the players, from the best seed to the worst.
@@ -174,6 +181,7 @@ export fn Tournament.ready_matches(self) -> List<Pairing> {
 // Records the result of a match that's ready.
 export fn Tournament.record(edit self, slip: Result) fails Problem {
   claim succeeds == (old self).can_record(slip)
+  claim @has_same_draw(old self) and identical(@bracket.withdrawn, old @bracket.withdrawn)
   claim if fails { identical(self, old self) }
   claim if succeeds { @has_result(slip) }
 
@@ -211,6 +219,7 @@ export fn Tournament.correct(edit self, correction: Correction) -> List<Result> 
   spec number = match_of(correction)
 
   claim succeeds == (old self).can_correct(correction)
+  claim @has_same_draw(old self) and identical(@bracket.withdrawn, old @bracket.withdrawn)
   claim if fails { identical(self, old self) }
   claim if succeeds { keeps_same_paths(before, @bracket.games, number - 1) }
   claim if succeeds {
@@ -237,6 +246,7 @@ export fn Tournament.correct(edit self, correction: Correction) -> List<Result> 
 // Has a player forfeit all that they haven't played. Their results stay.
 export fn Tournament.withdraw(edit self, player: PlayerId) fails Problem {
   claim fails == not @seeding.has(player)
+  claim @has_same_draw(old self)
   claim if fails { identical(self, old self) }
   claim has_same_results(old @bracket.games, @bracket.games)
   claim every seed: Seed {
@@ -411,6 +421,12 @@ spec fn outranks(one: Entrant, other: Entrant, entered_first: Bool) -> Bool {
   ranking = one.ranking else return false
   other_ranking = other.ranking else return true
   ranking < other_ranking
+}
+
+// Each method that edits a tournament claims this for itself. An `every method` claim would say it
+// once, but the C header lists such a claim as not proved, even when it is.
+spec fn Tournament.has_same_draw(self, before: Tournament) -> Bool {
+  @seeding == before.seeding and identical(@bracket.draw, before.bracket.draw)
 }
 
 spec fn Tournament.is_in_seat(self, player: PlayerId, seat: Seat) -> Bool {
