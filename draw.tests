@@ -121,6 +121,16 @@ test "by form, the byes that open the losers' bracket go to its highest seeds" {
   expect playing == expected
 }
 
+test "the losers' bracket has no byes after its first round" {
+  fixtures = Draw.new(each(2..=130)).fixtures
+  for fixture in fixtures.filter(it => it.stage == :losers) {
+    for source in [fixture.top, fixture.bottom] {
+      if source is :winner_of(at) { expect fixtures[at].round == fixture.round - 1 }
+      if source is :loser_of(at) and fixtures[at].round == 1 { expect fixture.round <= 2 }
+    }
+  }
+}
+
 // Returns the matches that a player from this source may have won, and the ones that they may have
 // dropped from.
 fn past(fixtures: [Fixture], source: Source) -> (Set<Size>, Set<Size>) {
@@ -151,12 +161,18 @@ fn may_be_rematch(fixtures: [Fixture], fixture: Fixture) -> Bool {
 // rematch. That leaves just the last 3 rounds for 8 players, 4 for 16, 5 for 32 and 6 for 64
 // or 128.
 test "no results can bring a rematch before the last rounds of the losers' bracket" {
-  field_size = each(5..=128)
+  field_size = if each(false, true) {
+    each(129, 193, 256, 257, 512, 1000, 2048)
+  } else {
+    each(5..=128)
+  }
+
   late_rounds = match bracket_size(field_size) {
     8 => 2
     16 => 3
     32 | 64 => 4
-    else => 5
+    128 => 5
+    else => 6
   }
 
   fixtures = Draw.new(field_size).fixtures

@@ -84,7 +84,7 @@ test "a result that doesn't fit its match is refused" {
   tournament.play([(1, 1, 4)])
   before = tournament.matches()
   for number in [0, 8, Int.min_value(), Int.max_value()] {
-    expect tournament.record(result(number, 2, 3)) fails :unknown_match(_)
+    expect tournament.record(result(number, 2, 3)) fails :unknown_match(number)
   }
 
   expect tournament.record(result(1, 4, 1)) fails :already_played(1)
@@ -237,6 +237,27 @@ test "erasing a match between two players who have left keeps what they went on 
   tournament.play([(1, winner, loser), (2, 2, 3), (3, 3, loser), (4, 2, winner)])
   for player in [1, 4] { tournament.withdraw(player) }
   expect tournament.amend(:erase(1)) == []
+}
+
+test "a winner who has left keeps their later results, though their new opponent has left too" {
+  var tournament = field_of(8)
+  tournament.play([(1, 1, 8), (2, 4, 5), (3, 2, 7), (4, 3, 6), (8, 2, 3)])
+
+  // The winner is on the top side of match 7 in one case, and on the bottom in the other.
+  (winner, loser, corrected, newcomer) = each((1, 4, 2, 5), (4, 1, 1, 8))
+  tournament.play([(7, winner, loser), (12, winner, 2)])
+  for player in [winner, newcomer] { tournament.withdraw(player) }
+  expect tournament.amend(:replace(result(corrected, newcomer, loser))) == [7]
+  expect tournament.matches()[6].progress == :forfeited_by(newcomer)
+  expect tournament.matches()[11].progress == :won_by(winner)
+}
+
+test "a refusal names the player who isn't in the field" {
+  var tournament = field_of(4)
+  stranger = each(0, 5, Int.min_value(), Int.max_value())
+  expect tournament.withdraw(stranger) fails :unknown_player(stranger)
+  expect tournament.standing(stranger) fails :unknown_player(stranger)
+  expect tournament.next_opponents(stranger) fails :unknown_player(stranger)
 }
 
 test "only a match that was played can be corrected, and only between its players" {
