@@ -4,8 +4,8 @@
 part proofs/bracket, proofs/players, proofs/paths
 
 import ./draw {
-  Draw, Fixture, Seed, Side, Source, comes_before, fits_stage, has_place, is_beaten, is_unbeaten,
-  is_wired, is_unused, needs_place, sources_go_one_way, champion_goes_nowhere,
+  Draw, Fixture, Seed, Side, Source, champion_goes_nowhere, comes_before, fits_stage, has_place,
+  is_beaten, is_unbeaten, is_unused, is_wired, needs_place, sources_go_one_way,
 }
 
 // A player, and the path that brought them to a match. In a fixed draw, the match that they first
@@ -178,8 +178,6 @@ pub fn Bracket.next_opponents(self, seed: Seed) -> List<Seed> {
   }
 
   for at, game in @games {
-    invariant every earlier in @games[..at] { part_in(earlier, seed) != :due }
-
     for side in Side.all {
       if game.outcome == :open and game.seat(side).seed() == seed {
         proof seats_have_history(self, at)

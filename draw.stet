@@ -109,6 +109,7 @@ pub fn Draw.byes(self) -> List<Seed> {
 
   var seeds = List<Seed>()
   for at, fixture in @fixtures {
+    // Each seed that has a bye is listed as often as it has been placed, which in the end is once.
     invariant has_byes_of(seeds, @field_size, @fixtures[..at])
 
     prove is_seeded(@field_size, @fixtures, fixture)
@@ -189,20 +190,11 @@ fn drops(dropping: [Line], survivors: [Line], rounds_dropped: Int) -> List<(Line
     part /= 2
   }
 
-  prove every at in 0..survivors.size { 0 <= at ^ flip < survivors.size } by {
-    flip_stays_inside(at, flip, survivors.size)
-  }
-
   pairs = List.filled_by(survivors.size, at => (dropping[at ^ flip], survivors[at]))
   prove every source: Source {
     times_paired(pairs, source) == dropping.count_of(source) + survivors.count_of(source)
   } by {
     flip_keeps_lines(dropping, survivors, pairs, flip, pairs.size, source)
-    count_same(
-      range_list(0, pairs.size),
-      at => dropping[at] == source and at ^ flip < pairs.size,
-      at => dropping[at] == source,
-    )
     count_by_index(dropping, source)
   }
 
@@ -231,8 +223,6 @@ fn add_round(edit fixtures: List<Fixture>, stage: Stage, pairs: [(Line, Line)]) 
 
   var exits = Exits { winners: [], losers: [] }
   for done, (upper, lower) in pairs {
-    invariant is_round(old fixtures, fixtures, stage, pairs[..done], exits.winners, exits.losers)
-    invariant is_numbered(old fixtures, fixtures, stage, pairs)
     invariant every source: Source {
       keeps_count(old fixtures, fixtures, pairs[..done], exits.winners, exits.losers, source)
     }

@@ -8,9 +8,9 @@ must terminate
 part proofs/knockout
 
 import ./bracket {
-  Bracket, Game, Outcome, Seat, defeats, has_same_results, is_correction, is_playable, is_voided,
-  games_are_of_field, is_filled, is_of_field, keeps_same_paths, parting, seats_have_history,
-  due_player_is_in, has_match_to_come, player_has_one_status,
+  Bracket, Game, Outcome, Seat, defeats, due_player_is_in, games_are_of_field, has_match_to_come,
+  has_same_results, is_correction, is_filled, is_of_field, is_playable, is_voided, keeps_same_paths,
+  parting, player_has_one_status, seats_have_history,
 }
 import ./draw { Seed, Side, Source, Stage, bye_count }
 
@@ -88,7 +88,6 @@ export fn Tournament.new(entrants: [Entrant]) -> Tournament fails Problem {
   var entered = Set<PlayerId>()
   for at, entrant in entrants {
     invariant every id: PlayerId { entered.has(id) == entrants[..at].any(each => each.id == id) }
-    invariant entrants[..at].all_distinct(each => each.id)
 
     if entered.has(entrant.id) { fail :entered_twice(entrant.id) }
     entered.add(entrant.id)
@@ -113,9 +112,7 @@ export fn Tournament.seeds(self) -> List<PlayerId> {
 export fn Tournament.byes(self) -> List<PlayerId> {
   claim result == @seeding[..bye_count(@seeding.size)]
 
-  seeds = @bracket.draw.byes()
-  prove every at, seed in seeds { seed == at and seed < @seeding.size }
-  seeds.map(seed => @seeding[seed])
+  @bracket.draw.byes().map(seed => @seeding[seed])
 }
 
 // Returns every match in the draw, in order. A bye isn't a match.
@@ -164,10 +161,6 @@ export fn Tournament.ready_matches(self) -> List<Pairing> {
     invariant every pairing in ready { pairing.number <= at and @is_called(pairing) }
     invariant every pairing: Pairing {
       if pairing.number <= at and @is_called(pairing) { ready.has(pairing) }
-    }
-
-    invariant every index, later in ready {
-      every earlier in ready[..index] { earlier.number < later.number }
     }
 
     if game.is_ready() {

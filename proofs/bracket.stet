@@ -202,6 +202,7 @@ proof fn follow_player(bracket: Bracket, source: Source, run: Run) {
     } else if game.outcome != :open {
       prove is_defeat(game, run.seed) and parting(game).1 == :player(run)
       if run.first_loss is some(lost) {
+        // This is their second loss, so their run ends here.
         two_losses(bracket, run.seed, lost, at)
       } else {
         last_lives(bracket, at)

@@ -31,11 +31,6 @@ proof fn order_doubles(seeds: [Int], doubled: [Int], worst: Int) {
   claim is_bracket_order(doubled) and doubled.size == 2 * seeds.size
 
   mirrors_follow(seeds, worst)
-  powers_double(seeds.size)
-  prove every at in 0..doubled.size { 0 <= doubled[at] < doubled.size } by {
-    prove doubled[2 * (at / 2)] == seeds[at / 2]
-      and doubled[2 * (at / 2) + 1] == worst - seeds[at / 2]
-  }
 
   prove every seed in 0..doubled.size { doubled.count_of(seed) == 1 } by {
     mirrors_count(seeds, worst, seed)
@@ -223,11 +218,7 @@ proof fn full_size_is(size: Size, field_size: Int) {
   claim field_size < 2 or size == full_size(field_size)
   decreases size
 
-  powers_double(size)
-  if size > 2 {
-    powers_double(size / 2)
-    full_size_is(size / 2, (field_size + 1) / 2)
-  }
+  if size > 2 { full_size_is(size / 2, (field_size + 1) / 2) }
 }
 
 // The worst seed has an opponent.
@@ -241,9 +232,6 @@ proof fn opening_has_match(lines: [Line], field_size: Size) {
   claim field_size == 1 or any pair in 0..lines.size / 2 { lines[2 * pair + 1] is not none }
 
   powers_double(lines.size)
-  if lines.find(Source.seed(field_size - 1)) is some(at) {
-    prove is_opening_pair(lines[2 * (at / 2)], lines[2 * (at / 2) + 1], lines.size, field_size)
-  }
 }
 
 spec fn last_round(fixtures: [Fixture], stage: Stage) -> Int {
@@ -303,12 +291,7 @@ proof fn opening_is_seeded(
   full_size_is(lines.size, field_size)
   opening_has_match(lines, field_size)
   prove every pair in pairs { is_opening_pair(pair.0, pair.1, lines.size, field_size) }
-  if field_size > 1 {
-    prove any at, pair in pairs { pair.1 is not none }
-    prove fixtures.size > 0
-    prove last_round(fixtures, :winners) == 1
-    prove are_seeded(field_size, fixtures)
-  }
+  if field_size > 1 { prove are_seeded(field_size, fixtures) }
 }
 
 proof fn winners_stay_seeded(
@@ -328,22 +311,6 @@ proof fn winners_stay_seeded(
   about is_seeded_so_far(field_size, before, unbeaten),
     is_round(before, after, :winners, pairs, winners, losers)
   claim is_seeded_so_far(field_size, after, winners)
-
-  round = last_round(before, :winners) + 1
-  prove every pair in pairs {
-    pair.0 is some(top)
-      and pair.1 is some(bottom)
-      and is_due_in(field_size, before, top, round)
-      and is_due_in(field_size, before, bottom, round)
-  }
-
-  prove winners[0] is some(:winner_of(_))
-  prove last_round(after, :winners) == round
-  prove every at in 0..before.size { is_seeded(field_size, after, after[at]) } by {
-    prove is_seeded(field_size, before, before[at])
-  }
-
-  prove are_seeded(field_size, after)
 }
 
 proof fn others_stay_seeded(
@@ -364,16 +331,6 @@ proof fn others_stay_seeded(
 
   about is_seeded_so_far(field_size, before, unbeaten), is_numbered(before, after, stage, pairs)
   claim is_seeded_so_far(field_size, after, unbeaten)
-
-  prove every at in 0..before.size { is_seeded(field_size, after, after[at]) } by {
-    prove is_seeded(field_size, before, before[at])
-  }
-
-  prove every at in before.size..after.size {
-    is_seeded(field_size, after, after[at]) and field_size != 1
-  }
-
-  prove are_seeded(field_size, after)
 }
 
 proof fn seeded_so_far(field_size: Size, fixtures: [Fixture], unbeaten: [Line]) {
@@ -399,17 +356,11 @@ proof fn byes_are_highest(draw: Draw, seeds: [Int], byes: [Int]) {
   claim byes == range_list(0, bye_count(draw.field_size))
 
   highest = range_list(0, bye_count(draw.field_size))
-  prove every seed in highest { seeds.count_of(seed) == 1 } by {
-    prove times_placed(draw.fixtures, :seed(seed)) == 1
-  }
 
   prove every seed in highest { highest.count_of(seed) == 1 } by {
     range_has_once(highest.size, seed)
   }
 
-  prove every seed in seeds { highest[seed] == seed }
-  prove is_permutation(highest, seeds)
-  permutation_transitive(highest, seeds, byes)
   permutation_sorted(highest, byes, (a, b) => a < b)
 }
 
@@ -433,15 +384,11 @@ pub proof fn sources_go_one_way(draw: Draw, at: Size) {
     == Int(needs_place(draw.field_size, draw.fixtures, top))
   prove times_placed(draw.fixtures, bottom) + Int(bottom == draw.champion)
     == Int(needs_place(draw.field_size, draw.fixtures, bottom))
-  prove fits_stage(draw.fixtures, at)
 }
 
 pub proof fn champion_goes_nowhere(draw: Draw) {
   claim is_unused(draw.fixtures, draw.champion, draw.fixtures.size)
   claim needs_place(draw.field_size, draw.fixtures, draw.champion)
-
-  prove times_placed(draw.fixtures, draw.champion) + 1
-    == Int(needs_place(draw.field_size, draw.fixtures, draw.champion))
 }
 
 // Whether a source is there after the first `count` matches, and none of them has taken it.

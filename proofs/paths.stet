@@ -16,8 +16,6 @@ proof fn runs_are_paths(before: Bracket, after: Bracket, at: Size) {
   } by {
     run_is_path(before, after, index)
   }
-
-  prove every game in before.games { is_sound(game, before.withdrawn) }
 }
 
 proof fn run_is_path(before: Bracket, after: Bracket, at: Size) {
@@ -41,6 +39,7 @@ proof fn run_is_path(before: Bracket, after: Bracket, at: Size) {
   }
 
   if before.games[at].bottom is :player(run) {
+    // The same goes for the other seat.
     if after.games[at].bottom == :player(run) { same_run_same_parts(before, after, run, at, at) }
     if has_same_parts(before.games, after.games, run.seed, at) {
       same_parts_same_seat(before, after, run.seed, at)
@@ -59,7 +58,6 @@ proof fn same_run_same_parts(before: Bracket, after: Bracket, run: Run, end: Siz
     same_run_same_parts(before, after, run, end, at)
     same_parts_same_seat(before, after, run.seed, at)
     same_parts_same_seat(after, before, run.seed, at)
-    prove part_in(before.games[at], run.seed) == part_in(after.games[at], run.seed)
   }
 }
 
@@ -97,8 +95,6 @@ proof fn same_parts_same_source(
   claim sent_by(after.games, source) == :player(run)
 
   if source is :winner_of(at) | :loser_of(at) {
-    prove part_in(after.games[at], run.seed) == part_in(before.games[at], run.seed)
-    prove is_sound(after.games[at], after.withdrawn)
     seats_have_history(before, at)
     seats_have_history(after, at)
     (was, now) = (parting(before.games[at]), parting(after.games[at]))

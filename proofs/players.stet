@@ -34,7 +34,6 @@ proof fn step_back(bracket: Bracket, source: Source, at: Size, seed: Int) {
   claim holds(sent_by(bracket.games, one_back(bracket, source, at)), seed)
 
   sources_go_one_way(bracket.draw, at)
-  prove is_seated(bracket.games, bracket.draw.fixtures[at], bracket.games[at])
 }
 
 // After the first `count` games, only one source that's left has a given player.
@@ -48,6 +47,8 @@ proof fn one_source_each(bracket: Bracket, one: Source, other: Source, count: Si
   if count > 0 {
     at = count - 1
     sources_go_one_way(bracket.draw, at)
+
+    // One game earlier, both were the same source, and a game sends each of its players one way.
     step_back(bracket, one, at, seed)
     step_back(bracket, other, at, seed)
     one_source_each(bracket, one_back(bracket, one, at), one_back(bracket, other, at), at, seed)
@@ -110,7 +111,6 @@ pub proof fn seats_have_history(bracket: Bracket, at: Size) {
 
   fixture = bracket.draw.fixtures[at]
   sources_go_one_way(bracket.draw, at)
-  prove is_seated(bracket.games, fixture, game)
   if game.top is :player(run) {
     source_has_history(bracket, fixture.top, at, run)
     if holds(game.bottom, run.seed) {
@@ -118,6 +118,7 @@ pub proof fn seats_have_history(bracket: Bracket, at: Size) {
     }
   }
 
+  // The same goes for the other seat.
   if game.bottom is :player(run) { source_has_history(bracket, fixture.bottom, at, run) }
 }
 
@@ -128,10 +129,10 @@ proof fn champion_has_history(bracket: Bracket) {
       and not has_match_to_come(bracket.games, run.seed)
   }
 
+  // No game takes the champion's source, so their history covers every game.
   champion_goes_nowhere(bracket.draw)
   if sent_by(bracket.games, bracket.draw.champion) is :player(run) {
     source_has_history(bracket, bracket.draw.champion, bracket.games.size, run)
-    prove every at, game in bracket.games { run.first_loss == at or not is_defeat(game, run.seed) }
     one_defeat_at_most(bracket.games, run.seed, run.first_loss else 0)
   }
 }
@@ -148,7 +149,6 @@ pub proof fn due_player_is_in(bracket: Bracket, at: Size, seed: Seed) {
   claim every other, game in bracket.games { other == at or part_in(game, seed) != :due }
 
   seats_have_history(bracket, at)
-  prove is_sound(bracket.games[at], bracket.withdrawn)
   prove every later in at + 1..bracket.games.size {
     part_in(bracket.games[later], seed) == :absent
   } by {
@@ -162,10 +162,6 @@ pub proof fn due_player_is_in(bracket: Bracket, at: Size, seed: Seed) {
   }
 
   if seat is :player(run) {
-    prove every other, game in bracket.games {
-      run.first_loss == other or not is_defeat(game, seed)
-    }
-
     one_defeat_at_most(bracket.games, seed, run.first_loss else 0)
   }
 }
@@ -183,8 +179,6 @@ proof fn no_third_defeat(bracket: Bracket, seed: Seed, count: Size) {
       prove every other, game in bracket.games[..at] {
         run.first_loss == other or not is_defeat(game, seed)
       }
-
-      one_defeat_at_most(bracket.games[..at], seed, run.first_loss else 0)
     }
   }
 }
@@ -235,14 +229,10 @@ proof fn seat_in_play(bracket: Bracket, at: Size, side: Side) {
         or is_in_play(bracket, earlier, :bottom))
   }
 
-  prove fits_stage(bracket.draw.fixtures, at)
-  prove is_seated(bracket.games, bracket.draw.fixtures[at], bracket.games[at])
-    and is_sound(bracket.games[at], bracket.withdrawn)
   only_decider_has_nobody(bracket.draw.fixtures, bracket.games, bracket.withdrawn, at)
   if seat_on(bracket.games[at], side) is :player(run) {
     due_player_is_in(bracket, at, run.seed)
   } else if source is :winner_of(earlier) | :loser_of(earlier) {
-    prove is_sound(bracket.games[earlier], bracket.withdrawn)
     only_decider_has_nobody(bracket.draw.fixtures, bracket.games, bracket.withdrawn, earlier)
   }
 }
