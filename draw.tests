@@ -121,12 +121,26 @@ test "by form, the byes that open the losers' bracket go to its highest seeds" {
   expect playing == expected
 }
 
+fn rounds_in(fixtures: [Fixture], stage: Stage) -> Int {
+  fixtures.filter(it => it.stage == stage).map(it => it.round).max() else 0
+}
+
 test "the losers' bracket has no byes after its first round" {
   fixtures = Draw.new(each(2..=130)).fixtures
+  (winners, losers) = (rounds_in(fixtures, :winners), rounds_in(fixtures, :losers))
   for fixture in fixtures.filter(it => it.stage == :losers) {
     for source in [fixture.top, fixture.bottom] {
       if source is :winner_of(at) { expect fixtures[at].round == fixture.round - 1 }
-      if source is :loser_of(at) and fixtures[at].round == 1 { expect fixture.round <= 2 }
+
+      // After the first two, each round of the winners' bracket drops into every other round here.
+      if source is :loser_of(at) {
+        from = fixtures[at].round
+        expect if from <= 2 {
+          fixture.round <= 2
+        } else {
+          fixture.round == losers - 2 * (winners - from)
+        }
+      }
     }
   }
 }
