@@ -61,25 +61,50 @@ to load it. Playing a whole field of 256 takes milliseconds, and one of 10,000 a
 NOTES.md has the rules, and the choices that were made where SPEC.md is silent.
 
 ## How sure it is
-**Proved,** for any field and any order of calls that return:
-- A player who's shown as eliminated has lost two matches that were played. There's no champion
-  until every other player has done that or withdrawn.
-- Until there's a champion, some match is ready. After that, none is.
-- A new result or a withdrawal changes no other result, and a call that's refused changes nothing.
-- A correction keeps each other result whose match still has the same two players, each with the
-  same first loss or none. It voids the rest, and those are just the matches that it lists, and that
-  `voided_by` listed. It doesn't touch a match unless one that feeds it changed.
+**Proved,** for any field and any order of calls:
+- **Calls.** No call panics or runs forever. A field is accepted if it has players and no id twice,
+  a result if it names both players of a ready match, a withdrawal if the player entered, and a
+  correction if its match was played and it names no other players. All else is refused, and changes
+  nothing.
+- **Seeding.** Each entrant is seeded once, by ranking and then by order of entry, with the unranked
+  last. The seeding and the draw never change.
+- **Opening byes.** Just enough players skip the first round to fill the smallest bracket of 2, 4, 8
+  or more lines, and they're the highest seeds. The rest are paired best against worst. Nobody skips
+  another round of the winners' bracket.
+- **Moving on.** The draw has just one place for each seed, each winner and each first-time loser,
+  and every match has the players that the earlier ones send it. `matches` shows them and its outcome.
+- **Losses.** Only a match that was played is a loss, and never a bye or a forfeit. A player is shown
+  as eliminated just when they have two, and as playing just when they have a match to come, which
+  is until they're eliminated, withdraw or take the title. The champion has fewer than two losses,
+  and everyone else has two or has withdrawn.
+- **Ready matches.** The list has just the unplayed matches whose players are both known. Nobody is
+  in it twice, or after they're out. It's empty just when there's a champion.
+- **Results and withdrawals.** A result is stored as it was given, and a withdrawal withdraws that
+  player alone. Neither changes another result.
+- **Corrections.** One keeps each other result whose players both still reach its match through the
+  same matches, winning or losing each as before. It voids the rest, and those are just the results
+  that it lists, and that `voided_by` listed. It doesn't touch a match unless one that feeds it
+  changed.
+- **Next opponents.** Each is another player who's still in. A player who's out has none, and one
+  whose match is ready has just that opponent.
 
-**Checked at run time:** every new draw has a place for each seed, each winner and each first-time
-loser, which the proofs rest on. Indexes are checked too. A failed check would abort the program.
+**Where the proofs stop.** They're about the Stet source, and not the compiler or the C caller. The
+program is still aborted if it runs out of memory or stack, or passes a `Correction` whose `kind` is
+neither of the two. It has to pass valid pointers and sizes. The header from `stet release` lists each
+call's claims. One from `stet build`, which proves nothing, lists them all as not proved.
+
+**Checked at run time:** only that `kind`. No proof rests on a check.
 
 **Only tested:**
-- The seeding, and that byes go to the highest seeds, for fields of up to 130.
-- That no results can bring a rematch before the last two to five rounds of the losers' bracket, for
-  fields of 5 to 128.
-- That winners and losers move to the right matches and that losses are counted rightly, since the
-  claims share that code. That the same first loss means the same path, that a valid result or
-  correction is accepted, that nobody is called to two matches at once, and the players that each
-  list names. A referee checks all these after every step of random tournaments.
-- The possible next opponents, against every way that a field of up to 9 could go on from there.
+- That the losers' bracket has byes only in its first round, and that they go to its highest seeds if
+  the favourites win, with the exception in NOTES.md. That the best seeds stay apart after the first
+  round. Both are for fields of up to 130.
+- That no results can bring a rematch before the last two to six rounds of the losers' bracket, for
+  fields of 5 to 128, and seven larger ones of up to 2,048.
+- That a waiting player's next opponents are just those that they could face, and their order. That's
+  against every way that a field of up to 9 could go on, and one result ahead in four larger fields.
+- Which side forfeits when both have withdrawn, and which reason a refusal gives.
 - The callers in hosts/c, which test/hosts.sh runs.
+
+A referee who sees only what a caller does also checks the rules on play, withdrawals and corrections
+after every step of random tournaments.
