@@ -16,9 +16,24 @@ replay() {
   test "$status" = "$2"
 }
 
+# Runs a command, which has to end with status 2 and say what it couldn't do.
+gives_up() {
+  reason=$1
+  shift
+  status=0
+  complaint=$({ "$@" >&3; } 2>&1) || status=$?
+  case "$status $complaint" in
+    "2 scoreboard: can't $reason: "*) ;;
+    *) echo "$* should fail to $reason, but ended with: $status $complaint" >&2 && exit 1 ;;
+  esac
+} 3>&1
+
 compile scoreboard
 replay saturday 0
 replay refusals 1
+
+gives_up read dist/scoreboard <hosts/c
+gives_up write dist/scoreboard <hosts/c/saturday.txt 1</dev/null
 
 compile large
 dist/large 3000
