@@ -35,5 +35,18 @@ replay refusals 1
 gives_up read dist/scoreboard <hosts/c
 gives_up write dist/scoreboard <hosts/c/saturday.txt 1</dev/null
 
+# Cuts the day short at each byte of a file. The scoreboard has to say so, and all that it printed
+# before then has to be right.
+cut_at_each_byte() {
+  for bytes in $(seq 0 $(($(wc -c <"$2") - 1))); do
+    gives_up "$1" dist/cut_short "$1" "$bytes" dist/scoreboard <hosts/c/saturday.txt >dist/cut.printed
+    head -c "$(wc -c <dist/cut.printed)" hosts/c/saturday.expected | cmp - dist/cut.printed
+  done
+}
+
+cc -Wall -Wextra -Werror test/cut_short.c -o dist/cut_short
+cut_at_each_byte read hosts/c/saturday.txt
+cut_at_each_byte write hosts/c/saturday.expected
+
 compile large
 dist/large 3000
