@@ -18,6 +18,9 @@ That runs a day's play through a small caller, which reads a command from each l
 | To look | `ready`, `board`, `player NAME`, `opponents NAME` |
 | To mend | `preview MATCH WINNER LOSER`, `correct MATCH WINNER LOSER`. With just MATCH, they erase its result |
 
+A NAME is one word. The caller exits with 1 if it refused a line, and with 2 as soon as it can't read
+its input or write its output.
+
 ## Call it
 ```c
 #include <stdio.h>

@@ -41,10 +41,14 @@ static const char *const problems[] = {
     [knockout_Problem_wrong_players] = "those aren't that match's players",
 };
 
-static void *or_exit(void *allocated) {
-  if (allocated) return allocated;
-  perror("scoreboard");
+static _Noreturn void give_up(const char *job) {
+  fprintf(stderr, "scoreboard: can't %s: %s\n", job, strerror(errno));
   exit(2);
+}
+
+static void *or_exit(void *allocated) {
+  if (!allocated) give_up("allocate");
+  return allocated;
 }
 
 // Returns -1, which is nobody's id, for a name that hasn't entered.
@@ -220,7 +224,7 @@ static const char *run(char **words, int count) {
 #undef IS
 }
 
-// Exits with 1 if any command was refused.
+// Exits with 1 if any command was refused, or with 2 as soon as it can't read, write or allocate.
 int main(void) {
   enum { MAX_WORDS = 5 };  // This is one more than any command has.
   char *line = NULL;
@@ -228,17 +232,22 @@ int main(void) {
   int status = 0;
   setvbuf(stdout, NULL, _IOLBF, 0);
   for (long number = 1; getline(&line, &capacity, stdin) >= 0; number++) {
+    // A failed read can leave part of a line, which may be a different command from the whole.
+    if (ferror(stdin)) give_up("read");
+
     char *words[MAX_WORDS];
     int count = 0;
     while (count < MAX_WORDS && (words[count] = strtok(count ? NULL : line, " \t\r\n"))) count++;
     if (count == 0 || words[0][0] == '#') continue;
 
     const char *refusal = run(words, count);
+    if (ferror(stdout)) give_up("write");
     if (refusal) {
       fprintf(stderr, "Line %ld is refused: %s.\n", number, refusal);
       status = 1;
     }
   }
+  if (!feof(stdin)) give_up("read");
 
   if (is_drawn) knockout_drop_Tournament(&tournament);
   for (size_t id = 0; id < entrant_count; id++) free(names[id]);
