@@ -48,5 +48,9 @@ cc -Wall -Wextra -Werror test/cut_short.c -o dist/cut_short
 cut_at_each_byte read hosts/c/saturday.txt
 cut_at_each_byte write hosts/c/saturday.expected
 
+# A power cut can leave zero bytes in a saved file. Up to its zero, this correction is an erasure.
+printf 'enter Ana\nenter Beto\ndraw\nresult 1 Ana Beto\ncorrect 1\0Beto Ana\n' |
+  dist/scoreboard 2>&1 | grep -q '^Line 5 is refused'
+
 compile large
 dist/large 3000
