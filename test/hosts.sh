@@ -16,17 +16,27 @@ replay() {
   test "$status" = "$2"
 }
 
-# Runs a command, which has to end with status 2 and say what it couldn't do.
-gives_up() {
-  reason=$1
-  shift
+# Runs a command, which has to end with the given status and begin its errors with the given words.
+complains() {
+  expected="$1 $2"
+  shift 2
   status=0
   complaint=$({ "$@" >&3; } 2>&1) || status=$?
   case "$status $complaint" in
-    "2 scoreboard: can't $reason: "*) ;;
-    *) echo "$* should fail to $reason, but ended with: $status $complaint" >&2 && exit 1 ;;
+    "$expected"*) ;;
+    *) echo "$* should end with '$expected', and not '$status $complaint'" >&2 && exit 1 ;;
   esac
 } 3>&1
+
+gives_up() {
+  job=$1
+  shift
+  complains 2 "scoreboard: can't $job: " "$@"
+}
+
+offsets() {
+  seq 0 $(($(wc -c <"$1") - 1))
+}
 
 compile scoreboard
 replay saturday 0
@@ -38,7 +48,7 @@ gives_up write dist/scoreboard <hosts/c/saturday.txt 1</dev/null
 # Cuts the day short at each byte of a file. The scoreboard has to say so, and all that it printed
 # before then has to be right.
 cut_at_each_byte() {
-  for bytes in $(seq 0 $(($(wc -c <"$2") - 1))); do
+  for bytes in $(offsets "$2"); do
     gives_up "$1" dist/cut_short "$1" "$bytes" dist/scoreboard <hosts/c/saturday.txt >dist/cut.printed
     head -c "$(wc -c <dist/cut.printed)" hosts/c/saturday.expected | cmp - dist/cut.printed
   done
@@ -51,6 +61,14 @@ cut_at_each_byte write hosts/c/saturday.expected
 # A power cut can leave zero bytes in a saved file. Up to its zero, this correction is an erasure.
 printf 'enter Ana\nenter Beto\ndraw\nresult 1 Ana Beto\ncorrect 1\0Beto Ana\n' |
   dist/scoreboard 2>&1 | grep -q '^Line 5 is refused'
+
+# Whichever byte of the day is zeroed, its line is the first to be refused.
+for at in $(offsets hosts/c/saturday.txt); do
+  head -c "$at" hosts/c/saturday.txt >dist/zeroed.txt
+  line=$(($(wc -l <dist/zeroed.txt) + 1))
+  { printf '\0' && tail -c "+$((at + 2))" hosts/c/saturday.txt; } >>dist/zeroed.txt
+  complains 1 "Line $line is refused" dist/scoreboard <dist/zeroed.txt >/dev/null
+done
 
 compile large
 dist/large 3000
