@@ -224,23 +224,28 @@ static const char *run(char **words, int count) {
 #undef IS
 }
 
-// Exits with 1 if any command was refused, or with 2 as soon as it can't read, write or allocate.
-int main(void) {
+static const char *run_line(char *line, size_t size) {
+  if (strlen(line) != size) return "it has a zero byte, so the file may be damaged";
+
   enum { MAX_WORDS = 5 };  // This is one more than any command has.
+  char *words[MAX_WORDS];
+  int count = 0;
+  while (count < MAX_WORDS && (words[count] = strtok(count ? NULL : line, " \t\r\n"))) count++;
+  return count == 0 || words[0][0] == '#' ? NULL : run(words, count);
+}
+
+// Exits with 1 if any line was refused, or with 2 as soon as it can't read, write or allocate.
+int main(void) {
   char *line = NULL;
   size_t capacity = 0;
+  ssize_t size;
   int status = 0;
   setvbuf(stdout, NULL, _IOLBF, 0);
-  for (long number = 1; getline(&line, &capacity, stdin) >= 0; number++) {
+  for (long number = 1; (size = getline(&line, &capacity, stdin)) >= 0; number++) {
     // A failed read can leave part of a line, which may be a different command from the whole.
     if (ferror(stdin)) give_up("read");
 
-    char *words[MAX_WORDS];
-    int count = 0;
-    while (count < MAX_WORDS && (words[count] = strtok(count ? NULL : line, " \t\r\n"))) count++;
-    if (count == 0 || words[0][0] == '#') continue;
-
-    const char *refusal = run(words, count);
+    const char *refusal = run_line(line, (size_t)size);
     if (ferror(stdout)) give_up("write");
     if (refusal) {
       fprintf(stderr, "Line %ld is refused: %s.\n", number, refusal);
