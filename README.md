@@ -67,8 +67,8 @@ NOTES.md has the rules, and the choices that were made where SPEC.md is silent.
 **Proved,** for any field and any order of calls:
 - **Calls.** No call panics or runs forever. A field is accepted if it has players and no id twice,
   a result if it names both players of a ready match, a withdrawal if the player entered, and a
-  correction if its match was played and it names no other players. All else is refused, and changes
-  nothing.
+  correction if its match was played and it names no other players. All else is refused, with a
+  reason that's true of the match or player that it names, and changes nothing.
 - **Seeding.** Each entrant is seeded once, by ranking and then by order of entry, with the unranked
   last. The seeding and the draw never change.
 - **Opening byes.** Just enough players skip the first round to fill the smallest bracket of 2, 4, 8
@@ -106,7 +106,7 @@ call's claims. One from `stet build`, which proves nothing, lists them all as no
   fields of 5 to 128, and seven larger ones of up to 2,048.
 - That a waiting player's next opponents are just those that they could face, and their order. That's
   against every way that a field of up to 9 could go on, and one result ahead in four larger fields.
-- Which side forfeits when both have withdrawn, and which reason a refusal gives.
+- Which side forfeits when both have withdrawn.
 - The callers in hosts/c, which test/hosts.sh runs.
 
 A referee who sees only what a caller does also checks the rules on play, withdrawals and corrections

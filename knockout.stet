@@ -82,6 +82,13 @@ export fn Tournament.new(entrants: [Entrant]) -> Tournament fails Problem {
   claim succeeds == (entrants.size > 0 and entrants.all_distinct(entrant => entrant.id))
   claim if succeeds { is_seeding(result.seeding, entrants) }
   claim if succeeds { result.bracket.is_unplayed() }
+  claim if fails {
+    if entrants.is_empty() {
+      fails :no_entrants
+    } else {
+      fails :entered_twice(id) and entrants.count(entrant => entrant.id == id) >= 2
+    }
+  }
 
   if entrants.is_empty() { fail :no_entrants }
 
@@ -176,6 +183,7 @@ export fn Tournament.record(edit self, slip: Result) fails Problem {
   claim succeeds == (old self).can_record(slip)
   claim @has_same_draw(old self) and identical(@bracket.withdrawn, old @bracket.withdrawn)
   claim if fails { identical(self, old self) }
+  claim if fails Problem(problem) { (old self).is_fault_of_slip(problem, slip.number) }
   claim if succeeds { @has_result(slip) }
 
   claim if succeeds {
@@ -196,6 +204,7 @@ export fn Tournament.record(edit self, slip: Result) fails Problem {
 // is void unless the same two players still reach its match by the same paths.
 export fn Tournament.voided_by(self, correction: Correction) -> List<Result> fails Problem {
   claim succeeds == @can_correct(correction)
+  claim if fails Problem(problem) { @is_fault_of_correction(problem, match_of(correction)) }
   claim if succeeds {
     every at, listed in result {
       @has_result(listed) and (at == 0 or result[at - 1].number < listed.number)
@@ -214,6 +223,7 @@ export fn Tournament.correct(edit self, correction: Correction) -> List<Result> 
   claim succeeds == (old self).can_correct(correction)
   claim @has_same_draw(old self) and identical(@bracket.withdrawn, old @bracket.withdrawn)
   claim if fails { identical(self, old self) }
+  claim if fails Problem(problem) { (old self).is_fault_of_correction(problem, number) }
   claim if succeeds { keeps_same_paths(before, @bracket.games, number - 1) }
   claim if succeeds {
     is_correction(before, @bracket.games, @bracket.draw.fixtures, number - 1)
@@ -239,6 +249,7 @@ export fn Tournament.correct(edit self, correction: Correction) -> List<Result> 
 // Has a player forfeit all that they haven't played. Their results stay.
 export fn Tournament.withdraw(edit self, player: PlayerId) fails Problem {
   claim fails == not @seeding.has(player)
+  claim if fails Problem(problem) { problem == :unknown_player(player) }
   claim @has_same_draw(old self)
   claim if fails { identical(self, old self) }
   claim has_same_results(old @bracket.games, @bracket.games)
@@ -252,6 +263,7 @@ export fn Tournament.withdraw(edit self, player: PlayerId) fails Problem {
 
 export fn Tournament.standing(self, player: PlayerId) -> Standing fails Problem {
   claim fails == not @seeding.has(player)
+  claim if fails Problem(problem) { problem == :unknown_player(player) }
   claim if succeeds {
     seed = result.seed - 1
     @seeding[seed] == player
@@ -284,6 +296,7 @@ export fn Tournament.standing(self, player: PlayerId) -> Standing fails Problem 
 // worst, if nobody else withdraws. It's empty for a player who has no more to play.
 export fn Tournament.next_opponents(self, player: PlayerId) -> List<PlayerId> fails Problem {
   claim fails == not @seeding.has(player)
+  claim if fails Problem(problem) { problem == :unknown_player(player) }
   claim if succeeds {
     every opponent in result { opponent != player and @is_still_in(opponent) }
   }
@@ -503,6 +516,21 @@ spec fn Tournament.can_correct(self, correction: Correction) -> Bool {
       or @has_result(Result { ..right, winner: right.loser, loser: right.winner })
     :erase(number) => @is_played(number)
   }
+}
+
+// Whether a reason for refusing a result is true of its match.
+spec fn Tournament.is_fault_of_slip(self, problem: Problem, number: MatchNumber) -> Bool {
+  game = @bracket.games.get(number - 1) else return problem == :unknown_match(number)
+  problem == :already_played(number) and game.outcome is :played(_)
+    or problem == :wrong_players(number) and is_playable(game)
+    or problem == :not_ready(number) and game.outcome is not :played(_) and not is_playable(game)
+}
+
+// Whether a reason for refusing a correction is true of its match.
+spec fn Tournament.is_fault_of_correction(self, problem: Problem, number: MatchNumber) -> Bool {
+  game = @bracket.games.get(number - 1) else return problem == :unknown_match(number)
+  problem == :not_played(number) and game.outcome is not :played(_)
+    or problem == :wrong_players(number) and game.outcome is :played(_)
 }
 
 spec fn match_of(correction: Correction) -> MatchNumber {
