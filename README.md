@@ -83,11 +83,13 @@ NOTES.md has the rules, and the choices that were made where SPEC.md is silent.
 - **Ready matches.** The list has just the unplayed matches whose players are both known. Nobody is
   in it twice, or after they're out. It's empty just when there's a champion.
 - **Results and withdrawals.** A result is stored as it was given, and a withdrawal withdraws that
-  player alone. Neither changes another result.
+  player alone. Neither changes another result or a walkover, or takes anyone's place in a match
+  away. A champion who withdraws is still champion.
 - **Corrections.** One keeps each other result whose players both still reach its match through the
   same matches, winning or losing each as before. It voids the rest, and those are just the results
   that it lists, and that `voided_by` listed. It doesn't touch a match unless one that feeds it
-  changed.
+  changed. Where it leaves a walkover between two players who have withdrawn, the side that had lost
+  still loses, or else the bottom one.
 - **Next opponents.** Each is another player who's still in. A player who's out has none, and one
   whose match is ready has just that opponent.
 
@@ -106,7 +108,6 @@ call's claims. One from `stet build`, which proves nothing, lists them all as no
   fields of 5 to 128, and seven larger ones of up to 2,048.
 - That a waiting player's next opponents are just those that they could face, and their order. That's
   against every way that a field of up to 9 could go on, and one result ahead in four larger fields.
-- Which side forfeits when both have withdrawn.
 - The callers in hosts/c, which test/hosts.sh runs.
 
 A referee who sees only what a caller does also checks the rules on play, withdrawals and corrections

@@ -74,6 +74,7 @@ pub fn Bracket.record(edit self, at: Size, loser: Side) {
   require at < @games.size and @games[at].is_ready()
   claim @games[at] == Game { ..(old @games)[at], outcome: :played(loser) }
   claim has_same_results((old @games).with_item_at(at, @games[at]), @games)
+  claim takes_nothing_back(old @games, @games)
 
   @games[at].outcome = :played(loser)
   spec changed = @games
@@ -83,6 +84,7 @@ pub fn Bracket.record(edit self, at: Size, loser: Side) {
 
 pub fn Bracket.withdraw(edit self, seed: Seed) {
   claim has_same_results(old @games, @games)
+  claim takes_nothing_back(old @games, @games)
   claim every other: Seed {
     @withdrawn.has(other) == (other == seed or (old @withdrawn).has(other))
   }
@@ -127,6 +129,7 @@ fn Bracket.corrected(self, at: Size, loser: Side?) -> List<Game> {
   proved require at < @games.size and @games[at].outcome is :played(_)
   claim is_settled(result, @draw.fixtures, @withdrawn)
   claim is_correction(@games, result, @draw.fixtures, at)
+  claim keeps_losing_sides(@games, result, @withdrawn)
   claim if loser is some(side) {
     result[at].outcome == :played(side)
   } else {
@@ -399,6 +402,30 @@ pub spec fn Bracket.is_contender(self, seed: Seed) -> Bool {
 pub spec fn has_same_results(before: [Game], after: [Game]) -> Bool {
   before.size == after.size and every at, game in before {
     if game.outcome is :played(_) or after[at].outcome is :played(_) { after[at] == game }
+  }
+}
+
+// Whether everyone keeps their places, and each game that had ended, even by a walkover, stays so.
+pub spec fn takes_nothing_back(before: [Game], after: [Game]) -> Bool {
+  before.size == after.size and every at, game in before { is_filled_in(game, after[at]) }
+}
+
+// Whether a game has at most gained players and an outcome.
+spec fn is_filled_in(before: Game, after: Game) -> Bool {
+  (before.top == :pending or after.top == before.top)
+    and (before.bottom == :pending or after.bottom == before.bottom)
+    and (before.outcome == :open or after.outcome == before.outcome)
+}
+
+// Whether each walkover between two players who have left goes against the side that had lost that
+// game, or against the bottom one if neither had.
+pub spec fn keeps_losing_sides(before: [Game], after: [Game], withdrawn: Set<Seed>) -> Bool {
+  before.size == after.size and every at, game in after {
+    if game.outcome is :forfeited(side)
+        and has_left(game.top, withdrawn)
+        and has_left(game.bottom, withdrawn) {
+      side == if before[at].outcome is :played(lost) | :forfeited(lost) { lost } else { :bottom }
+    }
   }
 }
 

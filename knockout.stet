@@ -9,8 +9,9 @@ part proofs/knockout
 
 import ./bracket {
   Bracket, Game, Outcome, Seat, defeats, due_player_is_in, games_are_of_field, has_match_to_come,
-  has_same_results, is_correction, is_filled, is_of_field, is_playable, is_voided, keeps_same_paths,
-  parting, player_has_one_status, seats_have_history,
+  has_same_results, is_correction, is_filled, is_of_field, is_playable, is_voided,
+  keeps_losing_sides, keeps_same_paths, parting, player_has_one_status, seats_have_history,
+  takes_nothing_back,
 }
 import ./draw { Seed, Side, Source, Stage, bye_count }
 
@@ -185,6 +186,7 @@ export fn Tournament.record(edit self, slip: Result) fails Problem {
   claim if fails { identical(self, old self) }
   claim if fails Problem(problem) { (old self).is_fault_of_slip(problem, slip.number) }
   claim if succeeds { @has_result(slip) }
+  claim takes_nothing_back(old @bracket.games, @bracket.games)
 
   claim if succeeds {
     at = slip.number - 1
@@ -226,6 +228,10 @@ export fn Tournament.correct(edit self, correction: Correction) -> List<Result> 
   claim if fails Problem(problem) { (old self).is_fault_of_correction(problem, number) }
   claim if succeeds { keeps_same_paths(before, @bracket.games, number - 1) }
   claim if succeeds {
+    keeps_losing_sides(before, @bracket.games, @bracket.withdrawn)
+  }
+
+  claim if succeeds {
     is_correction(before, @bracket.games, @bracket.draw.fixtures, number - 1)
   }
 
@@ -253,6 +259,11 @@ export fn Tournament.withdraw(edit self, player: PlayerId) fails Problem {
   claim @has_same_draw(old self)
   claim if fails { identical(self, old self) }
   claim has_same_results(old @bracket.games, @bracket.games)
+  claim takes_nothing_back(old @bracket.games, @bracket.games)
+  claim every seed: Seed {
+    if (old @bracket).has_title(seed) { @bracket.has_title(seed) }
+  }
+
   claim every seed: Seed {
     @bracket.withdrawn.has(seed)
       == ((old @bracket.withdrawn).has(seed) or @seeding.get(seed) == player)

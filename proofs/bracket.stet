@@ -35,13 +35,6 @@ spec fn rank(source: Source) -> Int {
   if source is :winner_of(at) | :loser_of(at) { at + 1 } else { 0 }
 }
 
-// Whether a game has at most gained players and an outcome.
-spec fn is_filled_in(before: Game, after: Game) -> Bool {
-  (before.top == :pending or after.top == before.top)
-    and (before.bottom == :pending or after.bottom == before.bottom)
-    and (before.outcome == :open or after.outcome == before.outcome)
-}
-
 // Settling after a new result or a withdrawal takes nothing away from the first `count` games.
 proof fn only_fills_in(
   before: Bracket,
