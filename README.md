@@ -91,7 +91,8 @@ NOTES.md has the rules, and the choices that were made where SPEC.md is silent.
   changed. Where it leaves a walkover between two players who have withdrawn, the side that had lost
   still loses, or else the bottom one.
 - **Next opponents.** Each is another player who's still in. A player who's out has none, and one
-  whose match is ready has just that opponent.
+  whose match is ready has just that opponent. One who's waiting has all those, and only those, that
+  the draw could still bring to the other side of their match.
 
 **Where the proofs stop.** They're about the Stet source, and not the compiler or the C caller. The
 program is still aborted if it runs out of memory or stack, or passes a `Correction` whose `kind` is
@@ -106,8 +107,9 @@ call's claims. One from `stet build`, which proves nothing, lists them all as no
   round. Both are for fields of up to 130.
 - That no results can bring a rematch before the last two to six rounds of the losers' bracket, for
   fields of 5 to 128, and seven larger ones of up to 2,048.
-- That a waiting player's next opponents are just those that they could face, and their order. That's
-  against every way that a field of up to 9 could go on, and one result ahead in four larger fields.
+- That some run of results really gives each of a waiting player's next opponents, and that they're
+  listed once each, in order. That's against every way that a field of up to 9 could go on from random
+  positions, and one result ahead in four larger fields.
 - The callers in hosts/c, which test/hosts.sh runs.
 
 A referee who sees only what a caller does also checks the rules on play, withdrawals and corrections

@@ -180,6 +180,8 @@ pub fn Bracket.next_opponents(self, seed: Seed) -> List<Seed> {
     }
   }
 
+  claim every other: Seed { result.has(other) == @may_face(seed, other) }
+
   for at, game in @games {
     for side in Side.all {
       if game.outcome == :open and game.seat(side).seed() == seed {
@@ -199,6 +201,7 @@ fn Bracket.contenders(self, at: Size, side: Side) -> List<Seed> {
   proved require at < @games.size and @games[at].outcome == :open
   claim every seed in result { is_due_by(self, seed, at, side) and @is_contender(seed) }
   claim if seat_on(@games[at], side) is :player(run) { result == [run.seed] }
+  claim every seed: Seed { result.has(seed) == @may_reach(seed, at, side) }
 
   var seeds = List<Seed>(), seats: List<(Size, Side)> = [(at, side)], visited = Set<Size>()
   while seats.pop() is some((index, seat_side)) {
@@ -209,6 +212,21 @@ fn Bracket.contenders(self, at: Size, side: Side) -> List<Seed> {
     invariant every seed in seeds { is_due_by(self, seed, at, side) and @is_contender(seed) }
     invariant if seat_on(@games[at], side) is :player(run) {
       seeds == [run.seed] and seats.is_empty() or seeds.is_empty() and seats == [(at, side)]
+    }
+
+    // All that's found leads to the seat that was asked about, and nothing that does is dropped.
+    invariant every seed in seeds { @may_reach(seed, at, side) }
+    invariant every seat in seats {
+      every seed: Seed {
+        if @may_reach(seed, seat.0, seat.1) { @may_reach(seed, at, side) }
+      }
+    }
+
+    invariant seats.has((at, side)) or is_searched(self, seeds, visited, at, side)
+    invariant every earlier in visited {
+      every from: Side {
+        seats.has((earlier, from)) or is_searched(self, seeds, visited, earlier, from)
+      }
     }
 
     decreases (unvisited(visited, @games.size), seats.size)
@@ -225,6 +243,12 @@ fn Bracket.contenders(self, at: Size, side: Side) -> List<Seed> {
         if @games[earlier].outcome != :forfeited(from) { seats.push((earlier, from)) }
       }
     }
+  }
+
+  prove every seed: Seed {
+    if @may_reach(seed, at, side) { seeds.has(seed) }
+  } by {
+    search_misses_nobody(self, seeds, visited, seed, at, side)
   }
 
   seeds.sorted()
@@ -396,6 +420,30 @@ pub spec fn Bracket.is_out(self, seed: Seed) -> Bool {
 
 pub spec fn Bracket.is_contender(self, seed: Seed) -> Bool {
   seed < @draw.field_size and not @is_out(seed)
+}
+
+// Whether a player has a match to come, and the other could take the seat that faces them.
+pub spec fn Bracket.may_face(self, seed: Seed, other: Seed) -> Bool {
+  any at, game in @games {
+    game.outcome == :open
+      and (holds(game.top, seed) and @may_reach(other, at, :bottom)
+        or holds(game.bottom, seed) and @may_reach(other, at, :top))
+  }
+}
+
+// Whether a player who hasn't withdrawn is in a seat, or could reach the game that it waits for.
+spec fn Bracket.may_reach(self, seed: Seed, at: Size, side: Side) -> Bool {
+  decreases at
+
+  game = @games.get(at) else return false
+  if seat_on(game, side) is :player(run) { return run.seed == seed and not @withdrawn.has(seed) }
+
+  source_on(@draw.fixtures[at], side) is :winner_of(earlier) | :loser_of(earlier)
+    and (@may_reach(seed, earlier, :top) or @may_reach(seed, earlier, :bottom))
+}
+
+spec fn source_on(fixture: Fixture, side: Side) -> Source {
+  if side == :top { fixture.top } else { fixture.bottom }
 }
 
 // Whether no result was added, changed or taken away.

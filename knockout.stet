@@ -312,6 +312,10 @@ export fn Tournament.next_opponents(self, player: PlayerId) -> List<PlayerId> fa
     every opponent in result { opponent != player and @is_still_in(opponent) }
   }
 
+  claim if succeeds and @seeding.find(player) is some(own) {
+    every other, opponent in @seeding { result.has(opponent) == @bracket.may_face(own, other) }
+  }
+
   claim if succeeds and not @is_still_in(player) { result.is_empty() }
   claim if succeeds {
     every pairing: Pairing {

@@ -214,12 +214,7 @@ spec fn is_in_play(bracket: Bracket, at: Size, side: Side) -> Bool {
 proof fn seat_in_play(bracket: Bracket, at: Size, side: Side) {
   require is_in_play(bracket, at, side)
 
-  spec source = if side == :top {
-    bracket.draw.fixtures[at].top
-  } else {
-    bracket.draw.fixtures[at].bottom
-  }
-
+  spec source = source_on(bracket.draw.fixtures[at], side)
   claim if seat_on(bracket.games[at], side) is :player(run) {
     part_in(bracket.games[at], run.seed) == :due and bracket.is_contender(run.seed)
   } else if source is :winner_of(earlier) | :loser_of(earlier) {
@@ -234,6 +229,47 @@ proof fn seat_in_play(bracket: Bracket, at: Size, side: Side) {
     due_player_is_in(bracket, at, run.seed)
   } else if source is :winner_of(earlier) | :loser_of(earlier) {
     only_decider_has_nobody(bracket.draw.fixtures, bracket.games, bracket.withdrawn, earlier)
+  }
+}
+
+// Whether a search has listed a seat's player, or has been to the game that the seat waits for.
+spec fn is_searched(
+  bracket: Bracket,
+  seeds: [Int],
+  visited: Set<Size>,
+  at: Size,
+  side: Side,
+) -> Bool {
+  game = bracket.games.get(at) else return false
+  if seat_on(game, side) is :player(run) {
+    seeds.has(run.seed) or bracket.withdrawn.has(run.seed)
+  } else if source_on(bracket.draw.fixtures[at], side) is :winner_of(earlier) | :loser_of(earlier) {
+    visited.has(earlier)
+  } else {
+    true
+  }
+}
+
+proof fn search_misses_nobody(
+  bracket: Bracket,
+  seeds: [Int],
+  visited: Set<Size>,
+  seed: Seed,
+  at: Size,
+  side: Side,
+) {
+  require is_searched(bracket, seeds, visited, at, side)
+  require every earlier in visited {
+    every from: Side { is_searched(bracket, seeds, visited, earlier, from) }
+  }
+
+  claim if bracket.may_reach(seed, at, side) { seeds.has(seed) }
+  decreases at
+
+  if seat_on(bracket.games[at], side) is not :player(_)
+      and source_on(bracket.draw.fixtures[at], side) is :winner_of(earlier) | :loser_of(earlier) {
+    search_misses_nobody(bracket, seeds, visited, seed, earlier, :top)
+    search_misses_nobody(bracket, seeds, visited, seed, earlier, :bottom)
   }
 }
 
