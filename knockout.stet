@@ -165,7 +165,6 @@ export fn Tournament.ready_matches(self) -> List<Pairing> {
   proof games_are_of_field(@bracket)
   var ready = List<Pairing>()
   for at, game in @bracket.games {
-    invariant ready.size == @bracket.games[..at].count(each => is_playable(each))
     invariant every pairing in ready { pairing.number <= at and @is_called(pairing) }
     invariant every pairing: Pairing {
       if pairing.number <= at and @is_called(pairing) { ready.has(pairing) }

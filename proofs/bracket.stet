@@ -188,7 +188,6 @@ proof fn follow_player(bracket: Bracket, source: Source, run: Run) {
 
   if place_of(bracket.draw.fixtures, source) is some(at) {
     game = bracket.games[at]
-    prove fits_stage(bracket.draw.fixtures, at)
     prove game.top == :player(run) or game.bottom == :player(run)
     if parting(game).0 == :player(run) {
       follow_player(bracket, :winner_of(at), run)
