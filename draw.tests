@@ -172,8 +172,7 @@ fn may_be_rematch(fixtures: [Fixture], fixture: Fixture) -> Bool {
 
 // Follow one route up the winners' bracket, and any two of the players who drop from it may have
 // met. So once more rounds have dropped than a losers' round has matches, no draw could rule out a
-// rematch. That leaves just the last 3 rounds for 8 players, 4 for 16, 5 for 32 and 6 for 64
-// or 128.
+// rematch. Those are the late rounds here.
 test "no results can bring a rematch before the last rounds of the losers' bracket" {
   field_size = if each(false, true) {
     each(129, 193, 256, 257, 512, 1000, 2048)
@@ -194,5 +193,17 @@ test "no results can bring a rematch before the last rounds of the losers' brack
   last_round = losers[losers.size - 1].round
   for fixture in losers {
     if fixture.round <= last_round - late_rounds { expect not may_be_rematch(fixtures, fixture) }
+  }
+}
+
+// In the late rounds a rematch can't be ruled out, but it should take an upset to bring one.
+test "by form, nobody has a rematch before the losers' final" {
+  draw = Draw.new(each(3..=130))
+  last_round = rounds_in(draw.fixtures, :losers)
+  var met = Set<(Seed, Seed)>()
+  for at, pair in by_form(draw) {
+    Fixture { stage, round, .. } = draw.fixtures[at]
+    if stage == :losers and round < last_round { expect not met.has(pair) }
+    met.add(pair)
   }
 }
