@@ -1,3 +1,5 @@
+import crc
+
 // Writes a draw as it would go on the wall, with seeds and matches counted from 1.
 fn poster(field_size: Size) -> List<Text> {
   Draw.new(field_size).fixtures
@@ -34,6 +36,17 @@ test "six players" {
     "final 1: W8 W9",
     "decider 1: L10 W10",
   ]
+}
+
+// The club's saved files name matches by number, so they only load into the draw that they were
+// played in. If this changes, tell the club which sizes of field it's for.
+test "the draws are the ones that saved tournaments were played in" {
+  var checksum: u32 = 0
+  for field_size in 1..=130 {
+    checksum = crc.crc32(checksum, poster(field_size).join("\n"))
+  }
+
+  expect checksum == 0x1fac4b7d
 }
 
 test "every seed, winner and first-time loser has just one place to go" {
