@@ -1,19 +1,28 @@
 # Notes
 
 ## Open questions
+- **Does "byes go to the highest seeds" cover the losers' bracket?** Taken to mean the opening round.
+  The losers' byes are fixed in the draw, with late rematches put first, so a lower seed can get one:
+  - After an upset. With 7 players, if seed 2 loses at once they play on, while 4 or 5 has a bye. The
+    alternative is to wait for the whole round and then pair its losers, and one correction could then
+    void the results of players who had nothing to do with it.
+  - With no upset, in fields of 5, 9, 11, 17, 19, 21, 23, 33 and so on: the odd ones that fill under
+    three quarters of their bracket. One bye goes to the next seed down. With 5, 9, 11, 17 or 33, the
+    alternative is an earlier rematch. With 19, 21, 23, 35 or 37, there's a draw that has the right
+    byes and no earlier rematch, but it takes a search or a table to get it. Changing a draw stops
+    that size's saved tournaments from loading.
 - **What is a "path"?** Taken to be the matches that a player went through, and whether they won or
   lost each, whoever the opponent was. So if a correction turns a player's win into a walkover, their
   later results stay. If the same two players reach a match by other routes, its result is void.
-- **Which comes first in the losers' bracket, byes for the highest seeds or late rematches?** Late
-  rematches. Its byes are fixed in the draw, and go to the highest seeds in their round if the
-  favourites win. But in some odd-sized fields one goes to the next seed down. With five players, the
-  bye goes to seed 4 and not 3, or else 4 would play 5 again at once.
 - **Can a withdrawal be taken back?** The spec only corrects results, so it can't. The C program can
   build the tournament again from its saved file, without that withdrawal.
+- **Should a result be taken after one of its players has withdrawn?** It's refused, as the match is
+  a walkover by then. So if a winner leaves before their slip is entered, the loser goes on unbeaten.
+  The alternative is to let a correction replace a walkover, and void what followed from it.
 
 ## Rules that must always hold
 1. I'm not out until I've lost twice, even in the final, unless I withdraw.
-2. Byes go to the highest seeds, and a bye is never a loss.
+2. Opening byes go to the highest seeds, and a bye is never a loss.
 3. A correction keeps every result whose players and paths are unchanged, and voids just the results
    that it said it would.
 4. Nothing but a correction takes a result away, and a call that's refused changes nothing.
@@ -21,6 +30,7 @@
    until there's a champion.
 6. My possible next opponents are just the players that I could really play next.
 7. I don't meet someone again in the losers' bracket while it's wide enough to keep us apart.
+8. The same calls give the same tournament, in later versions too, so that saved files still load.
 
 ## Other rules
 - A player who withdraws forfeits each match as soon as they reach it, even if their opponent isn't

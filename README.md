@@ -96,8 +96,10 @@ NOTES.md has the rules, and the choices that were made where SPEC.md is silent.
 
 **Where the proofs stop.** They're about the Stet source, and not the compiler or the C caller. The
 program is still aborted if it runs out of memory or stack, or passes a `Correction` whose `kind` is
-neither of the two. It has to pass valid pointers and sizes. The header from `stet release` lists each
-call's claims. One from `stet build`, which proves nothing, lists them all as not proved.
+neither of the two. To survive a lack of memory or a bad `kind`, make the call inside `knockout_TRY`
+(see out/knockout_rt.h), and load the tournament again if it stops. The program has to pass valid
+pointers and sizes. The header from `stet release` lists each call's claims. One from `stet build`,
+which proves nothing, lists them all as not proved.
 
 **Checked at run time:** only that `kind`. No proof rests on a check.
 
@@ -106,11 +108,14 @@ call's claims. One from `stet build`, which proves nothing, lists them all as no
   the favourites win, with the exception in NOTES.md. That the best seeds stay apart after the first
   round. Both are for fields of up to 130.
 - That no results can bring a rematch before the last two to six rounds of the losers' bracket, for
-  fields of 5 to 128, and seven larger ones of up to 2,048.
+  fields of 5 to 128, and seven larger ones of up to 2,048. That if the favourites win, there's none
+  before the losers' final, for fields of up to 130.
+- That the draws for up to 130 players don't change between versions, which saved files rely on.
 - That some run of results really gives each of a waiting player's next opponents, and that they're
   listed once each, in order. That's against every way that a field of up to 9 could go on from random
   positions, and one result ahead in four larger fields.
-- The callers in hosts/c, which test/hosts.sh runs.
+- The callers in hosts/c, which test/hosts.sh runs, also with damaged files and failed reads and
+  writes.
 
 A referee who sees only what a caller does also checks the rules on play, withdrawals and corrections
 after every step of random tournaments.
