@@ -297,3 +297,50 @@ test "the possible next opponents are those beyond any walkover" {
   tournament.play([(3, 1, 4)])
   expect tournament.next_opponents(1) == [3, 6]
 }
+
+// The players in a field of four. Match 1 is Ana v Dani, and 2 is Beto v Caro. Their losers meet in
+// 3 and their winners in 4. Match 5 is the losers' final, 6 the final and 7 the decider.
+const ana = 1
+const beto = 2
+const caro = 3
+const dani = 4
+
+// Dani has gone through on Ana's walkover, and has beaten Beto.
+fn without_ana() -> Tournament {
+  var tournament = field_of(4)
+  tournament.withdraw(ana)
+  tournament.play([(2, beto, caro), (4, dani, beto)])
+  tournament
+}
+
+test "a slip that arrives after its winner has withdrawn goes in as a correction" {
+  var tournament = field_of(4)
+  tournament.withdraw(ana)
+  expect tournament.record(result(1, ana, dani)) fails :not_ready(1)
+  expect tournament.amend(:replace(result(1, ana, dani))) == []
+  expect tournament.standing(dani) == Standing { seed: 4, losses: 1, status: :playing }
+  expect tournament.standing(ana) == Standing { seed: 1, losses: 0, status: :withdrawn }
+
+  board = tournament.matches()
+  expect board[2].top == :player(dani)
+  expect board.map(it => it.progress)[2..5] == [:waiting, :forfeited_by(ana), :forfeited_by(ana)]
+  expect tournament.called() == [(2, beto, caro)]
+}
+
+test "turning a walkover round voids what its winner went on to play" {
+  var tournament = without_ana()
+  expect tournament.voided_by(:replace(result(1, ana, dani))) == [result(4, dani, beto)]
+  expect tournament.amend(:replace(result(1, ana, dani))) == [4]
+  expect tournament.matches()[1].progress == :won_by(beto)
+  expect tournament.called() == [(3, dani, caro)]
+  expect tournament.matches()[5].top == :player(beto)
+  expect tournament.matches()[5].progress == :waiting
+  expect tournament.standing(beto) == Standing { seed: 2, losses: 0, status: :playing }
+}
+
+test "a walkover that becomes a win for the same player voids nothing, and counts as a loss" {
+  var tournament = without_ana()
+  expect tournament.amend(:replace(result(1, dani, ana))) == []
+  expect tournament.standing(ana) == Standing { seed: 1, losses: 1, status: :withdrawn }
+  expect tournament.called() == [(5, beto, caro)]
+}
