@@ -205,7 +205,7 @@ export fn Tournament.record(edit self, slip: Result) fails Problem {
 // is void unless the same two players still reach its match by the same paths.
 export fn Tournament.voided_by(self, correction: Correction) -> List<Result> fails Problem {
   claim succeeds == @can_correct(correction)
-  claim if fails Problem(problem) { @is_fault_of_correction(problem, match_of(correction)) }
+  claim if fails Problem(problem) { @is_fault_of_correction(problem, correction) }
   claim if succeeds {
     every at, listed in result {
       @has_result(listed) and (at == 0 or result[at - 1].number < listed.number)
@@ -224,7 +224,7 @@ export fn Tournament.correct(edit self, correction: Correction) -> List<Result> 
   claim succeeds == (old self).can_correct(correction)
   claim @has_same_draw(old self) and identical(@bracket.withdrawn, old @bracket.withdrawn)
   claim if fails { identical(self, old self) }
-  claim if fails Problem(problem) { (old self).is_fault_of_correction(problem, number) }
+  claim if fails Problem(problem) { (old self).is_fault_of_correction(problem, correction) }
   claim if succeeds { keeps_same_paths(before, @bracket.games, number - 1) }
   claim if succeeds {
     keeps_losing_sides(before, @bracket.games, @bracket.withdrawn)
@@ -523,11 +523,17 @@ spec fn Tournament.can_record(self, slip: Result) -> Bool {
     or @has_game(slip.number, slip.loser, slip.winner, :open)
 }
 
-// Whether a correction is for a match that was played, and names no players but that match's.
+// Whether a slip names both of its match's players, whatever became of the match.
+spec fn Tournament.has_players_of(self, slip: Result) -> Bool {
+  @bracket.games.get(slip.number - 1) is some(game)
+    and (@is_in_seat(slip.winner, game.top) and @is_in_seat(slip.loser, game.bottom)
+      or @is_in_seat(slip.loser, game.top) and @is_in_seat(slip.winner, game.bottom))
+}
+
+// Any slip that has the right players can be entered: as a correction, if it can't be recorded.
 spec fn Tournament.can_correct(self, correction: Correction) -> Bool {
   match correction {
-    :replace(right) => @has_result(right)
-      or @has_result(Result { ..right, winner: right.loser, loser: right.winner })
+    :replace(right) => @has_players_of(right) and not @can_record(right)
     :erase(number) => @is_played(number)
   }
 }
@@ -541,10 +547,14 @@ spec fn Tournament.is_fault_of_slip(self, problem: Problem, number: MatchNumber)
 }
 
 // Whether a reason for refusing a correction is true of its match.
-spec fn Tournament.is_fault_of_correction(self, problem: Problem, number: MatchNumber) -> Bool {
+spec fn Tournament.is_fault_of_correction(self, problem: Problem, correction: Correction) -> Bool {
+  number = match_of(correction)
   game = @bracket.games.get(number - 1) else return problem == :unknown_match(number)
-  problem == :not_played(number) and game.outcome is not :played(_)
-    or problem == :wrong_players(number) and game.outcome is :played(_)
+  if correction is :replace(_) and is_filled(game) and game.outcome != :open {
+    problem == :wrong_players(number)
+  } else {
+    problem == :not_played(number) and game.outcome is not :played(_)
+  }
 }
 
 spec fn match_of(correction: Correction) -> MatchNumber {

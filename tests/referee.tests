@@ -101,15 +101,16 @@ fn Referee.check_players(self) {
   }
 }
 
-fn Referee.correct(edit self, slip: Result, is_erased: Bool) {
-  right = Result { ..slip, winner: slip.loser, loser: slip.winner }
-  correction: Correction = if is_erased { :erase(slip.number) } else { :replace(right) }
+fn Referee.correct(edit self, correction: Correction) {
   before = @tournament.matches()
   preview = @tournament.voided_by(correction)
   expect @tournament.correct(correction) == preview
   after = @tournament.matches()
 
-  @slips.retain(other => other != slip)
+  match correction {
+    :replace(Result { number, .. }) | :erase(number) => @slips.retain(it => it.number != number)
+  }
+
   voided = @slips.filter(
     other => [other.winner, other.loser].any(
       player => path(before, player, other.number) != path(after, player, other.number)
@@ -118,18 +119,42 @@ fn Referee.correct(edit self, slip: Result, is_erased: Bool) {
   expect preview == voided.sorted_by(other => other.number)
 
   @slips.retain(other => not voided.has(other))
-  if not is_erased { @slips.push(right) }
+  if correction is :replace(right) { @slips.push(right) }
+}
+
+fn Referee.withdraw(edit self, player: PlayerId) {
+  @tournament.withdraw(player)
+  @gone.add(player)
+}
+
+fn turned_round(slip: Result) -> Result {
+  Result { ..slip, winner: slip.loser, loser: slip.winner }
+}
+
+// Returns each slip that could arrive for a match after it has become a walkover.
+fn late_slips(board: [Match]) -> List<Result> {
+  var slips = List<Result>()
+  for entry in board {
+    if entry.progress is :forfeited_by(_)
+        and entry.top is :player(winner)
+        and entry.bottom is :player(loser) {
+      slip = Result { number: entry.number, winner, loser }
+      slips.extend([slip, turned_round(slip)])
+    }
+  }
+
+  slips
 }
 
 fn Referee.take_step(edit self, edit rng: random.Rng) {
-  roll = rng.below(20)
+  roll = rng.below(21)
   if roll == 0 {
-    player = @players[rng.below(@players.size)]
-    @tournament.withdraw(player)
-    @gone.add(player)
+    @withdraw(@players[rng.below(@players.size)])
   } else if roll <= 2 and not @slips.is_empty() {
     slip = @slips[rng.below(@slips.size)]
-    @correct(slip, is_erased: rng.below(3) == 0)
+    @correct(if rng.below(3) == 0 { :erase(slip.number) } else { :replace(turned_round(slip)) })
+  } else if roll == 3 and rng.choice(late_slips(@tournament.matches())) is some(slip) {
+    @correct(:replace(slip))
   } else if rng.choice(@tournament.ready_matches()) is some(pairing) {
     (winner, loser) = if rng.below(2) == 0 {
       (pairing.top, pairing.bottom)
