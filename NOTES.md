@@ -16,9 +16,6 @@
   later results stay. If the same two players reach a match by other routes, its result is void.
 - **Can a withdrawal be taken back?** The spec only corrects results, so it can't. The C program can
   build the tournament again from its saved file, without that withdrawal.
-- **Should a result be taken after one of its players has withdrawn?** It's refused, as the match is
-  a walkover by then. So if a winner leaves before their slip is entered, the loser goes on unbeaten.
-  The alternative is to let a correction replace a walkover, and void what followed from it.
 
 ## Rules that must always hold
 1. I'm not out until I've lost twice, even in the final, unless I withdraw.
@@ -40,6 +37,11 @@
 - If both of a match's players have withdrawn, the side that had lost or forfeited it still loses,
   or else the bottom one. The other goes through. So a player who has withdrawn can be champion, but
   only if everyone else has withdrawn or lost twice.
+- A correction may replace a walkover whose players are both known, with either as the winner. It's
+  then a played match like any other, and erasing it leaves a walkover while one of them is withdrawn.
+  Whoever had withdrawn still has, and forfeits the matches that they now reach.
+- Recording a walkover's result is refused as not ready. Erasing a walkover, or replacing one whose
+  other player isn't known, is refused as not played.
 - A void result is gone. Playing the match before it again, with the same outcome, or reversing the
   correction, doesn't bring it back. The list of void results leaves out the one that was corrected.
 - A player's next opponents are for the next match that they'll really play, past any bye or

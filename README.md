@@ -53,7 +53,7 @@ Each name below begins with `knockout_Tournament_`, and out/knockout.h has the d
 |-|-|
 | `new` | Seeds the entrants and makes the draw. A lower ranking is better, ties go by order of entry, and the unranked come last |
 | `record`, `withdraw` | Take a result or a withdrawal |
-| `voided_by`, `correct` | List the results that a correction would void, and make it. A correction replaces a result or erases it |
+| `voided_by`, `correct` | List the results that a correction would void, and make it. A correction replaces a result or a walkover, or erases a result |
 | `ready_matches`, `next_opponents` | Say what can be played now, and who a player could face next |
 | `seeds`, `byes`, `matches`, `standing`, `champion` | Give what the scoreboard shows |
 
@@ -66,9 +66,10 @@ NOTES.md has the rules, and the choices that were made where SPEC.md is silent.
 ## How sure it is
 **Proved,** for any field and any order of calls:
 - **Calls.** No call panics or runs forever. A field is accepted if it has players and no id twice,
-  a result if it names both players of a ready match, a withdrawal if the player entered, and a
-  correction if its match was played and it names no other players. All else is refused, with a
-  reason that's true of the match or player that it names, and changes nothing.
+  a result if it names both players of a ready match, a withdrawal if the player entered, a
+  replacement if it names both players of a played match or a walkover, and an erasure if its match
+  was played. All else is refused, with a reason that's true of the match or player that it names,
+  and changes nothing.
 - **Seeding.** Each entrant is seeded once, by ranking and then by order of entry, with the unranked
   last. The seeding and the draw never change.
 - **Opening byes.** Just enough players skip the first round to fill the smallest bracket of 2, 4, 8

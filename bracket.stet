@@ -31,6 +31,9 @@ pub fn Game.seat(self, side: Side) -> Seat {
 
 pub fn Game.is_ready(self) -> Bool { @outcome == :open and @has_players() }
 
+// Whether it has both a winner and a loser, by play or by a walkover.
+pub fn Game.is_decided(self) -> Bool { @outcome != :open and @has_players() }
+
 fn Game.has_players(self) -> Bool { @top is :player(_) and @bottom is :player(_) }
 
 pub fn Game.winner(self) -> Seat {
@@ -94,9 +97,9 @@ pub fn Bracket.withdraw(edit self, seed: Seed) {
   proof only_fills_in(old self, old @games, @games, @withdrawn, @games.size)
 }
 
-// Gives a played game another loser, or takes its result away if `loser` is none.
+// Makes a game a played one that `loser` lost, or takes its result away if `loser` is none.
 pub fn Bracket.correct(edit self, at: Size, loser: Side?) {
-  require at < @games.size and @games[at].outcome is :played(_)
+  require at < @games.size and @games[at].is_decided()
   claim @games == (old self).corrected(at, loser)
   claim keeps_same_paths(old @games, @games, at)
 
@@ -106,7 +109,7 @@ pub fn Bracket.correct(edit self, at: Size, loser: Side?) {
 
 // Returns the other games whose results `correct` would take away, in order.
 pub fn Bracket.voided_by(self, at: Size, loser: Side?) -> List<Size> {
-  require at < @games.size and @games[at].outcome is :played(_)
+  require at < @games.size and @games[at].is_decided()
   claim every index in result { index < @games.size and @games[index].outcome is :played(_) }
   claim every later in 1..result.size { result[later - 1] < result[later] }
   claim every index, game in @games {
@@ -126,7 +129,7 @@ pub fn Bracket.voided_by(self, at: Size, loser: Side?) -> List<Size> {
 
 // Returns the games as `correct` would leave them.
 fn Bracket.corrected(self, at: Size, loser: Side?) -> List<Game> {
-  proved require at < @games.size and @games[at].outcome is :played(_)
+  proved require at < @games.size and @games[at].is_decided()
   claim is_settled(result, @draw.fixtures, @withdrawn)
   claim is_correction(@games, result, @draw.fixtures, at)
   claim keeps_losing_sides(@games, result, @withdrawn)
@@ -136,7 +139,7 @@ fn Bracket.corrected(self, at: Size, loser: Side?) -> List<Game> {
     result[at].outcome is not :played(_)
   }
 
-  :played(recorded) = @games[at].outcome else panic("only a played game is corrected")
+  (:played(recorded) | :forfeited(recorded)) = @games[at].outcome else panic("it was decided")
   var games = copy @games
 
   // Settling opens a forfeited game again, unless one of its players has really withdrawn.

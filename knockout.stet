@@ -27,8 +27,9 @@ pub data Entrant { id: PlayerId, ranking: Int? = none }
 // It names both players, so that a slip for a pairing that has since changed is refused.
 pub data Result { number: MatchNumber, winner: PlayerId, loser: PlayerId }
 
-// `replace` gives the right result for a match that has a wrong one. `erase` takes away a result
-// that was entered for a match that wasn't played.
+// `replace` gives the right result for a match that has a wrong one, or for a walkover whose
+// players are both known. `erase` takes away a result that was entered for a match that wasn't
+// played.
 pub type Correction = replace(Result) | erase(MatchNumber)
 
 // A match that can be played now.
@@ -381,8 +382,11 @@ fn Tournament.checked(self, correction: Correction) -> (Size, Side?) fails Probl
   at = @index_of(number)
   game = @bracket.games[at]
   proof games_are_of_field(@bracket)
-  if game.outcome is not :played(_) { fail :not_played(number) }
-  if correction is :replace(right) { (at, @losing_side(game, right)) } else { (at, none) }
+  match correction {
+    :replace(right) if game.is_decided() => (at, @losing_side(game, right))
+    :erase(_) if game.outcome is :played(_) => (at, none)
+    else => fail :not_played(number)
+  }
 }
 
 fn Tournament.result_at(self, at: Size) -> Result {

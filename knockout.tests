@@ -260,14 +260,14 @@ test "a refusal names the player who isn't in the field" {
   expect tournament.next_opponents(stranger) fails :unknown_player(stranger)
 }
 
-test "only a match that was played can be corrected, and only between its players" {
+test "only a match that has ended can be corrected, and only between its players" {
   var tournament = field_of(4)
   tournament.play([(1, 1, 4)])
   tournament.withdraw(3)
   before = tournament.matches()
   expect tournament.correct(:erase(0)) fails :unknown_match(0)
   expect tournament.correct(:erase(4)) fails :not_played(4)
-  expect tournament.correct(:replace(result(2, 3, 2))) fails :not_played(2)
+  expect tournament.correct(:replace(result(4, 1, 2))) fails :not_played(4)
   expect tournament.correct(:replace(result(1, 2, 1))) fails :wrong_players(1)
   expect tournament.matches() == before
 }
@@ -343,4 +343,35 @@ test "a walkover that becomes a win for the same player voids nothing, and count
   expect tournament.amend(:replace(result(1, dani, ana))) == []
   expect tournament.standing(ana) == Standing { seed: 1, losses: 1, status: :withdrawn }
   expect tournament.called() == [(5, beto, caro)]
+}
+
+test "a walkover can't be erased, given other players, or replaced before both are known" {
+  var tournament = field_of(4)
+  tournament.withdraw(ana)
+  before = tournament.matches()
+  expect tournament.correct(:erase(1)) fails :not_played(1)
+  expect tournament.correct(:replace(result(1, ana, beto))) fails :wrong_players(1)
+  expect tournament.correct(:replace(result(3, ana, caro))) fails :not_played(3)
+  expect tournament.matches() == before
+}
+
+test "a replaced walkover can be corrected again, and erasing it leaves a walkover" {
+  var tournament = field_of(4)
+  tournament.withdraw(ana)
+  have_both_left = each(false, true)
+  if have_both_left { tournament.withdraw(dani) }
+
+  for (winner, loser) in [(dani, ana), (ana, dani)] {
+    expect tournament.amend(:replace(result(1, winner, loser))) == []
+    expect tournament.standing(winner).losses == 0 and tournament.standing(loser).losses == 1
+  }
+
+  expect tournament.amend(:erase(1)) == []
+  expect tournament.matches()[0].progress == :forfeited_by(if have_both_left { dani } else { ana })
+}
+
+test "a decider that isn't needed can't be given a result" {
+  var tournament = field_of(2)
+  tournament.withdraw(2)
+  expect tournament.correct(:replace(result(3, 2, 1))) fails :not_played(3)
 }
