@@ -21,6 +21,9 @@ pub type Outcome = open | played(Side) | forfeited(Side) | not_needed
 
 pub data Game { top: Seat = :pending, bottom: Seat = :pending, outcome: Outcome = :open }
 
+// What a correction does. `replace` makes a game a played one, which the given side lost.
+pub type Change = replace(Size, Side) | erase(Size) | reinstate(Seed)
+
 pub fn Seat.seed(self) -> Seed? {
   if self is :player(run) { run.seed } else { none }
 }
@@ -60,7 +63,7 @@ pub type Bracket {
 }
   claim is_settled(@games, @draw.fixtures, @withdrawn)
   claim every method { identical(@draw, old @draw) }
-  claim every method except [withdraw] { identical(@withdrawn, old @withdrawn) }
+  claim every method except [withdraw, correct] { identical(@withdrawn, old @withdrawn) }
 
 pub fn Bracket.new(field_size: Size) -> Bracket {
   require field_size >= 1
@@ -97,56 +100,71 @@ pub fn Bracket.withdraw(edit self, seed: Seed) {
   proof only_fills_in(old self, old @games, @games, @withdrawn, @games.size)
 }
 
-// Makes a game a played one that `loser` lost, or takes its result away if `loser` is none.
-pub fn Bracket.correct(edit self, at: Size, loser: Side?) {
-  require at < @games.size and @games[at].is_decided()
-  claim @games == (old self).corrected(at, loser)
-  claim keeps_same_paths(old @games, @games, at)
+pub fn Bracket.correct(edit self, change: Change) {
+  proved require @can_make(change)
 
-  @games = @corrected(at, loser)
+  spec at = game_of(change, old @games)
+  claim @games == (old self).corrected(change)
+  claim is_correction(old @games, @games, @draw.fixtures, at)
+  claim keeps_same_paths(old @games, @games, at)
+  claim identical(@withdrawn, withdrawn_after(old @withdrawn, change))
+
+  @games = @corrected(change)
+  @withdrawn = withdrawn_after(@withdrawn, change)
   proof runs_are_paths(old self, self, at)
 }
 
 // Returns the other games whose results `correct` would take away, in order.
-pub fn Bracket.voided_by(self, at: Size, loser: Side?) -> List<Size> {
-  require at < @games.size and @games[at].is_decided()
+pub fn Bracket.voided_by(self, change: Change) -> List<Size> {
+  proved require @can_make(change)
   claim every index in result { index < @games.size and @games[index].outcome is :played(_) }
   claim every later in 1..result.size { result[later - 1] < result[later] }
   claim every index, game in @games {
-    result.has(index) == (index != at and is_voided(game, @corrected(at, loser)[index]))
+    result.has(index)
+      == (index != game_of(change, @games) and is_voided(game, @corrected(change)[index]))
   }
 
-  after = @corrected(at, loser)
+  after = @corrected(change)
   var voided = List<Size>()
   for index, game in @games {
     invariant every listed in voided { listed < index }
 
-    if index != at and game.outcome is :played(_) and after[index] != game { voided.push(index) }
+    if game.outcome is :played(_)
+        and after[index].outcome is not :played(_)
+        and change != :erase(index) {
+      voided.push(index)
+    }
   }
 
   voided
 }
 
 // Returns the games as `correct` would leave them.
-fn Bracket.corrected(self, at: Size, loser: Side?) -> List<Game> {
-  proved require at < @games.size and @games[at].is_decided()
-  claim is_settled(result, @draw.fixtures, @withdrawn)
-  claim is_correction(@games, result, @draw.fixtures, at)
-  claim keeps_losing_sides(@games, result, @withdrawn)
-  claim if loser is some(side) {
-    result[at].outcome == :played(side)
-  } else {
-    result[at].outcome is not :played(_)
+fn Bracket.corrected(self, change: Change) -> List<Game> {
+  proved require @can_make(change)
+  claim is_settled(result, @draw.fixtures, withdrawn_after(@withdrawn, change))
+  claim if change is :replace(at, _) | :erase(at) {
+    is_correction(@games, result, @draw.fixtures, at)
   }
 
-  (:played(recorded) | :forfeited(recorded)) = @games[at].outcome else panic("it was decided")
-  var games = copy @games
+  claim keeps_losing_sides(@games, result, withdrawn_after(@withdrawn, change))
+  claim if change is :replace(at, loser) { result[at].outcome == :played(loser) }
+  claim if change is :erase(at) { result[at].outcome is not :played(_) }
 
-  // Settling opens a forfeited game again, unless one of its players has really withdrawn.
-  games[at].outcome = if loser is some(side) { :played(side) } else { :forfeited(recorded) }
-  settle(edit games, @draw.fixtures, @withdrawn)
-  proof earlier_games_stay(self, games, at, at)
+  var games = copy @games
+  if change is :replace(at, loser) { games[at].outcome = :played(loser) }
+  if change is :erase(at) and games[at].outcome is :played(loser) {
+    games[at].outcome = :forfeited(loser)
+  }
+
+  // Settling opens a forfeited game again, unless one of its players is really withdrawn.
+  settle(edit games, @draw.fixtures, withdrawn_after(@withdrawn, change))
   games
+}
+
+fn withdrawn_after(take withdrawn: Set<Seed>, change: Change) -> Set<Seed> {
+  if change is :reinstate(seed) { _ = withdrawn.swap_remove(seed) }
+  withdrawn
 }
 
 pub fn Bracket.champion(self) -> Seed? {
@@ -478,6 +496,31 @@ pub spec fn keeps_losing_sides(before: [Game], after: [Game], withdrawn: Set<See
       side == if before[at].outcome is :played(lost) | :forfeited(lost) { lost } else { :bottom }
     }
   }
+}
+
+pub spec fn Bracket.can_make(self, change: Change) -> Bool {
+  match change {
+    :replace(at, _) => at < @games.size and @games[at].outcome != :open and is_filled(@games[at])
+    :erase(at) => at < @games.size and @games[at].outcome is :played(_)
+    :reinstate(seed) => @withdrawn.has(seed)
+  }
+}
+
+// The game that a change is for. Any others only change as a result.
+spec fn game_of(change: Change, games: [Game]) -> Int {
+  match change {
+    :replace(at, _) | :erase(at) => at
+    :reinstate(seed) => first_forfeit(games, seed)
+  }
+}
+
+// This is past the last game if the player has forfeited none.
+pub spec fn first_forfeit(games: [Game], seed: Int) -> Int {
+  games.find_where(game => is_forfeit(game, seed)) else games.size
+}
+
+pub spec fn is_forfeit(game: Game, seed: Int) -> Bool {
+  game.outcome is :forfeited(side) and holds(seat_on(game, side), seed)
 }
 
 pub spec fn is_voided(before: Game, after: Game) -> Bool {

@@ -8,10 +8,10 @@ must terminate
 part proofs/knockout
 
 import ./bracket {
-  Bracket, Game, Outcome, Seat, defeats, due_player_is_in, games_are_of_field, has_match_to_come,
-  has_same_results, is_correction, is_filled, is_of_field, is_playable, is_voided,
-  keeps_losing_sides, keeps_same_paths, parting, player_has_one_status, seats_have_history,
-  takes_nothing_back,
+  Bracket, Change, first_forfeit, is_forfeit, has_same_runs, Game, Outcome, Seat, defeats,
+  due_player_is_in, games_are_of_field, has_match_to_come, has_same_results, is_correction,
+  is_filled, is_of_field, is_playable, is_voided, keeps_losing_sides, keeps_same_paths, parting,
+  player_has_one_status, seats_have_history, takes_nothing_back,
 }
 import ./draw { Seed, Side, Source, Stage, bye_count }
 
@@ -29,8 +29,8 @@ pub data Result { number: MatchNumber, winner: PlayerId, loser: PlayerId }
 
 // `replace` gives the right result for a match that has a wrong one, or for a walkover whose
 // players are both known. `erase` takes away a result that was entered for a match that wasn't
-// played.
-pub type Correction = replace(Result) | erase(MatchNumber)
+// played. `reinstate` takes back a player's withdrawal, and undoes all of their forfeits.
+pub type Correction = replace(Result) | erase(MatchNumber) | reinstate(PlayerId)
 
 // A match that can be played now.
 pub data Pairing { number: MatchNumber, top: PlayerId, bottom: PlayerId }
@@ -67,6 +67,7 @@ pub type Problem =
   | already_played(MatchNumber)
   | not_played(MatchNumber)
   | wrong_players(MatchNumber)
+  | not_withdrawn(PlayerId)
 
 pub type Tournament {
   entrants: ProofOnly<List<Entrant>>,
@@ -213,17 +214,17 @@ export fn Tournament.voided_by(self, correction: Correction) -> List<Result> fai
     }
   }
 
-  (at, loser) = @checked(correction)
-  @bracket.voided_by(at, loser).map(index => @result_at(index))
+  @bracket.voided_by(@checked(correction)).map(index => @result_at(index))
 }
 
 // Makes a correction, and returns the results that it voided.
 export fn Tournament.correct(edit self, correction: Correction) -> List<Result> fails Problem {
   spec before = old @bracket.games
-  spec number = match_of(correction)
+  spec number = (old self).match_of(correction)
 
   claim succeeds == (old self).can_correct(correction)
-  claim @has_same_draw(old self) and identical(@bracket.withdrawn, old @bracket.withdrawn)
+  claim @has_same_draw(old self)
+  claim correction is :reinstate(_) or identical(@bracket.withdrawn, old @bracket.withdrawn)
   claim if fails { identical(self, old self) }
   claim if fails Problem(problem) { (old self).is_fault_of_correction(problem, correction) }
   claim if succeeds { keeps_same_paths(before, @bracket.games, number - 1) }
@@ -236,7 +237,7 @@ export fn Tournament.correct(edit self, correction: Correction) -> List<Result> 
   }
 
   claim if succeeds and correction is :replace(right) { @has_result(right) }
-  claim if succeeds and correction is :erase(_) { not @is_played(number) }
+  claim if succeeds and correction is not :replace(_) { not @is_played(number) }
   claim if succeeds { result == (old self).voided_by(correction) }
 
   claim if succeeds {
@@ -246,9 +247,19 @@ export fn Tournament.correct(edit self, correction: Correction) -> List<Result> 
     }
   }
 
+  claim every seed, player in @seeding {
+    @bracket.withdrawn.has(seed)
+      == ((old @bracket.withdrawn).has(seed) and correction != :reinstate(player))
+  }
+
+  // Once my withdrawal is taken back, no forfeit stands against me, and only losses put me out.
+  claim if succeeds and correction is :reinstate(player) and @seeding.find(player) is some(seed) {
+    @is_still_in(player) == (defeats(@bracket.games, seed) < 2)
+      and every game in @bracket.games { not is_forfeit(game, seed) }
+  }
+
   voided = @voided_by(correction)
-  (at, loser) = @checked(correction)
-  @bracket.correct(at, loser)
+  @bracket.correct(@checked(correction))
   voided
 }
 
@@ -369,23 +380,25 @@ fn Tournament.losing_side(self, game: Game, result: Result) -> Side fails Proble
   fail :wrong_players(result.number)
 }
 
-fn Correction.number(self) -> MatchNumber {
-  match self {
-    :replace(right) => right.number
-    :erase(number) => number
-  }
-}
-
-// Returns the game that a correction is for, and the side that lost it, if either did.
-fn Tournament.checked(self, correction: Correction) -> (Size, Side?) fails Problem {
-  number = correction.number()
-  at = @index_of(number)
-  game = @bracket.games[at]
+// Returns what a correction does to the bracket, if it can be made.
+fn Tournament.checked(self, correction: Correction) -> Change fails Problem {
   proof games_are_of_field(@bracket)
   match correction {
-    :replace(right) if game.is_decided() => (at, @losing_side(game, right))
-    :erase(_) if game.outcome is :played(_) => (at, none)
-    else => fail :not_played(number)
+    :replace(right) => {
+      at = @index_of(right.number)
+      if not @bracket.games[at].is_decided() { fail :not_played(right.number) }
+      :replace(at, @losing_side(@bracket.games[at], right))
+    }
+    :erase(number) => {
+      at = @index_of(number)
+      if @bracket.games[at].outcome is not :played(_) { fail :not_played(number) }
+      :erase(at)
+    }
+    :reinstate(player) => {
+      seed = @seed_of(player)
+      if not @bracket.withdrawn.has(seed) { fail :not_withdrawn(player) }
+      :reinstate(seed)
+    }
   }
 }
 
@@ -479,6 +492,10 @@ spec fn Tournament.is_still_in(self, player: PlayerId) -> Bool {
   @seeding.find(player) is some(seed) and not @bracket.is_out(seed)
 }
 
+spec fn Tournament.is_withdrawn(self, player: PlayerId) -> Bool {
+  @seeding.find(player) is some(seed) and @bracket.withdrawn.has(seed)
+}
+
 spec fn are_apart(one: Pairing, other: Pairing) -> Bool {
   one.top != other.top
     and one.top != other.bottom
@@ -539,6 +556,7 @@ spec fn Tournament.can_correct(self, correction: Correction) -> Bool {
   match correction {
     :replace(right) => @has_players_of(right) and not @can_record(right)
     :erase(number) => @is_played(number)
+    :reinstate(player) => @is_withdrawn(player)
   }
 }
 
@@ -550,9 +568,14 @@ spec fn Tournament.is_fault_of_slip(self, problem: Problem, number: MatchNumber)
     or problem == :not_ready(number) and game.outcome is not :played(_) and not is_playable(game)
 }
 
-// Whether a reason for refusing a correction is true of its match.
+// Whether a reason for refusing a correction is true of its match or its player.
 spec fn Tournament.is_fault_of_correction(self, problem: Problem, correction: Correction) -> Bool {
-  number = match_of(correction)
+  if correction is :reinstate(player) {
+    if not @seeding.has(player) { return problem == :unknown_player(player) }
+    return problem == :not_withdrawn(player) and not @is_withdrawn(player)
+  }
+
+  number = @match_of(correction)
   game = @bracket.games.get(number - 1) else return problem == :unknown_match(number)
   if correction is :replace(_) and is_filled(game) and game.outcome != :open {
     problem == :wrong_players(number)
@@ -561,8 +584,10 @@ spec fn Tournament.is_fault_of_correction(self, problem: Problem, correction: Co
   }
 }
 
-spec fn match_of(correction: Correction) -> MatchNumber {
+// The match that a correction is for. For a withdrawal, that's the first one that it forfeited.
+spec fn Tournament.match_of(self, correction: Correction) -> MatchNumber {
   match correction {
     :replace(Result { number, .. }) | :erase(number) => number
+    :reinstate(player) => first_forfeit(@bracket.games, @seeding.find(player) else -1) + 1
   }
 }

@@ -256,6 +256,7 @@ test "a refusal names the player who isn't in the field" {
   var tournament = field_of(4)
   stranger = each(0, 5, Int.min_value(), Int.max_value())
   expect tournament.withdraw(stranger) fails :unknown_player(stranger)
+  expect tournament.correct(:reinstate(stranger)) fails :unknown_player(stranger)
   expect tournament.standing(stranger) fails :unknown_player(stranger)
   expect tournament.next_opponents(stranger) fails :unknown_player(stranger)
 }
@@ -374,4 +375,85 @@ test "a decider that isn't needed can't be given a result" {
   var tournament = field_of(2)
   tournament.withdraw(2)
   expect tournament.correct(:replace(result(3, 2, 1))) fails :not_played(3)
+}
+
+test "only a player who's withdrawn can have it taken back" {
+  var tournament = field_of(4)
+  tournament.withdraw(ana)
+  before = copy tournament.bracket
+  expect tournament.voided_by(:reinstate(beto)) fails :not_withdrawn(beto)
+  expect tournament.correct(:reinstate(beto)) fails :not_withdrawn(beto)
+  expect tournament.correct(:reinstate(9)) fails :unknown_player(9)
+  expect tournament.bracket == before
+}
+
+test "taking back a withdrawal voids what followed from its walkovers" {
+  var tournament = without_ana()
+  expect tournament.voided_by(:reinstate(ana)) == [result(4, dani, beto)]
+  expect tournament.amend(:reinstate(ana)) == [4]
+  expect tournament.matches()[1].progress == :won_by(beto)
+  expect tournament.called() == [(1, ana, dani)]
+  expect tournament.standing(ana) == Standing { seed: 1, losses: 0, status: :playing }
+}
+
+test "an opponent who has withdrawn too forfeits to the player who comes back" {
+  var tournament = field_of(4)
+  for player in [ana, dani] { tournament.withdraw(player) }
+  expect tournament.amend(:reinstate(ana)) == []
+
+  board = tournament.matches()
+  expect board.map(it => it.progress)[..4]
+    == [:forfeited_by(dani), :ready, :forfeited_by(dani), :waiting]
+  expect board[3].top == :player(ana)
+  expect tournament.next_opponents(ana) == [beto, caro]
+}
+
+fn won_by_ana() -> Tournament {
+  var tournament = field_of(4)
+  tournament.play([(1, ana, dani), (2, beto, caro), (3, caro, dani)])
+  tournament.play([(4, ana, beto), (5, beto, caro), (6, ana, beto)])
+  tournament
+}
+
+test "a champion who withdrew and lost the title to a correction can come back to play for it" {
+  var tournament = won_by_ana()
+  tournament.withdraw(ana)
+  expect tournament.amend(:replace(result(5, caro, beto))) == [6]
+  expect tournament.champion() == caro
+  expect tournament.amend(:reinstate(ana)) == []
+  expect tournament.champion() is none and tournament.called() == [(6, ana, caro)]
+}
+
+test "a champion's or an eliminated player's withdrawal can be taken back" {
+  var tournament = won_by_ana()
+  player = each(ana, beto, dani)
+  tournament.withdraw(player)
+  expect tournament.amend(:reinstate(player)) == []
+  expect tournament.bracket == won_by_ana().bracket
+}
+
+test "repeated withdrawals are taken back together, and the player may withdraw again" {
+  var tournament = without_ana()
+  tournament.withdraw(ana)
+  expect tournament.amend(:reinstate(ana)) == [4]
+  expect tournament.correct(:reinstate(ana)) fails :not_withdrawn(ana)
+
+  // The void result doesn't come back with the walkover.
+  tournament.withdraw(ana)
+  expect tournament.called() == [(4, dani, beto)]
+}
+
+test "taking back a withdrawal keeps a late result, unless a forfeit led to it" {
+  var tournament = field_of(4)
+  tournament.withdraw(ana)
+  tournament.play([(2, beto, caro)])
+  expect tournament.amend(:replace(result(3, caro, ana))) == []
+  if each(false, true) {
+    expect tournament.amend(:replace(result(1, dani, ana))) == []
+    expect tournament.amend(:reinstate(ana)) == []
+    expect tournament.standing(ana) == Standing { seed: 1, losses: 2, status: :eliminated }
+  } else {
+    expect tournament.amend(:reinstate(ana)) == [3]
+    expect tournament.standing(ana) == Standing { seed: 1, losses: 0, status: :playing }
+  }
 }

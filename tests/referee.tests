@@ -109,6 +109,7 @@ fn Referee.correct(edit self, correction: Correction) {
 
   match correction {
     :replace(Result { number, .. }) | :erase(number) => @slips.retain(it => it.number != number)
+    :reinstate(player) => @gone.retain(it => it != player)
   }
 
   voided = @slips.filter(
@@ -147,14 +148,17 @@ fn late_slips(board: [Match]) -> List<Result> {
 }
 
 fn Referee.take_step(edit self, edit rng: random.Rng) {
-  roll = rng.below(21)
+  roll = rng.below(22)
+  player = @players[rng.below(@players.size)]
   if roll == 0 {
-    @withdraw(@players[rng.below(@players.size)])
+    @withdraw(player)
   } else if roll <= 2 and not @slips.is_empty() {
     slip = @slips[rng.below(@slips.size)]
     @correct(if rng.below(3) == 0 { :erase(slip.number) } else { :replace(turned_round(slip)) })
   } else if roll == 3 and rng.choice(late_slips(@tournament.matches())) is some(slip) {
     @correct(:replace(slip))
+  } else if roll == 4 and @gone.has(player) {
+    @correct(:reinstate(player))
   } else if rng.choice(@tournament.ready_matches()) is some(pairing) {
     (winner, loser) = if rng.below(2) == 0 {
       (pairing.top, pairing.bottom)
@@ -173,6 +177,34 @@ test "the rules hold through any mix of results, withdrawals and corrections" {
   var referee = Referee.new(field_size), rng = random.new(each(0..60) * 100 + field_size)
   for _ in 0..10 * field_size {
     referee.take_step(edit rng)
+    referee.check_board()
+    referee.check_players()
+  }
+}
+
+// Whoever is withdrawn by mistake, taking it back at once leaves all as it was.
+fn Referee.check_mistake(self, player: PlayerId) {
+  var mended = copy @tournament
+  mended.withdraw(player)
+  expect mended.correct(:reinstate(player)) == []
+  expect mended.matches() == @tournament.matches()
+  expect mended.standing(player) == @tournament.standing(player)
+}
+
+test "the rules hold while players keep leaving and coming back" {
+  field_size = each(1, 2, 3, 4, 5, 6, 7, 8, 9, 12, 16)
+  var referee = Referee.new(field_size), rng = random.new(each(0..30) * 100 + field_size)
+  for _ in 0..12 * field_size {
+    player = referee.players[rng.below(field_size)]
+    if rng.below(3) > 0 {
+      referee.take_step(edit rng)
+    } else if referee.gone.has(player) {
+      referee.correct(:reinstate(player))
+    } else {
+      referee.check_mistake(player)
+      if rng.below(3) == 0 { referee.withdraw(player) }
+    }
+
     referee.check_board()
     referee.check_players()
   }
