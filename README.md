@@ -17,6 +17,7 @@ That runs a day's play through a small caller, which reads a command from each l
 | To play | `result MATCH WINNER LOSER`, `withdraw NAME` |
 | To look | `ready`, `board`, `player NAME`, `opponents NAME` |
 | To mend | `preview MATCH WINNER LOSER`, `correct MATCH WINNER LOSER`. With just MATCH, they erase its result |
+| To take back a withdrawal | `preview-reinstate NAME`, `reinstate NAME` |
 
 A NAME is one word. The caller exits with 1 if it refused a line, and with 2 as soon as it can't read
 its input or write its output.
@@ -53,7 +54,7 @@ Each name below begins with `knockout_Tournament_`, and out/knockout.h has the d
 |-|-|
 | `new` | Seeds the entrants and makes the draw. A lower ranking is better, ties go by order of entry, and the unranked come last |
 | `record`, `withdraw` | Take a result or a withdrawal |
-| `voided_by`, `correct` | List the results that a correction would void, and make it. A correction replaces a result or a walkover, or erases a result |
+| `voided_by`, `correct` | List the results that a correction would void, and make it. A correction can `replace` a result or a walkover, `erase` a result, or `reinstate` a player who has withdrawn |
 | `ready_matches`, `next_opponents` | Say what can be played now, and who a player could face next |
 | `seeds`, `byes`, `matches`, `standing`, `champion` | Give what the scoreboard shows |
 

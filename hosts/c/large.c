@@ -27,6 +27,15 @@ static size_t play_to_the_end(knockout_Tournament *tournament) {
   return played;
 }
 
+// Makes a correction, and returns how many results it voided.
+static size_t correct(knockout_Tournament *tournament, knockout_Correction correction) {
+  knockout_ResultListOrProblem voided = knockout_Tournament_correct(tournament, &correction);
+  assert(voided.kind == knockout_ResultListOrProblem_ok);
+  size_t count = voided.ok.size;
+  knockout_drop_ResultList(&voided.ok);
+  return count;
+}
+
 int main(int argc, char **argv) {
   assert(argc == 2);
   size_t size = strtoul(argv[1], NULL, 10);
@@ -56,12 +65,24 @@ int main(int argc, char **argv) {
 
   // Just the erased match and the void ones have to be played again.
   knockout_Correction erase = {.kind = knockout_Correction_erase, .erase = 1};
-  knockout_ResultListOrProblem voided = knockout_Tournament_correct(tournament, &erase);
-  assert(voided.kind == knockout_ResultListOrProblem_ok);
+  size_t voided = correct(tournament, erase);
   size_t replayed = play_to_the_end(tournament);
-  assert(replayed == voided.ok.size + 1);
-  printf("%zu matches, of which erasing the first voided %zu.\n", played, voided.ok.size);
+  assert(replayed == voided + 1);
+  printf("%zu matches, of which erasing the first voided %zu.\n", played, voided);
 
-  knockout_drop_ResultList(&voided.ok);
+  // Everyone withdraws and comes back, which has to leave the same matches to play.
+  correct(tournament, erase);
+  for (int64_t id = 0; id < (int64_t)size; id++) {
+    knockout_NothingOrProblem done = knockout_Tournament_withdraw(tournament, id);
+    assert(done.kind == knockout_NothingOrProblem_ok);
+  }
+  for (int64_t id = 0; id < (int64_t)size; id++) {
+    knockout_Correction reinstate = {.kind = knockout_Correction_reinstate, .reinstate = id};
+    size_t lost = correct(tournament, reinstate);
+    assert(lost == 0);
+  }
+  replayed = play_to_the_end(tournament);
+  assert(replayed == voided + 1);
+
   knockout_drop_Tournament(tournament);
 }

@@ -19,3 +19,8 @@ Line 18 is refused: there's no such player.
 Line 20 is refused: that match has no result.
 Line 21 is refused: those aren't that match's players.
 Line 22 is refused: there's no such player.
+Line 23 is refused: that player isn't withdrawn.
+Line 24 is refused: that player isn't withdrawn.
+Line 25 is refused: there's no such player.
+Line 26 is refused: there's no such player.
+Line 27 is refused: that isn't a command after the draw.

@@ -20,3 +20,8 @@ board
 correct 2
 preview 1 Ana Ana
 opponents Caro
+reinstate Ana
+preview-reinstate Ana
+reinstate Caro
+preview-reinstate Caro
+reinstate

@@ -39,6 +39,7 @@ static const char *const problems[] = {
     [knockout_Problem_already_played] = "that match already has a result",
     [knockout_Problem_not_played] = "that match has no result",
     [knockout_Problem_wrong_players] = "those aren't that match's players",
+    [knockout_Problem_not_withdrawn] = "that player isn't withdrawn",
 };
 
 static _Noreturn void give_up(const char *job) {
@@ -157,14 +158,8 @@ static const char *record(char **words) {
   return done.kind == knockout_NothingOrProblem_failed ? problems[done.failed.kind] : NULL;
 }
 
-// Takes MATCH WINNER LOSER to replace a result, or just MATCH to erase it.
-static const char *correct(char **words, int count, bool is_preview) {
-  knockout_Correction correction = {
-      .kind = count == 1 ? knockout_Correction_erase : knockout_Correction_replace};
-  bool is_parsed = count == 1 ? parse_number(words[0], &correction.erase)
-                              : parse_result(words, &correction.replace);
-  if (!is_parsed) return problems[knockout_Problem_unknown_match];
-
+// Makes or previews a correction, and prints the results that it voids.
+static const char *amend(knockout_Correction correction, bool is_preview) {
   knockout_ResultListOrProblem voided =
       is_preview ? knockout_Tournament_voided_by(&tournament, &correction)
                  : knockout_Tournament_correct(&tournament, &correction);
@@ -179,6 +174,23 @@ static const char *correct(char **words, int count, bool is_preview) {
   }
   knockout_drop_ResultList(&voided.ok);
   return NULL;
+}
+
+// Takes MATCH WINNER LOSER to replace a result or a walkover, or just MATCH to erase a result.
+static const char *correct(char **words, int count, bool is_preview) {
+  knockout_Correction correction = {
+      .kind = count == 1 ? knockout_Correction_erase : knockout_Correction_replace};
+  bool is_parsed = count == 1 ? parse_number(words[0], &correction.erase)
+                              : parse_result(words, &correction.replace);
+  if (!is_parsed) return problems[knockout_Problem_unknown_match];
+
+  return amend(correction, is_preview);
+}
+
+static const char *reinstate(const char *name, bool is_preview) {
+  knockout_Correction correction = {.kind = knockout_Correction_reinstate,
+                                    .reinstate = id_of(name)};
+  return amend(correction, is_preview);
 }
 
 static const char *withdraw(const char *name) {
@@ -218,6 +230,8 @@ static const char *run(char **words, int count) {
   if (IS("preview", 1) || IS("preview", 3)) return correct(words + 1, count - 1, true);
   if (IS("correct", 1) || IS("correct", 3)) return correct(words + 1, count - 1, false);
   if (IS("withdraw", 1)) return withdraw(words[1]);
+  if (IS("preview-reinstate", 1)) return reinstate(words[1], true);
+  if (IS("reinstate", 1)) return reinstate(words[1], false);
   if (IS("player", 1)) return player(words[1]);
   if (IS("opponents", 1)) return opponents(words[1]);
   return "that isn't a command after the draw";
