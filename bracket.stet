@@ -111,6 +111,10 @@ pub fn Bracket.correct(edit self, change: Change) {
 
   @games = @corrected(change)
   @withdrawn = withdrawn_after(@withdrawn, change)
+  if change is :reinstate(seed) {
+    proof first_forfeit_is_corrected(old self, self, seed)
+  }
+
   proof runs_are_paths(old self, self, at)
 }
 
@@ -150,6 +154,11 @@ fn Bracket.corrected(self, change: Change) -> List<Game> {
   claim keeps_losing_sides(@games, result, withdrawn_after(@withdrawn, change))
   claim if change is :replace(at, loser) { result[at].outcome == :played(loser) }
   claim if change is :erase(at) { result[at].outcome is not :played(_) }
+  claim if change is :reinstate(_) {
+    every at, game in @games {
+      is_reseated(game, result[at], withdrawn_after(@withdrawn, change))
+    }
+  }
 
   var games = copy @games
   if change is :replace(at, loser) { games[at].outcome = :played(loser) }
@@ -159,6 +168,10 @@ fn Bracket.corrected(self, change: Change) -> List<Game> {
 
   // Settling opens a forfeited game again, unless one of its players is really withdrawn.
   settle(edit games, @draw.fixtures, withdrawn_after(@withdrawn, change))
+  if change is :replace(at, _) | :erase(at) {
+    proof earlier_games_stay(self, games, @withdrawn, at)
+  }
+
   games
 }
 

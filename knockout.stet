@@ -8,8 +8,8 @@ must terminate
 part proofs/knockout
 
 import ./bracket {
-  Bracket, Change, first_forfeit, is_forfeit, has_same_runs, Game, Outcome, Seat, defeats,
-  due_player_is_in, games_are_of_field, has_match_to_come, has_same_results, is_correction,
+  Bracket, Change, games_come_back, first_forfeit, is_forfeit, has_same_runs, Game, Outcome, Seat,
+  defeats, due_player_is_in, games_are_of_field, has_match_to_come, has_same_results, is_correction,
   is_filled, is_of_field, is_playable, is_voided, keeps_losing_sides, keeps_same_paths, parting,
   player_has_one_status, seats_have_history, takes_nothing_back,
 }
@@ -434,6 +434,37 @@ fn Tournament.progress(self, game: Game) -> Progress {
     :forfeited(_) => :forfeited_by(@id_in(game.loser()))
     :not_needed => :not_needed
   }
+}
+
+// If I'm withdrawn by mistake and it's taken back at once, the tournament is exactly as it was.
+// Nothing calls this. It's here to state a rule about two calls.
+pub fn mistake_leaves_no_trace(before: Tournament, player: PlayerId) -> ProofOnly<Bool>
+    fails Problem {
+  proved require before.seeding.has(player) and not before.is_withdrawn(player)
+  claim succeeds and result
+
+  var after = copy before
+  after.withdraw(player)
+  spec between = after
+  voided = after.correct(:reinstate(player))
+  spec first = between.match_of(:reinstate(player)) - 1
+  spec count = before.bracket.games.size
+  proof games_come_back(before.bracket, between.bracket.games, after.bracket, first, count)
+  prove after.bracket.games == before.bracket.games
+  prove after.bracket.withdrawn == before.bracket.withdrawn
+  prove every listed in voided { between.has_result(listed) }
+  prove every at, game in between.bracket.games { not is_voided(game, after.bracket.games[at]) }
+  prove if voided.first() is some(listed) {
+    is_voided(between.bracket.games[listed.number - 1], after.bracket.games[listed.number - 1])
+  }
+
+  prove voided.is_empty()
+  proof_only(
+    voided.is_empty()
+      and after.has_same_draw(before)
+      and after.bracket.games == before.bracket.games
+      and after.bracket.withdrawn == before.bracket.withdrawn
+  )
 }
 
 // The rest are the terms that the claims use. They call none of the code that they judge.

@@ -94,20 +94,82 @@ proof fn only_decider_has_nobody(
   }
 }
 
-// Settling after a change to the game at `at` leaves the first `count` games as they were.
-proof fn earlier_games_stay(before: Bracket, after: [Game], at: Size, count: Size) {
-  require count <= at < after.size and is_settled(after, before.draw.fixtures, before.withdrawn)
-  require every index in 0..at {
-    after[index]
-      == reseated(before.games[index], after[index].top, after[index].bottom, before.withdrawn)
+// Whether settling would make `after` of `before`, given who's now in its seats.
+spec fn is_reseated(before: Game, after: Game, withdrawn: Set<Seed>) -> Bool {
+  after == reseated(before, after.top, after.bottom, withdrawn)
+}
+
+// Settling leaves the first `count` games as they were, if each suits the withdrawals as it is.
+proof fn earlier_games_stay(before: Bracket, after: [Game], withdrawn: Set<Seed>, count: Size) {
+  require count <= after.size and is_settled(after, before.draw.fixtures, withdrawn)
+  require every at in 0..count {
+    is_sound(before.games[at], withdrawn) and is_reseated(before.games[at], after[at], withdrawn)
   }
 
-  claim every index in 0..count { after[index] == before.games[index] }
+  claim every at in 0..count { after[at] == before.games[at] }
   decreases count
 
   if count > 0 {
     last = count - 1
-    earlier_games_stay(before, after, at, last)
+    earlier_games_stay(before, after, withdrawn, last)
+  }
+}
+
+// Taking back a withdrawal amounts to correcting just the first game that it forfeited.
+proof fn first_forfeit_is_corrected(before: Bracket, after: Bracket, seed: Seed) {
+  require identical(before.draw, after.draw)
+  require every other: Seed {
+    after.withdrawn.has(other) == (other != seed and before.withdrawn.has(other))
+  }
+
+  require every at, game in before.games { is_reseated(game, after.games[at], after.withdrawn) }
+
+  spec first = first_forfeit(before.games, seed)
+  claim is_correction(before.games, after.games, before.draw.fixtures, first)
+
+  earlier_games_stay(before, after.games, after.withdrawn, first)
+  prove every later in first + 1..before.games.size {
+    if is_forfeit(before.games[later], seed) {
+      not has_same_runs(before.games[later], after.games[later])
+    }
+  } by {
+    // The player no longer lost the first, so they can't reach another by the same path.
+    seats_have_history(after, first)
+    prove part_in(before.games[first], seed) == :lost
+    prove part_in(after.games[first], seed) != :lost
+    run_is_path(before, after, later)
+  }
+}
+
+// A correction that restores the withdrawals, with no result in between, restores the games too.
+pub proof fn games_come_back(
+  before: Bracket,
+  between: [Game],
+  after: Bracket,
+  at: Int,
+  count: Size,
+) {
+  require identical(before.draw, after.draw) and count <= before.games.size
+  require every seed: Seed { after.withdrawn.has(seed) == before.withdrawn.has(seed) }
+  require has_same_results(before.games, between) and takes_nothing_back(before.games, between)
+  require is_correction(between, after.games, before.draw.fixtures, at)
+  require keeps_losing_sides(between, after.games, after.withdrawn)
+  require if 0 <= at < between.size {
+    between[at].outcome is not :played(_) and after.games[at].outcome is not :played(_)
+  }
+
+  claim every index in 0..count { after.games[index] == before.games[index] }
+  decreases count
+
+  if count > 0 {
+    last = count - 1
+    games_come_back(before, between, after, at, last)
+    prove fits_stage(before.draw.fixtures, last)
+    prove has_same_runs(before.games[last], after.games[last])
+    prove is_filled_in(before.games[last], between[last])
+    prove is_sound(before.games[last], before.withdrawn)
+      and is_sound(after.games[last], after.withdrawn)
+    prove after.games[last] == before.games[last]
   }
 }
 
