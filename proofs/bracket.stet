@@ -164,12 +164,7 @@ pub proof fn games_come_back(
   if count > 0 {
     last = count - 1
     games_come_back(before, between, after, at, last)
-    prove fits_stage(before.draw.fixtures, last)
     prove has_same_runs(before.games[last], after.games[last])
-    prove is_filled_in(before.games[last], between[last])
-    prove is_sound(before.games[last], before.withdrawn)
-      and is_sound(after.games[last], after.withdrawn)
-    prove after.games[last] == before.games[last]
   }
 }
 
