@@ -13,7 +13,8 @@ None.
    until there's a champion.
 6. My possible next opponents are just the players that I could really play next.
 7. I don't meet someone again in the losers' bracket while it's wide enough to keep us apart.
-8. The same calls give the same tournament, in later versions too, so that saved files still load.
+8. Calls that were accepted give the same tournament again, in later versions too, so that saved files
+   still load.
 9. If I'm withdrawn by mistake and it's taken back at once, the tournament is exactly as it was.
 10. Once my withdrawal is taken back, no forfeit stands against me, and I'm not out until I've lost
     twice.

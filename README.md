@@ -68,9 +68,9 @@ NOTES.md has the rules, and the choices that were made where SPEC.md is silent.
 **Proved,** for any field and any order of calls:
 - **Calls.** No call panics or runs forever. A field is accepted if it has players and no id twice,
   a result if it names both players of a ready match, a withdrawal if the player entered, a
-  replacement if it names both players of a played match or a walkover, and an erasure if its match
-  was played. All else is refused, with a reason that's true of the match or player that it names,
-  and changes nothing.
+  replacement if it names both players of a played match or a walkover, an erasure if its match was
+  played, and a reinstatement if the player is withdrawn. All else is refused, with a reason that's
+  true of the match or player that it names, and changes nothing.
 - **Seeding.** Each entrant is seeded once, by ranking and then by order of entry, with the unranked
   last. The seeding and the draw never change.
 - **Opening byes.** Just enough players skip the first round to fill the smallest bracket of 2, 4, 8
@@ -87,18 +87,23 @@ NOTES.md has the rules, and the choices that were made where SPEC.md is silent.
 - **Results and withdrawals.** A result is stored as it was given, and a withdrawal withdraws that
   player alone. Neither changes another result or a walkover, or takes anyone's place in a match
   away. A champion who withdraws is still champion.
-- **Corrections.** One keeps each other result whose players both still reach its match through the
-  same matches, winning or losing each as before. It voids the rest, and those are just the results
-  that it lists, and that `voided_by` listed. It doesn't touch a match unless one that feeds it
-  changed. Where it leaves a walkover between two players who have withdrawn, the side that had lost
-  still loses, or else the bottom one.
+- **Corrections.** Each kind keeps every other result whose players both still reach its match
+  through the same matches, winning or losing each as before. It voids the rest, and those are just
+  the results that it lists, and that `voided_by` listed. It doesn't touch another match unless one
+  that feeds it changed. Where it leaves a walkover between two players who have withdrawn, the side
+  that had lost still loses, or else the bottom one. A replacement is stored as a played result, even
+  for a walkover. Neither it nor an erasure changes who's withdrawn.
+- **Taking back a withdrawal.** It ends that player's withdrawal alone, and is a correction of the
+  first match that they forfeited, which they're back in. No forfeit stands against them, and they're
+  out only if they've lost twice. If a player who wasn't withdrawn is withdrawn and reinstated at
+  once, nothing is void and the tournament is as it was.
 - **Next opponents.** Each is another player who's still in. A player who's out has none, and one
   whose match is ready has just that opponent. One who's waiting has all those, and only those, that
   the draw could still bring to the other side of their match.
 
 **Where the proofs stop.** They're about the Stet source, and not the compiler or the C caller. The
 program is still aborted if it runs out of memory or stack, or passes a `Correction` whose `kind` is
-neither of the two. To survive a lack of memory or a bad `kind`, make the call inside `knockout_TRY`
+none of the three. To survive a lack of memory or a bad `kind`, make the call inside `knockout_TRY`
 (see out/knockout_rt.h), and load the tournament again if it stops. The program has to pass valid
 pointers and sizes. The header from `stet release` lists each call's claims. One from `stet build`,
 which proves nothing, lists them all as not proved.
@@ -119,5 +124,5 @@ which proves nothing, lists them all as not proved.
 - The callers in hosts/c, which test/hosts.sh runs, also with damaged files and failed reads and
   writes.
 
-A referee who sees only what a caller does also checks the rules on play, withdrawals and corrections
-after every step of random tournaments.
+A referee who sees only what a caller does also checks the rules on play, withdrawals and each kind
+of correction after every step of random tournaments.
