@@ -14,10 +14,16 @@ None.
 6. My possible next opponents are just the players that I could really play next.
 7. I don't meet someone again in the losers' bracket while it's wide enough to keep us apart.
 8. Calls that were accepted give the same tournament again, in later versions too, so that saved files
-   still load.
-9. If I'm withdrawn by mistake and it's taken back at once, the tournament is exactly as it was.
+   still load. That includes the matches that filling the hall started, so the queue's order is fixed.
+9. If I'm withdrawn by mistake and it's taken back at once, the tournament is exactly as it was, and
+   so are the tables and the queue.
 10. Once my withdrawal is taken back, no forfeit stands against me, and I'm not out until I've lost
     twice.
+11. I'm never on two tables, and a table has at most one match, which is ready and has the players
+    that were started there.
+12. Every ready match is either on one table or in the queue, and filling the hall leaves no open
+    table free while one waits.
+13. A correction stops just the matches that it said it would.
 
 ## Other rules
 - "Byes go to the highest seeds" is about the opening round, as the owner has settled. The losers'
@@ -49,3 +55,26 @@ None.
   correction, doesn't bring it back. The list of void results leaves out the one that was corrected.
 - A player's next opponents are for the next match that they'll really play, past any bye or
   walkover. So a player whose match is ready has just one.
+- Tables are numbered from 1, with any gaps, and none is open at first. The desk can start any ready
+  match on a free open table, in or out of turn, and nothing starts by itself. A started match still
+  counts as ready. Its result frees the table, and a match that wasn't started takes a result too.
+- The queue is sorted by these in turn:
+  1. Matches with a player from the latest result go last.
+  2. Longest road first. That's the most matches that could follow one after another in the draw,
+     through winners or losers, whatever has happened since. The decider's is 0.
+  3. Longest rest first. It begins at the last result that either player had, and is longest if
+     neither has one.
+  4. Lowest number first.
+- For the queue, only standing results count, in the order entered, and never walkovers. A replaced
+  result keeps its place. A slip that replaces a walkover is the latest, and so is one for a match
+  whose result was erased or voided.
+- A match stays on its table while it's ready with the same players, by the same paths. A correction
+  that changes either stops it, and names the players that it had. Reversing the correction doesn't
+  start it again. A stopped, erased or voided match queues when it's ready.
+- A withdrawal frees its player's table, and filling the hall treats that like any free table. If
+  taking back a withdrawal makes the match ready again, it goes back there. So if both of its players
+  withdrew, it goes back once both have returned, in either order.
+- It doesn't go back if meanwhile its players or paths changed, it had a result, or the table was
+  closed or used, even if that has since been undone. It then joins the queue.
+- Starting a match that's unknown, played or otherwise not ready is refused as its result would be.
+  If a call has several faults, any one of them may be given.
