@@ -5,7 +5,7 @@
 must not panic
 must terminate
 
-part proofs/knockout
+part desk, proofs/knockout
 
 import ./bracket {
   Bracket, Change, games_come_back, first_forfeit, is_forfeit, has_same_runs, Game, Outcome, Seat,
@@ -14,6 +14,7 @@ import ./bracket {
   player_has_one_status, seats_have_history, takes_nothing_back,
 }
 import ./draw { Seed, Side, Source, Stage, bye_count }
+import ./hall { Booking, Hall, TableNumber }
 
 // Any number that the club uses for a player.
 pub type PlayerId = Int
@@ -68,11 +69,18 @@ pub type Problem =
   | not_played(MatchNumber)
   | wrong_players(MatchNumber)
   | not_withdrawn(PlayerId)
+  | invalid_table(TableNumber)
+  | table_open(TableNumber)
+  | table_closed(TableNumber)
+  | table_busy(TableNumber)
+  | table_free(TableNumber)
+  | already_started(MatchNumber)
 
 pub type Tournament {
   entrants: ProofOnly<List<Entrant>>,
   seeding: List<PlayerId>,
   bracket: Bracket,
+  hall: Hall,
 }
   claim @seeding.size == @bracket.draw.field_size
   claim @seeding.all_distinct(player => player)
@@ -108,6 +116,7 @@ export fn Tournament.new(entrants: [Entrant]) -> Tournament fails Problem {
     entrants: proof_only(entrants),
     seeding: ranked.map(entrant => entrant.id),
     bracket: Bracket.new(entrants.size),
+    hall: Hall.new(),
   }
 }
 
@@ -172,15 +181,13 @@ export fn Tournament.ready_matches(self) -> List<Pairing> {
       if pairing.number <= at and @is_called(pairing) { ready.has(pairing) }
     }
 
-    if game.is_ready() {
-      ready.push(Pairing { number: at + 1, top: @id_in(game.top), bottom: @id_in(game.bottom) })
-    }
+    if game.is_ready() { ready.push(@pairing_at(at)) }
   }
 
   ready
 }
 
-// Records the result of a match that's ready.
+// Records the result of a match that's ready, and frees its table if it's on one.
 export fn Tournament.record(edit self, slip: Result) fails Problem {
   claim succeeds == (old self).can_record(slip)
   claim @has_same_draw(old self) and identical(@bracket.withdrawn, old @bracket.withdrawn)
@@ -194,13 +201,10 @@ export fn Tournament.record(edit self, slip: Result) fails Problem {
     has_same_results((old @bracket.games).with_item_at(at, @bracket.games[at]), @bracket.games)
   }
 
-  at = @index_of(slip.number)
-  game = @bracket.games[at]
+  at = @index_of_ready(slip.number)
   proof games_are_of_field(@bracket)
-  if game.outcome is :played(_) { fail :already_played(slip.number) }
-  if not game.is_ready() { fail :not_ready(slip.number) }
-
-  @bracket.record(at, @losing_side(game, slip))
+  @bracket.record(at, @losing_side(@bracket.games[at], slip))
+  @hall.follow(@bracket.games)
 }
 
 // Returns the later results that a correction would void, in order, and changes nothing. A result
@@ -260,10 +264,11 @@ export fn Tournament.correct(edit self, correction: Correction) -> List<Result> 
 
   voided = @voided_by(correction)
   @bracket.correct(@checked(correction))
+  @hall.follow(@bracket.games)
   voided
 }
 
-// Has a player forfeit all that they haven't played. Their results stay.
+// Has a player forfeit all that they haven't played, which frees their table. Their results stay.
 export fn Tournament.withdraw(edit self, player: PlayerId) fails Problem {
   claim fails == not @seeding.has(player)
   claim if fails Problem(problem) { problem == :unknown_player(player) }
@@ -365,6 +370,13 @@ fn Tournament.index_of(self, number: MatchNumber) -> Size fails Problem {
   number - 1
 }
 
+fn Tournament.index_of_ready(self, number: MatchNumber) -> Size fails Problem {
+  at = @index_of(number)
+  if @bracket.games[at].outcome is :played(_) { fail :already_played(number) }
+  if not @bracket.games[at].is_ready() { fail :not_ready(number) }
+  at
+}
+
 fn Tournament.id_in(self, seat: Seat) -> PlayerId {
   proved require seat is :player(run) and run.seed < @seeding.size
 
@@ -400,6 +412,15 @@ fn Tournament.checked(self, correction: Correction) -> Change fails Problem {
       :reinstate(seed)
     }
   }
+}
+
+fn Tournament.pairing_at(self, at: Size) -> Pairing {
+  proved require at < @bracket.games.size and is_playable(@bracket.games[at])
+  claim result.number == at + 1 and @is_called(result)
+
+  game = @bracket.games[at]
+  proof games_are_of_field(@bracket)
+  Pairing { number: at + 1, top: @id_in(game.top), bottom: @id_in(game.bottom) }
 }
 
 fn Tournament.result_at(self, at: Size) -> Result {

@@ -1,0 +1,47 @@
+// The calls with which the desk runs the tables and the order of play.
+
+part of knockout
+
+// An open table, and the match that's on it unless it's free.
+pub data Table { number: TableNumber, pairing: Pairing? }
+
+export fn Tournament.open_table(edit self, table: TableNumber) fails Problem {
+  if table < 1 { fail :invalid_table(table) }
+  if @hall.open_tables.has(table) { fail :table_open(table) }
+  @hall.open(table)
+}
+
+// Closes a table that's free.
+export fn Tournament.close_table(edit self, table: TableNumber) fails Problem {
+  if @is_busy(table) { fail :table_busy(table) }
+  @hall.close(table)
+}
+
+// Starts any ready match on a free table. It still counts as ready.
+export fn Tournament.start(edit self, number: MatchNumber, table: TableNumber) fails Problem {
+  if @is_busy(table) { fail :table_busy(table) }
+  at = @index_of_ready(number)
+  if @hall.is_booked(at) { fail :already_started(number) }
+  @hall.start(table, Booking { at, game: @bracket.games[at] })
+}
+
+// Takes a table's match off it, without a result.
+export fn Tournament.stop(edit self, table: TableNumber) fails Problem {
+  if not @is_busy(table) { fail :table_free(table) }
+  @hall.stop(table)
+}
+
+// Returns the open tables, in order.
+export fn Tournament.tables(self) -> List<Table> {
+  @hall.tables().map(number => Table {
+    number,
+    pairing: @hall.game_on(number, @bracket.games).map(at => @pairing_at(at)),
+  })
+}
+
+// Fails unless the table is open.
+fn Tournament.is_busy(self, table: TableNumber) -> Bool fails Problem {
+  if table < 1 { fail :invalid_table(table) }
+  if not @hall.open_tables.has(table) { fail :table_closed(table) }
+  @hall.game_on(table, @bracket.games) is not none
+}

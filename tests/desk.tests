@@ -1,0 +1,151 @@
+// The tables and the order of play, in a field of eight whose ids are their seeds. Match 1 is Ana v
+// Hugo, 2 Dani v Eli, 3 Beto v Gabi and 4 Caro v Fede.
+
+import ../knockout {
+  Correction, Entrant, MatchNumber, Pairing, PlayerId, Result, Table, Tournament,
+}
+
+const ana = 1
+const dani = 4
+const eli = 5
+const hugo = 8
+
+fn eight_with_tables(tables: [Int]) -> Tournament {
+  var tournament = Tournament.new(List.filled_by(8, at => Entrant { id: at + 1 }))
+  for table in tables { tournament.open_table(table) }
+  tournament
+}
+
+// Records the better seed's win in each match.
+fn Tournament.play(edit self, numbers: [MatchNumber]) {
+  for number in numbers {
+    Pairing { top, bottom, .. } =
+      @ready_matches().first_where(it => it.number == number) else panic("the match isn't ready")
+    @record(Result { number, winner: min(top, bottom), loser: max(top, bottom) })
+  }
+}
+
+fn beat(number: MatchNumber, winner: PlayerId, loser: PlayerId) -> Correction {
+  :replace(Result { number, winner, loser })
+}
+
+// Describes the open tables, as in "1: 4, 2: free".
+fn Tournament.shown(self) -> Text {
+  @tables()
+    .map(it => if it.pairing is some(on) {
+      "{it.number}: {on.number}"
+    } else {
+      "{it.number}: free"
+    })
+    .join(", ")
+}
+
+test "tables are listed in order, whatever their numbers" {
+  expect eight_with_tables([]).tables() == []
+
+  var tournament = eight_with_tables([Int.max_value(), 7, 1, 30])
+  tournament.close_table(7)
+  tournament.start(2, 30)
+  expect tournament.tables() == [
+    Table { number: 1, pairing: none },
+    Table { number: 30, pairing: Pairing { number: 2, top: dani, bottom: eli } },
+    Table { number: Int.max_value(), pairing: none },
+  ]
+}
+
+test "a started match is still ready, and its result or a stop frees its table" {
+  var tournament = eight_with_tables([1, 2])
+  tournament.start(4, 1)
+  tournament.start(1, 2)
+  expect tournament.ready_matches() == eight_with_tables([]).ready_matches()
+
+  tournament.play([2, 4])
+  expect tournament.shown() == "1: free, 2: 1"
+
+  tournament.stop(2)
+  tournament.start(1, 1)
+  expect tournament.shown() == "1: 1, 2: free"
+}
+
+test "a call that doesn't fit its table or its match is refused" {
+  var tournament = eight_with_tables([1, 2])
+  tournament.start(1, 1)
+  before = copy tournament
+  for table in [0, -1, Int.min_value()] {
+    expect tournament.open_table(table) fails :invalid_table(table)
+    expect tournament.close_table(table) fails :invalid_table(table)
+    expect tournament.start(2, table) fails :invalid_table(table)
+    expect tournament.stop(table) fails :invalid_table(table)
+  }
+
+  expect tournament.open_table(2) fails :table_open(2)
+  expect tournament.close_table(1) fails :table_busy(1)
+  expect tournament.close_table(3) fails :table_closed(3)
+  expect tournament.stop(2) fails :table_free(2)
+  expect tournament.stop(3) fails :table_closed(3)
+  expect tournament.start(2, 1) fails :table_busy(1)
+  expect tournament.start(2, 3) fails :table_closed(3)
+  expect tournament.start(1, 2) fails :already_started(1)
+  expect tournament.start(5, 2) fails :not_ready(5)
+  expect tournament.start(16, 2) fails :unknown_match(16)
+  expect tournament.tables() == before.tables() and tournament.matches() == before.matches()
+
+  tournament.play([2])
+  tournament.withdraw(ana)
+  expect tournament.start(2, 2) fails :already_played(2)
+  expect tournament.start(1, 2) fails :not_ready(1)
+}
+
+test "a match whose result is erased doesn't go back to its table" {
+  var tournament = eight_with_tables([1])
+  tournament.start(1, 1)
+  tournament.play([1])
+  _ = tournament.correct(:erase(1))
+  expect tournament.shown() == "1: free"
+}
+
+test "a match goes back to its table once both of its players have returned" {
+  var tournament = eight_with_tables([1])
+  tournament.start(1, 1)
+  for player in [ana, hugo] { tournament.withdraw(player) }
+
+  (first, second) = each((ana, hugo), (hugo, ana))
+  _ = tournament.correct(:reinstate(first))
+  expect tournament.shown() == "1: free"
+  expect tournament.stop(1) fails :table_free(1)
+
+  _ = tournament.correct(:reinstate(second))
+  expect tournament.shown() == "1: 1"
+}
+
+type Meanwhile = nothing_happens | players_change | has_result | table_closes | table_is_used
+
+test "a match doesn't go back after a change to it or its table, even one that's undone" {
+  var tournament = eight_with_tables([1])
+  tournament.play([1, 2])
+  tournament.start(7, 1)
+  tournament.withdraw(ana)
+
+  meanwhile = each(Meanwhile.all)
+  match meanwhile {
+    :nothing_happens => {}
+    :players_change => for correction in [beat(2, eli, dani), beat(2, dani, eli)] {
+      _ = tournament.correct(correction)
+    }
+    :has_result => for correction in [beat(7, dani, ana), :erase(7)] {
+      _ = tournament.correct(correction)
+    }
+    :table_closes => {
+      tournament.close_table(1)
+      tournament.open_table(1)
+    }
+    :table_is_used => {
+      tournament.start(3, 1)
+      tournament.stop(1)
+    }
+  }
+
+  _ = tournament.correct(:reinstate(ana))
+  expect tournament.ready_matches().has(Pairing { number: 7, top: ana, bottom: dani })
+  expect tournament.shown() == if meanwhile == :nothing_happens { "1: 7" } else { "1: free" }
+}
