@@ -144,7 +144,7 @@ pub fn Bracket.voided_by(self, change: Change) -> List<Size> {
 }
 
 // Returns the games as `correct` would leave them.
-fn Bracket.corrected(self, change: Change) -> List<Game> {
+pub fn Bracket.corrected(self, change: Change) -> List<Game> {
   proved require @can_make(change)
   claim is_settled(result, @draw.fixtures, withdrawn_after(@withdrawn, change))
   claim if change is :replace(at, _) | :erase(at) {

@@ -5,6 +5,9 @@ part of knockout
 // An open table, and the match that's on it unless it's free.
 pub data Table { number: TableNumber, pairing: Pairing? }
 
+// A match on a table.
+pub data Assignment { table: TableNumber, pairing: Pairing }
+
 export fn Tournament.open_table(edit self, table: TableNumber) fails Problem {
   if table < 1 { fail :invalid_table(table) }
   if @hall.open_tables.has(table) { fail :table_open(table) }
@@ -37,6 +40,20 @@ export fn Tournament.tables(self) -> List<Table> {
     number,
     pairing: @hall.game_on(number, @bracket.games).map(at => @pairing_at(at)),
   })
+}
+
+// Returns the matches that a correction would stop, in table order, and changes nothing. A match is
+// stopped unless it's still ready with the same players, by the same paths.
+export fn Tournament.stopped_by(self, correction: Correction) -> List<Assignment> fails Problem {
+  after = @bracket.corrected(@checked(correction))
+  var stopped = List<Assignment>()
+  for table in @hall.tables() {
+    if @hall.game_on(table, @bracket.games) is some(at) and @hall.game_on(table, after) is none {
+      stopped.push(Assignment { table, pairing: @pairing_at(at) })
+    }
+  }
+
+  stopped
 }
 
 // Fails unless the table is open.

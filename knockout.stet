@@ -221,7 +221,8 @@ export fn Tournament.voided_by(self, correction: Correction) -> List<Result> fai
   @bracket.voided_by(@checked(correction)).map(index => @result_at(index))
 }
 
-// Makes a correction, and returns the results that it voided.
+// Makes a correction, and returns the results that it voided. To learn which matches it stops, call
+// `stopped_by` first.
 export fn Tournament.correct(edit self, correction: Correction) -> List<Result> fails Problem {
   spec before = old @bracket.games
   spec number = (old self).match_of(correction)

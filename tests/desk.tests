@@ -2,10 +2,12 @@
 // Hugo, 2 Dani v Eli, 3 Beto v Gabi and 4 Caro v Fede.
 
 import ../knockout {
-  Correction, Entrant, MatchNumber, Pairing, PlayerId, Result, Table, Tournament,
+  Assignment, Correction, Entrant, MatchNumber, Pairing, PlayerId, Result, Table, Tournament,
 }
 
 const ana = 1
+const beto = 2
+const caro = 3
 const dani = 4
 const eli = 5
 const hugo = 8
@@ -148,4 +150,79 @@ test "a match doesn't go back after a change to it or its table, even one that's
   _ = tournament.correct(:reinstate(ana))
   expect tournament.ready_matches().has(Pairing { number: 7, top: ana, bottom: dani })
   expect tournament.shown() == if meanwhile == :nothing_happens { "1: 7" } else { "1: free" }
+}
+
+fn on_table(table: Int, number: MatchNumber, top: PlayerId, bottom: PlayerId) -> Assignment {
+  Assignment { table, pairing: Pairing { number, top, bottom } }
+}
+
+test "a correction stops the matches whose players change, though they're still ready" {
+  var tournament = eight_with_tables([1, 2, 3])
+  tournament.play([1, 2])
+  for (number, table) in [(5, 1), (7, 2), (3, 3)] { tournament.start(number, table) }
+  expect tournament.stopped_by(beat(1, ana, hugo)) == []
+  expect tournament.stopped_by(beat(1, hugo, ana))
+    == [on_table(1, 5, hugo, eli), on_table(2, 7, ana, dani)]
+  expect tournament.correct(beat(1, hugo, ana)) == []
+  expect tournament.shown() == "1: free, 2: free, 3: 3"
+
+  _ = tournament.correct(beat(1, ana, hugo))
+  expect tournament.shown() == "1: free, 2: free, 3: 3"
+}
+
+test "a correction stops a match whose players now come by other paths" {
+  var tournament = Tournament.new([ana, beto, caro].map(id => Entrant { id }))
+  tournament.play([1, 2])
+  tournament.withdraw(caro)
+  tournament.open_table(1)
+  tournament.start(4, 1)
+  expect tournament.stopped_by(beat(1, caro, beto)) == [on_table(1, 4, ana, beto)]
+
+  _ = tournament.correct(beat(1, caro, beto))
+  expect tournament.ready_matches() == [Pairing { number: 4, top: ana, bottom: beto }]
+  expect tournament.shown() == "1: free"
+}
+
+test "the preview of what's stopped is refused as the correction is" {
+  tournament = eight_with_tables([1])
+  expect tournament.stopped_by(:erase(16)) fails :unknown_match(16)
+  expect tournament.stopped_by(beat(1, ana, hugo)) fails :not_played(1)
+  expect tournament.stopped_by(:reinstate(ana)) fails :not_withdrawn(ana)
+}
+
+// Ana has withdrawn from match 1 on table 1, and Hugo has gone on to start match 7 on table 2.
+fn without_ana() -> Tournament {
+  var tournament = eight_with_tables([1, 2])
+  tournament.play([2])
+  tournament.start(1, 1)
+  tournament.withdraw(ana)
+  expect tournament.shown() == "1: free, 2: free"
+
+  tournament.start(7, 2)
+  tournament
+}
+
+test "taking back a withdrawal stops what followed from it, and puts its match back" {
+  var tournament = without_ana()
+  expect tournament.stopped_by(:reinstate(ana)) == [on_table(2, 7, hugo, dani)]
+  expect tournament.correct(:reinstate(ana)) == []
+  expect tournament.shown() == "1: 1, 2: free"
+}
+
+test "a match doesn't go back to a table that was used meanwhile" {
+  var tournament = without_ana()
+  tournament.start(3, 1)
+  tournament.stop(1)
+  _ = tournament.correct(:reinstate(ana))
+  expect tournament.shown() == "1: free, 2: free"
+}
+
+test "a walkover that becomes a win for the same player stops nothing" {
+  var tournament = without_ana()
+  for correction in [beat(1, hugo, ana), :reinstate(ana)] {
+    expect tournament.stopped_by(correction) == []
+    _ = tournament.correct(correction)
+  }
+
+  expect tournament.shown() == "1: free, 2: 7"
 }
