@@ -42,6 +42,10 @@ export fn Tournament.tables(self) -> List<Table> {
   })
 }
 
+// Returns the ready matches that aren't on a table. Those with a player from the latest result go
+// last. Then it's longest road first, longest rest first and lowest number first (see NOTES.md).
+export fn Tournament.queue(self) -> List<Pairing> { @queued().map(at => @pairing_at(at)) }
+
 // Returns the matches that a correction would stop, in table order, and changes nothing. A match is
 // stopped unless it's still ready with the same players, by the same paths.
 export fn Tournament.stopped_by(self, correction: Correction) -> List<Assignment> fails Problem {
@@ -54,6 +58,10 @@ export fn Tournament.stopped_by(self, correction: Correction) -> List<Assignment
   }
 
   stopped
+}
+
+fn Tournament.queued(self) -> List<Size> {
+  in_turn(@hall.waiting(@bracket.games), @bracket.draw, @bracket.games, @results)
 }
 
 // Fails unless the table is open.

@@ -48,3 +48,14 @@ pub fn Hall.game_on(self, table: TableNumber, games: [Game]) -> Size? {
 }
 
 pub fn Hall.is_booked(self, at: Size) -> Bool { @bookings.any((_, booking) => booking.at == at) }
+
+// Returns the indexes of the games that are ready and on no table, in order.
+pub fn Hall.waiting(self, games: [Game]) -> List<Size> {
+  booked = Set.of(@bookings.map((_, booking) => booking.at))
+  var waiting = List<Size>()
+  for at, game in games {
+    if game.is_ready() and not booked.has(at) { waiting.push(at) }
+  }
+
+  waiting
+}

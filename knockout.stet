@@ -15,6 +15,7 @@ import ./bracket {
 }
 import ./draw { Seed, Side, Source, Stage, bye_count }
 import ./hall { Booking, Hall, TableNumber }
+import ./order { in_turn }
 
 // Any number that the club uses for a player.
 pub type PlayerId = Int
@@ -81,6 +82,9 @@ pub type Tournament {
   seeding: List<PlayerId>,
   bracket: Bracket,
   hall: Hall,
+
+  // The index of each game that has a result, in the order that those were entered.
+  results: List<Size>,
 }
   claim @seeding.size == @bracket.draw.field_size
   claim @seeding.all_distinct(player => player)
@@ -117,6 +121,7 @@ export fn Tournament.new(entrants: [Entrant]) -> Tournament fails Problem {
     seeding: ranked.map(entrant => entrant.id),
     bracket: Bracket.new(entrants.size),
     hall: Hall.new(),
+    results: [],
   }
 }
 
@@ -205,6 +210,7 @@ export fn Tournament.record(edit self, slip: Result) fails Problem {
   proof games_are_of_field(@bracket)
   @bracket.record(at, @losing_side(@bracket.games[at], slip))
   @hall.follow(@bracket.games)
+  @results.push(at)
 }
 
 // Returns the later results that a correction would void, in order, and changes nothing. A result
@@ -264,8 +270,13 @@ export fn Tournament.correct(edit self, correction: Correction) -> List<Result> 
   }
 
   voided = @voided_by(correction)
-  @bracket.correct(@checked(correction))
+  change = @checked(correction)
+  @bracket.correct(change)
   @hall.follow(@bracket.games)
+
+  // A replaced result keeps its place, but a walkover had none.
+  if change is :replace(at, _) { @results.push_unique(at) }
+  @results.retain(at => @bracket.games[at].outcome is :played(_))
   voided
 }
 

@@ -10,6 +10,7 @@ const beto = 2
 const caro = 3
 const dani = 4
 const eli = 5
+const fede = 6
 const hugo = 8
 
 fn eight_with_tables(tables: [Int]) -> Tournament {
@@ -41,6 +42,8 @@ fn Tournament.shown(self) -> Text {
     })
     .join(", ")
 }
+
+fn Tournament.next(self) -> List<MatchNumber> { @queue().map(pairing => pairing.number) }
 
 test "tables are listed in order, whatever their numbers" {
   expect eight_with_tables([]).tables() == []
@@ -91,6 +94,7 @@ test "a call that doesn't fit its table or its match is refused" {
   expect tournament.start(5, 2) fails :not_ready(5)
   expect tournament.start(16, 2) fails :unknown_match(16)
   expect tournament.tables() == before.tables() and tournament.matches() == before.matches()
+  expect tournament.next() == [2, 3, 4]
 
   tournament.play([2])
   tournament.withdraw(ana)
@@ -103,7 +107,7 @@ test "a match whose result is erased doesn't go back to its table" {
   tournament.start(1, 1)
   tournament.play([1])
   _ = tournament.correct(:erase(1))
-  expect tournament.shown() == "1: free"
+  expect tournament.shown() == "1: free" and tournament.next() == [1, 2, 3, 4]
 }
 
 test "a match goes back to its table once both of its players have returned" {
@@ -165,6 +169,8 @@ test "a correction stops the matches whose players change, though they're still 
     == [on_table(1, 5, hugo, eli), on_table(2, 7, ana, dani)]
   expect tournament.correct(beat(1, hugo, ana)) == []
   expect tournament.shown() == "1: free, 2: free, 3: 3"
+  expect tournament.queue().map(it => (it.number, it.top, it.bottom))
+    == [(4, caro, fede), (5, ana, eli), (7, hugo, dani)]
 
   _ = tournament.correct(beat(1, ana, hugo))
   expect tournament.shown() == "1: free, 2: free, 3: 3"
@@ -206,7 +212,7 @@ test "taking back a withdrawal stops what followed from it, and puts its match b
   var tournament = without_ana()
   expect tournament.stopped_by(:reinstate(ana)) == [on_table(2, 7, hugo, dani)]
   expect tournament.correct(:reinstate(ana)) == []
-  expect tournament.shown() == "1: 1, 2: free"
+  expect tournament.shown() == "1: 1, 2: free" and tournament.next() == [3, 4]
 }
 
 test "a match doesn't go back to a table that was used meanwhile" {
@@ -214,7 +220,7 @@ test "a match doesn't go back to a table that was used meanwhile" {
   tournament.start(3, 1)
   tournament.stop(1)
   _ = tournament.correct(:reinstate(ana))
-  expect tournament.shown() == "1: free, 2: free"
+  expect tournament.shown() == "1: free, 2: free" and tournament.next() == [1, 3, 4]
 }
 
 test "a walkover that becomes a win for the same player stops nothing" {
@@ -224,5 +230,53 @@ test "a walkover that becomes a win for the same player stops nothing" {
     _ = tournament.correct(correction)
   }
 
-  expect tournament.shown() == "1: free, 2: 7"
+  expect tournament.shown() == "1: free, 2: 7" and tournament.next() == [3, 4, 5]
+}
+
+test "the longest rested go first, and those who have just played go last" {
+  var tournament = eight_with_tables([])
+  tournament.play([3, 4, 1, 2])
+  expect tournament.next() == [6, 8, 5, 7]
+
+  tournament.play([5])
+  expect tournament.next() == [6, 8, 7]
+}
+
+test "a replaced result keeps its place, and an erased one loses it" {
+  var tournament = eight_with_tables([])
+  tournament.play([1, 2, 3, 4, 7, 8, 5, 6])
+  expect tournament.next() == [9, 12, 10]
+
+  _ = tournament.correct(beat(5, hugo, eli))
+  expect tournament.next() == [9, 12, 10]
+  expect tournament.queue()[0] == Pairing { number: 9, top: caro, bottom: hugo }
+
+  _ = tournament.correct(:erase(6))
+  expect tournament.next() == [6, 12, 9]
+}
+
+test "a walkover doesn't end a rest, but a slip that replaces it is the latest result" {
+  var tournament = eight_with_tables([])
+  tournament.play([2, 3, 4])
+  tournament.withdraw(hugo)
+  expect tournament.next() == [7, 6, 8]
+
+  _ = tournament.correct(beat(1, ana, hugo))
+  expect tournament.next() == [6, 8, 7]
+
+  _ = tournament.correct(:erase(1))
+  expect tournament.next() == [7, 6, 8]
+}
+
+test "a rest begins at the result that was entered last, even if it's for an earlier match" {
+  var tournament = eight_with_tables([])
+  tournament.withdraw(hugo)
+  tournament.play([2, 3, 4])
+  tournament.record(Result { number: 7, winner: dani, loser: ana })
+  tournament.play([6, 8])
+  expect tournament.next() == [10, 9, 12]
+
+  // This is now Ana's last result, though she has played match 7 since, and dropped to 10.
+  _ = tournament.correct(beat(1, ana, hugo))
+  expect tournament.next() == [9, 12, 10]
 }
