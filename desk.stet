@@ -46,6 +46,21 @@ export fn Tournament.tables(self) -> List<Table> {
 // last. Then it's longest road first, longest rest first and lowest number first (see NOTES.md).
 export fn Tournament.queue(self) -> List<Pairing> { @queued().map(at => @pairing_at(at)) }
 
+// Starts the head of the queue on the lowest free table, until either runs out. Returns what it
+// started, in that order.
+export fn Tournament.fill_hall(edit self) -> List<Assignment> {
+  queue = @queued()
+  free = @hall.tables().filter(table => @hall.game_on(table, @bracket.games) is none)
+  var started = List<Assignment>()
+  for turn in 0..min(queue.size, free.size) {
+    (at, table) = (queue[turn], free[turn])
+    @hall.start(table, Booking { at, game: @bracket.games[at] })
+    started.push(Assignment { table, pairing: @pairing_at(at) })
+  }
+
+  started
+}
+
 // Returns the matches that a correction would stop, in table order, and changes nothing. A match is
 // stopped unless it's still ready with the same players, by the same paths.
 export fn Tournament.stopped_by(self, correction: Correction) -> List<Assignment> fails Problem {

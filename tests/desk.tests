@@ -1,6 +1,7 @@
 // The tables and the order of play, in a field of eight whose ids are their seeds. Match 1 is Ana v
 // Hugo, 2 Dani v Eli, 3 Beto v Gabi and 4 Caro v Fede.
 
+import crc
 import ../knockout {
   Assignment, Correction, Entrant, MatchNumber, Pairing, PlayerId, Result, Table, Tournament,
 }
@@ -279,4 +280,53 @@ test "a rest begins at the result that was entered last, even if it's for an ear
   // This is now Ana's last result, though she has played match 7 since, and dropped to 10.
   _ = tournament.correct(beat(1, ana, hugo))
   expect tournament.next() == [9, 12, 10]
+}
+
+test "filling the hall starts the head of the queue on the lowest free table" {
+  var tournament = eight_with_tables([3, 1])
+  expect tournament.fill_hall() == [on_table(1, 1, ana, hugo), on_table(3, 2, dani, eli)]
+  expect tournament.next() == [3, 4]
+
+  tournament.play([2])
+  expect tournament.shown() == "1: 1, 3: free"
+  expect tournament.fill_hall().map(it => (it.table, it.pairing.number)) == [(3, 3)]
+
+  tournament.stop(1)
+  expect tournament.next() == [1, 4]
+
+  tournament.close_table(1)
+  expect tournament.fill_hall() == []
+  expect tournament.ready_matches().map(it => it.number) == [1, 3, 4]
+}
+
+test "filling the hall stops when the queue runs out" {
+  var tournament = eight_with_tables([6, 5, 4, 3, 2, 1])
+  tournament.start(3, 2)
+  expect tournament.fill_hall().size == 3
+  expect tournament.shown() == "1: 1, 2: 3, 3: 2, 4: 4, 5: free, 6: free"
+  expect tournament.next() == [] and tournament.fill_hall() == []
+}
+
+test "filling the hall uses a table that a withdrawal freed" {
+  var tournament = without_ana()
+  _ = tournament.fill_hall()
+  _ = tournament.correct(:reinstate(ana))
+  expect tournament.shown() == "1: 3, 2: free" and tournament.next() == [1, 4]
+}
+
+// A saved file only says that the hall was filled, so it loads as it was played only if that starts
+// the same matches. If this changes, tell the club.
+test "the order of play is the one that saved tournaments were played in" {
+  var checksum: u32 = 0
+  for field_size in 1..=40 {
+    var tournament = Tournament.new(List.filled_by(field_size, at => Entrant { id: at + 1 }))
+    for table in 1..=3 { tournament.open_table(table) }
+    while tournament.champion() is none {
+      numbers = tournament.fill_hall().map(it => it.pairing.number)
+      checksum = crc.crc32(checksum, "{numbers}")
+      tournament.play(numbers)
+    }
+  }
+
+  expect checksum == 0xc94f3c72
 }
