@@ -36,7 +36,7 @@ fn did_lose(entry: Match, player: PlayerId) -> Bool {
 }
 
 // Returns each match that a player went through on the way to one, and whether they lost it.
-fn path(board: [Match], player: PlayerId, number: MatchNumber) -> List<(MatchNumber, Bool)> {
+pub fn path(board: [Match], player: PlayerId, number: MatchNumber) -> List<(MatchNumber, Bool)> {
   board[..number]
     .filter(it => has_player(it, player))
     .map(it => (it.number, it.number < number and did_lose(it, player)))
@@ -128,12 +128,12 @@ fn Referee.withdraw(edit self, player: PlayerId) {
   @gone.add(player)
 }
 
-fn turned_round(slip: Result) -> Result {
+pub fn turned_round(slip: Result) -> Result {
   Result { ..slip, winner: slip.loser, loser: slip.winner }
 }
 
 // Returns each slip that could arrive for a match after it has become a walkover.
-fn late_slips(board: [Match]) -> List<Result> {
+pub fn late_slips(board: [Match]) -> List<Result> {
   var slips = List<Result>()
   for entry in board {
     if entry.progress is :forfeited_by(_)
