@@ -41,6 +41,7 @@ offsets() {
 compile scoreboard
 replay saturday 0
 replay sunday 0
+replay tables 0
 replay refusals 1
 
 gives_up read dist/scoreboard <hosts/c

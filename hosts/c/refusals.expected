@@ -24,3 +24,19 @@ Line 24 is refused: that player isn't withdrawn.
 Line 25 is refused: there's no such player.
 Line 26 is refused: there's no such player.
 Line 27 is refused: that isn't a command after the draw.
+Line 28 is refused: a table is a number from 1 up.
+Line 29 is refused: a table is a number from 1 up.
+Line 30 is refused: a table is a number from 1 up.
+Line 32 is refused: that table is already open.
+Line 35 is refused: that table is busy.
+Line 36 is refused: that table is closed.
+Line 37 is refused: that table is free.
+Line 38 is refused: that match is already on a table.
+Line 39 is refused: that match already has a result.
+Line 40 is refused: that match isn't ready to play.
+Line 41 is refused: there's no such match.
+Line 42 is refused: there's no such match.
+Line 43 is refused: a table is a number from 1 up.
+Line 44 is refused: that isn't a command after the draw.
+Table 1: 2. Ana v Beto
+Table 2: free

@@ -25,3 +25,21 @@ preview-reinstate Ana
 reinstate Caro
 preview-reinstate Caro
 reinstate
+open 0
+open one
+open 99999999999999999999
+open 1
+open 1
+open 2
+start 2 1
+close 1
+close 3
+stop 2
+start 2 2
+start 1 2
+start 3 2
+start 4 2
+start two 2
+start 2 two
+start 2
+tables

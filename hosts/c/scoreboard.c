@@ -1,5 +1,6 @@
 // A small scoreboard that calls the library. It reads one command from each line of its input, so
 // a file of the day's commands is also a saved tournament. README.md lists the commands.
+#include <assert.h>
 #include <errno.h>
 #include <inttypes.h>
 #include <stdio.h>
@@ -40,6 +41,12 @@ static const char *const problems[] = {
     [knockout_Problem_not_played] = "that match has no result",
     [knockout_Problem_wrong_players] = "those aren't that match's players",
     [knockout_Problem_not_withdrawn] = "that player isn't withdrawn",
+    [knockout_Problem_invalid_table] = "a table is a number from 1 up",
+    [knockout_Problem_table_open] = "that table is already open",
+    [knockout_Problem_table_closed] = "that table is closed",
+    [knockout_Problem_table_busy] = "that table is busy",
+    [knockout_Problem_table_free] = "that table is free",
+    [knockout_Problem_already_started] = "that match is already on a table",
 };
 
 static _Noreturn void give_up(const char *job) {
@@ -88,7 +95,32 @@ static void print_slot(knockout_Slot slot) {
   if (slot.kind == knockout_Slot_loser_of) printf("loser of %" PRId64, slot.loser_of);
 }
 
+static void print_pairing(knockout_Pairing pairing) {
+  printf("%" PRId64 ". %s v %s", pairing.number, names[pairing.top], names[pairing.bottom]);
+}
+
+// Prints a line for each match in a list that the library returned, and frees it.
+static void print_pairings(const char *title, knockout_PairingList pairings) {
+  for (size_t i = 0; i < pairings.size; i++) {
+    printf("%s: ", title);
+    print_pairing(pairings.data[i]);
+    putchar('\n');
+  }
+  knockout_drop_PairingList(&pairings);
+}
+
+// Takes NULL for a table that's free.
+static void print_table(int64_t number, const knockout_Pairing *pairing) {
+  printf("Table %" PRId64 ": ", number);
+  if (pairing) print_pairing(*pairing);
+  puts(pairing ? "" : "free");
+}
+
 // Each command returns why it was refused, or NULL if it wasn't.
+
+static const char *refusal_of(knockout_NothingOrProblem done) {
+  return done.kind == knockout_NothingOrProblem_failed ? problems[done.failed.kind] : NULL;
+}
 
 static const char *enter(const char *name, const char *ranking) {
   knockout_Entrant entrant = {.id = (int64_t)entrant_count, .ranking.is_some = ranking != NULL};
@@ -115,13 +147,7 @@ static const char *draw(void) {
 }
 
 static const char *ready(void) {
-  knockout_PairingList pairings = knockout_Tournament_ready_matches(&tournament);
-  for (size_t i = 0; i < pairings.size; i++) {
-    knockout_Pairing pairing = pairings.data[i];
-    printf("Ready: %" PRId64 ". %s v %s\n", pairing.number, names[pairing.top],
-           names[pairing.bottom]);
-  }
-  knockout_drop_PairingList(&pairings);
+  print_pairings("Ready", knockout_Tournament_ready_matches(&tournament));
 
   knockout_IntOrNone champion = knockout_Tournament_champion(&tournament);
   if (champion.is_some) printf("Champion: %s\n", names[champion.value]);
@@ -154,16 +180,19 @@ static const char *record(char **words) {
   knockout_Result result;
   if (!parse_result(words, &result)) return problems[knockout_Problem_unknown_match];
 
-  knockout_NothingOrProblem done = knockout_Tournament_record(&tournament, &result);
-  return done.kind == knockout_NothingOrProblem_failed ? problems[done.failed.kind] : NULL;
+  return refusal_of(knockout_Tournament_record(&tournament, &result));
 }
 
-// Makes or previews a correction, and prints the results that it voids.
+// Makes or previews a correction, and prints the results that it voids and the matches that it stops.
 static const char *amend(knockout_Correction correction, bool is_preview) {
+  knockout_AssignmentListOrProblem stopped =
+      knockout_Tournament_stopped_by(&tournament, &correction);
+  if (stopped.kind == knockout_AssignmentListOrProblem_failed) return problems[stopped.failed.kind];
+
   knockout_ResultListOrProblem voided =
       is_preview ? knockout_Tournament_voided_by(&tournament, &correction)
                  : knockout_Tournament_correct(&tournament, &correction);
-  if (voided.kind == knockout_ResultListOrProblem_failed) return problems[voided.failed.kind];
+  assert(voided.kind == knockout_ResultListOrProblem_ok);  // Only what stopped_by refuses can fail.
 
   const char *title = is_preview ? "Would void" : "Void";
   if (voided.ok.size == 0) printf("%s: none\n", title);
@@ -173,6 +202,13 @@ static const char *amend(knockout_Correction correction, bool is_preview) {
            names[result.loser]);
   }
   knockout_drop_ResultList(&voided.ok);
+
+  for (size_t i = 0; i < stopped.ok.size; i++) {
+    printf("%s: ", is_preview ? "Would stop" : "Stopped");
+    print_pairing(stopped.ok.data[i].pairing);
+    printf(" on table %" PRId64 "\n", stopped.ok.data[i].table);
+  }
+  knockout_drop_AssignmentList(&stopped.ok);
   return NULL;
 }
 
@@ -194,8 +230,7 @@ static const char *reinstate(const char *name, bool is_preview) {
 }
 
 static const char *withdraw(const char *name) {
-  knockout_NothingOrProblem done = knockout_Tournament_withdraw(&tournament, id_of(name));
-  return done.kind == knockout_NothingOrProblem_failed ? problems[done.failed.kind] : NULL;
+  return refusal_of(knockout_Tournament_withdraw(&tournament, id_of(name)));
 }
 
 static const char *player(const char *name) {
@@ -212,6 +247,51 @@ static const char *opponents(const char *name) {
   if (found.kind == knockout_IntListOrProblem_failed) return problems[found.failed.kind];
 
   print_players("Could play next", found.ok);
+  return NULL;
+}
+
+// Makes one of the calls that take just a table.
+static const char *on_table(knockout_NothingOrProblem (*change)(knockout_Tournament *, int64_t),
+                            const char *word) {
+  int64_t table;
+  if (!parse_number(word, &table)) return problems[knockout_Problem_invalid_table];
+
+  return refusal_of(change(&tournament, table));
+}
+
+// Reads the two words MATCH TABLE.
+static const char *start(char **words) {
+  int64_t number, table;
+  if (!parse_number(words[0], &number)) return problems[knockout_Problem_unknown_match];
+  if (!parse_number(words[1], &table)) return problems[knockout_Problem_invalid_table];
+
+  return refusal_of(knockout_Tournament_start(&tournament, number, table));
+}
+
+static const char *tables(void) {
+  knockout_TableList open = knockout_Tournament_tables(&tournament);
+  for (size_t i = 0; i < open.size; i++) {
+    knockout_Table table = open.data[i];
+    print_table(table.number, table.pairing.is_some ? &table.pairing.value : NULL);
+  }
+  knockout_drop_TableList(&open);
+  return NULL;
+}
+
+static const char *call(void) {
+  knockout_AssignmentList started = knockout_Tournament_fill_hall(&tournament);
+  if (started.size == 0) puts("Called: none");
+  for (size_t i = 0; i < started.size; i++) {
+    print_table(started.data[i].table, &started.data[i].pairing);
+  }
+  knockout_drop_AssignmentList(&started);
+  return NULL;
+}
+
+static const char *queue(void) {
+  knockout_PairingList waiting = knockout_Tournament_queue(&tournament);
+  if (waiting.size == 0) puts("Next: none");
+  print_pairings("Next", waiting);
   return NULL;
 }
 
@@ -234,6 +314,13 @@ static const char *run(char **words, int count) {
   if (IS("reinstate", 1)) return reinstate(words[1], false);
   if (IS("player", 1)) return player(words[1]);
   if (IS("opponents", 1)) return opponents(words[1]);
+  if (IS("open", 1)) return on_table(knockout_Tournament_open_table, words[1]);
+  if (IS("close", 1)) return on_table(knockout_Tournament_close_table, words[1]);
+  if (IS("start", 2)) return start(words + 1);
+  if (IS("stop", 1)) return on_table(knockout_Tournament_stop, words[1]);
+  if (IS("tables", 0)) return tables();
+  if (IS("call", 0)) return call();
+  if (IS("queue", 0)) return queue();
   return "that isn't a command after the draw";
 #undef IS
 }
