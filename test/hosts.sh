@@ -74,3 +74,8 @@ done
 
 compile large
 dist/large 3000
+
+# Playing 256 entrants has to take under a second, however many tables they have.
+compile busy_hall
+for tables in 1 8 128 1000; do timeout 1 dist/busy_hall 256 "$tables"; done
+dist/busy_hall 3000 1000
