@@ -108,6 +108,11 @@ pub fn Bracket.correct(edit self, change: Change) {
   claim is_correction(old @games, @games, @draw.fixtures, at)
   claim keeps_same_paths(old @games, @games, at)
   claim identical(@withdrawn, withdrawn_after(old @withdrawn, change))
+  claim every index, game in @games {
+    if game.outcome is :played(_) {
+      (old @games)[index].outcome is :played(_) or change is :replace(_, _) and index == at
+    }
+  }
 
   @games = @corrected(change)
   @withdrawn = withdrawn_after(@withdrawn, change)

@@ -53,6 +53,10 @@ export fn Tournament.fill_hall(edit self) -> List<Assignment> {
   free = @hall.tables().filter(table => @hall.game_on(table, @bracket.games) is none)
   var started = List<Assignment>()
   for turn in 0..min(queue.size, free.size) {
+    invariant identical(self, Tournament { ..old self, hall: @hall })
+    invariant identical(@hall.open_tables, old @hall.open_tables) and @hall.fits(@bracket.games)
+    invariant every later in turn..queue.size { not @hall.has_booking_for(queue[later]) }
+
     (at, table) = (queue[turn], free[turn])
     @hall.start(table, Booking { at, game: @bracket.games[at] })
     started.push(Assignment { table, pairing: @pairing_at(at) })
@@ -76,6 +80,14 @@ export fn Tournament.stopped_by(self, correction: Correction) -> List<Assignment
 }
 
 fn Tournament.queued(self) -> List<Size> {
+  claim every at in result { @is_waiting(at + 1) }
+  claim every at in 0..@bracket.games.size {
+    if @is_waiting(at + 1) { result.has(at) }
+  }
+
+  claim result.all_distinct(at => at)
+
+  proof games_are_of_field(@bracket)
   in_turn(@hall.waiting(@bracket.games), @bracket.draw, @bracket.games, @results)
 }
 
@@ -84,4 +96,13 @@ fn Tournament.is_busy(self, table: TableNumber) -> Bool fails Problem {
   if table < 1 { fail :invalid_table(table) }
   if not @hall.open_tables.has(table) { fail :table_closed(table) }
   @hall.game_on(table, @bracket.games) is not none
+}
+
+// The rest are the terms that the claims use. They call none of the code that they judge.
+
+// Whether a match is ready, and on no table.
+spec fn Tournament.is_waiting(self, number: Int) -> Bool {
+  @bracket.games.get(number - 1) is some(game)
+    and is_playable(game)
+    and not @hall.has_booking_for(number - 1)
 }

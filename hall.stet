@@ -1,6 +1,6 @@
 // Tracks which tables are open, and which game was started on each.
 
-import ./bracket { Game }
+import ./bracket { Game, has_same_runs, is_playable }
 
 // The desk chooses its tables' numbers, from 1 up.
 pub type TableNumber = Int
@@ -14,10 +14,21 @@ pub type Hall {
   pub readonly open_tables: Set<TableNumber>,
   pub readonly bookings: Map<TableNumber, Booking>,
 }
+  claim every table in @open_tables { table >= 1 }
+  claim every table, booking in @bookings { @open_tables.has(table) and is_playable(booking.game) }
+
+  // No game is booked on two tables.
+  claim every table, booking in @bookings {
+    every other, rival in @bookings { table == other or booking.at != rival.at }
+  }
 
 pub fn Hall.new() -> Hall { Hall { open_tables: Set(), bookings: Map() } }
 
-pub fn Hall.open(edit self, table: TableNumber) { @open_tables.add(table) }
+pub fn Hall.open(edit self, table: TableNumber) {
+  proved require table >= 1
+
+  @open_tables.add(table)
+}
 
 pub fn Hall.close(edit self, table: TableNumber) {
   @bookings.swap_remove(table)
@@ -25,12 +36,25 @@ pub fn Hall.close(edit self, table: TableNumber) {
 }
 
 // This takes the place of any booking that a withdrawal left on the table.
-pub fn Hall.start(edit self, table: TableNumber, booking: Booking) { @bookings[table] = booking }
+pub fn Hall.start(edit self, table: TableNumber, booking: Booking) {
+  proved require @open_tables.has(table) and is_playable(booking.game)
+  proved require not @has_booking_for(booking.at)
+
+  @bookings[table] = booking
+}
 
 pub fn Hall.stop(edit self, table: TableNumber) { @bookings.swap_remove(table) }
 
 // Ends each booking whose game now has a result, or other players or paths.
 pub fn Hall.follow(edit self, games: [Game]) {
+  proved require every _, booking in @bookings { booking.at < games.size }
+  claim identical(@open_tables, old @open_tables) and @fits(games)
+  claim every table: TableNumber {
+    before = (old @bookings).get(table)
+    @bookings.get(table)
+      == if before is some(booking) and booking.fits(games) { before } else { none }
+  }
+
   @bookings.retain((_, booking) => booking.stands(games[booking.at]))
 }
 
@@ -39,10 +63,19 @@ fn Booking.stands(self, now: Game) -> Bool {
 }
 
 // Returns the open tables, in order.
-pub fn Hall.tables(self) -> List<TableNumber> { @open_tables.keys().sorted() }
+pub fn Hall.tables(self) -> List<TableNumber> {
+  claim every table: TableNumber { result.has(table) == @open_tables.has(table) }
+  claim every at, later in result {
+    every earlier in result[..at] { earlier < later }
+  }
+
+  @open_tables.keys().sorted()
+}
 
 // Returns the index of the game that's on a table.
 pub fn Hall.game_on(self, table: TableNumber, games: [Game]) -> Size? {
+  proved require every _, booking in @bookings { booking.at < games.size }
+
   booking = try @bookings.get(table)
   if games[booking.at] == booking.game { booking.at } else { none }
 }
@@ -51,11 +84,38 @@ pub fn Hall.is_booked(self, at: Size) -> Bool { @bookings.any((_, booking) => bo
 
 // Returns the indexes of the games that are ready and on no table, in order.
 pub fn Hall.waiting(self, games: [Game]) -> List<Size> {
+  claim every at in result {
+    at < games.size and is_playable(games[at]) and not @has_booking_for(at)
+  }
+
+  claim every at, game in games {
+    if is_playable(game) and not @has_booking_for(at) { result.has(at) }
+  }
+
+  claim result.all_distinct(at => at)
+
   booked = Set.of(@bookings.map((_, booking) => booking.at))
   var waiting = List<Size>()
   for at, game in games {
+    invariant every listed in waiting { listed < at }
+
     if game.is_ready() and not booked.has(at) { waiting.push(at) }
   }
 
   waiting
+}
+
+// The rest are the terms that the claims use. They call none of the code that they judge.
+
+// Whether its game has no result, and still has the runs that it was started with.
+pub spec fn Booking.fits(self, games: [Game]) -> Bool {
+  games.get(@at) is some(now) and has_same_runs(@game, now) and now.outcome is not :played(_)
+}
+
+pub spec fn Hall.fits(self, games: [Game]) -> Bool {
+  every _, booking in @bookings { booking.fits(games) }
+}
+
+pub spec fn Hall.has_booking_for(self, at: Int) -> Bool {
+  any _, booking in @bookings { booking.at == at }
 }

@@ -15,7 +15,7 @@ import ./bracket {
 }
 import ./draw { Seed, Side, Source, Stage, bye_count }
 import ./hall { Booking, Hall, TableNumber }
-import ./order { in_turn }
+import ./order { amend_results, in_turn, lists_results }
 
 // Any number that the club uses for a player.
 pub type PlayerId = Int
@@ -91,6 +91,12 @@ pub type Tournament {
 
   // The field is never seeded again.
   claim is_seeding(@seeding, @entrants)
+
+  // A table is only booked for a match that still has the players that were started there.
+  claim @hall.fits(@bracket.games)
+
+  // The queue goes by each standing result once, and by nothing else.
+  claim lists_results(@results, @bracket.games)
 
 // Seeds the entrants and makes the draw.
 export fn Tournament.new(entrants: [Entrant]) -> Tournament fails Problem {
@@ -224,6 +230,14 @@ export fn Tournament.voided_by(self, correction: Correction) -> List<Result> fai
     }
   }
 
+  claim if succeeds {
+    after = @bracket.corrected(@checked(correction))
+    every index, game in @bracket.games {
+      result.any(listed => listed.number == index + 1)
+        == (index + 1 != @match_of(correction) and is_voided(game, after[index]))
+    }
+  }
+
   @bracket.voided_by(@checked(correction)).map(index => @result_at(index))
 }
 
@@ -273,10 +287,7 @@ export fn Tournament.correct(edit self, correction: Correction) -> List<Result> 
   change = @checked(correction)
   @bracket.correct(change)
   @hall.follow(@bracket.games)
-
-  // A replaced result keeps its place, but a walkover had none.
-  if change is :replace(at, _) { @results.push_unique(at) }
-  @results.retain(at => @bracket.games[at].outcome is :played(_))
+  amend_results(edit @results, change, @bracket.games)
   voided
 }
 
