@@ -9,6 +9,12 @@ pub data Table { number: TableNumber, pairing: Pairing? }
 pub data Assignment { table: TableNumber, pairing: Pairing }
 
 export fn Tournament.open_table(edit self, table: TableNumber) fails Problem {
+  claim succeeds == (table >= 1 and not (old self).is_open(table))
+  claim if fails { identical(self, old self) }
+  claim if fails Problem(problem) { @is_fault_of_table(problem, table) }
+  claim @has_same_play(old self) and @has_same_other_tables(old self, table)
+  claim if succeeds { @is_free(table) and not @hall.bookings.has(table) }
+
   if table < 1 { fail :invalid_table(table) }
   if @hall.open_tables.has(table) { fail :table_open(table) }
   @hall.open(table)
@@ -16,12 +22,27 @@ export fn Tournament.open_table(edit self, table: TableNumber) fails Problem {
 
 // Closes a table that's free.
 export fn Tournament.close_table(edit self, table: TableNumber) fails Problem {
+  claim succeeds == (old self).is_free(table)
+  claim if fails { identical(self, old self) }
+  claim if fails Problem(problem) { @is_fault_of_table(problem, table) }
+  claim @has_same_play(old self) and @has_same_other_tables(old self, table)
+  claim if succeeds { not @is_open(table) and not @hall.bookings.has(table) }
+
   if @is_busy(table) { fail :table_busy(table) }
   @hall.close(table)
 }
 
 // Starts any ready match on a free table. It still counts as ready.
 export fn Tournament.start(edit self, number: MatchNumber, table: TableNumber) fails Problem {
+  claim succeeds == ((old self).is_free(table) and (old self).is_waiting(number))
+  claim if fails { identical(self, old self) }
+  claim if fails Problem(problem) {
+    @is_fault_of_table(problem, table) or @is_fault_of_start(problem, number)
+  }
+
+  claim @has_same_play(old self) and @has_same_other_tables(old self, table)
+  claim if succeeds { @match_on(table) == number }
+
   if @is_busy(table) { fail :table_busy(table) }
   at = @index_of_ready(number)
   if @hall.is_booked(at) { fail :already_started(number) }
@@ -30,12 +51,41 @@ export fn Tournament.start(edit self, number: MatchNumber, table: TableNumber) f
 
 // Takes a table's match off it, without a result.
 export fn Tournament.stop(edit self, table: TableNumber) fails Problem {
+  claim succeeds == ((old self).match_on(table) is not none)
+  claim if fails { identical(self, old self) }
+  claim if fails Problem(problem) { @is_fault_of_table(problem, table) }
+  claim @has_same_play(old self) and @has_same_other_tables(old self, table)
+  claim if succeeds { @is_free(table) and not @hall.bookings.has(table) }
+
   if not @is_busy(table) { fail :table_free(table) }
   @hall.stop(table)
 }
 
 // Returns the open tables, in order.
 export fn Tournament.tables(self) -> List<Table> {
+  claim every number: TableNumber {
+    result.any(table => table.number == number) == @is_open(number)
+  }
+
+  claim every table in result {
+    if table.pairing is some(pairing) {
+      @is_on(table.number, pairing)
+    } else {
+      @is_free(table.number)
+    }
+  }
+
+  // Nobody is on two tables.
+  claim every at, later in result {
+    every earlier in result[..at] {
+      earlier.number < later.number
+        and if earlier.pairing is some(one) and later.pairing is some(other) {
+          are_apart(one, other)
+        }
+    }
+  }
+
+  proof calls_are_fair(self)
   @hall.tables().map(number => Table {
     number,
     pairing: @hall.game_on(number, @bracket.games).map(at => @pairing_at(at)),
@@ -100,9 +150,56 @@ fn Tournament.is_busy(self, table: TableNumber) -> Bool fails Problem {
 
 // The rest are the terms that the claims use. They call none of the code that they judge.
 
+spec fn Tournament.is_open(self, table: TableNumber) -> Bool { @hall.open_tables.has(table) }
+
+// A match is on the table that it was started on while it's ready, and has the runs that it had.
+spec fn Tournament.match_on(self, table: TableNumber) -> Int? {
+  booking = try @hall.bookings.get(table)
+  game = try @bracket.games.get(booking.at)
+  if is_playable(game) and has_same_runs(booking.game, game) { booking.at + 1 } else { none }
+}
+
+spec fn Tournament.is_on(self, table: TableNumber, pairing: Pairing) -> Bool {
+  @match_on(table) == pairing.number and @is_called(pairing)
+}
+
+spec fn Tournament.is_free(self, table: TableNumber) -> Bool {
+  @is_open(table) and @match_on(table) is none
+}
+
+// Whether nothing but the tables has changed.
+spec fn Tournament.has_same_play(self, before: Tournament) -> Bool {
+  identical(self, Tournament { ..before, hall: @hall })
+}
+
+spec fn Tournament.has_same_other_tables(self, before: Tournament, table: TableNumber) -> Bool {
+  every other: TableNumber {
+    other == table
+      or @is_open(other) == before.is_open(other)
+        and @hall.bookings.get(other) == before.hall.bookings.get(other)
+  }
+}
+
+// Whether a reason for refusing a call is true of its table.
+spec fn Tournament.is_fault_of_table(self, problem: Problem, table: TableNumber) -> Bool {
+  problem == :invalid_table(table) and table < 1
+    or problem == :table_open(table) and @is_open(table)
+    or problem == :table_closed(table) and not @is_open(table)
+    or problem == :table_busy(table) and @match_on(table) is not none
+    or problem == :table_free(table) and @is_free(table)
+}
+
+// Whether a reason for not starting a match is true of it.
+spec fn Tournament.is_fault_of_start(self, problem: Problem, number: MatchNumber) -> Bool {
+  if problem == :already_started(number) { return @is_started(number) }
+  problem != :wrong_players(number) and @is_fault_of_slip(problem, number)
+}
+
+spec fn Tournament.is_started(self, number: Int) -> Bool {
+  any table in @hall.open_tables { @match_on(table) == number }
+}
+
 // Whether a match is ready, and on no table.
 spec fn Tournament.is_waiting(self, number: Int) -> Bool {
-  @bracket.games.get(number - 1) is some(game)
-    and is_playable(game)
-    and not @hall.has_booking_for(number - 1)
+  @bracket.games.get(number - 1) is some(game) and is_playable(game) and not @is_started(number)
 }

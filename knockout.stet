@@ -102,7 +102,10 @@ pub type Tournament {
 export fn Tournament.new(entrants: [Entrant]) -> Tournament fails Problem {
   claim succeeds == (entrants.size > 0 and entrants.all_distinct(entrant => entrant.id))
   claim if succeeds { is_seeding(result.seeding, entrants) }
-  claim if succeeds { result.bracket.is_unplayed() }
+  claim if succeeds {
+    result.bracket.is_unplayed() and result.hall.open_tables.is_empty()
+  }
+
   claim if fails {
     if entrants.is_empty() {
       fails :no_entrants
