@@ -563,6 +563,16 @@ pub spec fn keeps_same_paths(before: [Game], after: [Game], at: Int) -> Bool {
   }
 }
 
+// Whether a game had both of its players, and they still reach it by the same paths.
+pub spec fn has_same_paths(before: [Game], after: [Game], at: Int) -> Bool {
+  before.size == after.size
+    and before.get(at) is some(game)
+    and game.top is :player(top)
+    and has_same_path(before, after, top.seed, at)
+    and game.bottom is :player(bottom)
+    and has_same_path(before, after, bottom.seed, at)
+}
+
 // Whether a player still reaches a game, through the same games, and won or lost each as before.
 spec fn has_same_path(before: [Game], after: [Game], seed: Int, at: Int) -> Bool {
   require 0 <= at < before.size and before.size == after.size

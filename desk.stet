@@ -118,9 +118,29 @@ export fn Tournament.fill_hall(edit self) -> List<Assignment> {
 // Returns the matches that a correction would stop, in table order, and changes nothing. A match is
 // stopped unless it's still ready with the same players, by the same paths.
 export fn Tournament.stopped_by(self, correction: Correction) -> List<Assignment> fails Problem {
+  claim succeeds == @can_correct(correction)
+  claim if fails Problem(problem) { @is_fault_of_correction(problem, correction) }
+  claim if succeeds {
+    every at in 1..result.size { result[at - 1].table < result[at].table }
+  }
+
+  claim if succeeds {
+    every it: Assignment {
+      result.has(it) == @is_stopped_in(@bracket.corrected(@checked(correction)), it)
+    }
+  }
+
   after = @bracket.corrected(@checked(correction))
   var stopped = List<Assignment>()
-  for table in @hall.tables() {
+  tables = @hall.tables()
+  for done, table in tables {
+    invariant every it in stopped { tables[..done].has(it.table) and @is_stopped_in(after, it) }
+    invariant every it: Assignment {
+      if tables[..done].has(it.table) and @is_stopped_in(after, it) { stopped.has(it) }
+    }
+
+    invariant every at in 1..stopped.size { stopped[at - 1].table < stopped[at].table }
+
     if @hall.game_on(table, @bracket.games) is some(at) and @hall.game_on(table, after) is none {
       stopped.push(Assignment { table, pairing: @pairing_at(at) })
     }
@@ -165,6 +185,32 @@ spec fn Tournament.is_on(self, table: TableNumber, pairing: Pairing) -> Bool {
 
 spec fn Tournament.is_free(self, table: TableNumber) -> Bool {
   @is_open(table) and @match_on(table) is none
+}
+
+// Whether a match is on a table, but in `after` isn't ready with the same runs.
+spec fn Tournament.is_stopped_in(self, after: [Game], it: Assignment) -> Bool {
+  at = it.pairing.number - 1
+  @is_on(it.table, it.pairing) and after.get(at) != @bracket.games.get(at)
+}
+
+// Whether a correction has left a table as it should. A booking stays unless its match has a
+// result, or other players or paths. If it stays, so does a match that was on, and one that a
+// withdrawal took off only goes back when one is taken back.
+spec fn Tournament.keeps_table(
+  self,
+  before: Tournament,
+  table: TableNumber,
+  correction: Correction,
+) -> Bool {
+  if before.hall.bookings.get(table) is some(booking)
+      and has_same_paths(before.bracket.games, @bracket.games, booking.at)
+      and not @is_played(booking.at + 1) {
+    @hall.bookings.get(table) == booking
+      and (@match_on(table) == before.match_on(table)
+        or before.is_free(table) and correction is :reinstate(_))
+  } else {
+    not @hall.bookings.has(table)
+  }
 }
 
 // Whether nothing but the tables has changed.

@@ -11,7 +11,8 @@ import ./bracket {
   Bracket, Change, games_come_back, first_forfeit, is_forfeit, has_same_runs, Game, Outcome, Seat,
   defeats, due_player_is_in, games_are_of_field, has_match_to_come, has_same_results, is_correction,
   is_filled, is_of_field, is_playable, is_voided, keeps_losing_sides, keeps_same_paths, parting,
-  player_has_one_status, seats_have_history, takes_nothing_back,
+  player_has_one_status, seats_have_history, has_same_paths, same_runs_are_same_paths,
+  takes_nothing_back,
 }
 import ./draw { Seed, Side, Source, Stage, bye_count }
 import ./hall { Booking, Hall, TableNumber }
@@ -215,6 +216,19 @@ export fn Tournament.record(edit self, slip: Result) fails Problem {
     has_same_results((old @bracket.games).with_item_at(at, @bracket.games[at]), @bracket.games)
   }
 
+  // It frees its match's table, and leaves the others alone.
+  claim identical(@hall.open_tables, old @hall.open_tables)
+  claim if succeeds {
+    every table: TableNumber {
+      if (old self).match_on(table) == slip.number {
+        not @hall.bookings.has(table)
+      } else {
+        @match_on(table) == (old self).match_on(table)
+          and @hall.bookings.get(table) == (old @hall.bookings).get(table)
+      }
+    }
+  }
+
   at = @index_of_ready(slip.number)
   proof games_are_of_field(@bracket)
   @bracket.record(at, @losing_side(@bracket.games[at], slip))
@@ -286,9 +300,23 @@ export fn Tournament.correct(edit self, correction: Correction) -> List<Result> 
       and every game in @bracket.games { not is_forfeit(game, seed) }
   }
 
+  // It stops just the matches that it said it would.
+  claim identical(@hall.open_tables, old @hall.open_tables)
+  claim if succeeds {
+    every it: Assignment {
+      (old self).stopped_by(correction).has(it)
+        == ((old self).is_on(it.table, it.pairing) and @match_on(it.table) is none)
+    }
+  }
+
+  claim if succeeds {
+    every table: TableNumber { @keeps_table(old self, table, correction) }
+  }
+
   voided = @voided_by(correction)
   change = @checked(correction)
   @bracket.correct(change)
+  proof same_runs_are_same_paths(old @bracket, @bracket)
   @hall.follow(@bracket.games)
   amend_results(edit @results, change, @bracket.games)
   voided
@@ -309,6 +337,15 @@ export fn Tournament.withdraw(edit self, player: PlayerId) fails Problem {
   claim every seed: Seed {
     @bracket.withdrawn.has(seed)
       == ((old @bracket.withdrawn).has(seed) or @seeding.get(seed) == player)
+  }
+
+  // It frees that player's table and no other, and every booking stays.
+  claim identical(@hall, old @hall) and @results == old @results
+  claim every it: Assignment {
+    @is_on(it.table, it.pairing)
+      == ((old self).is_on(it.table, it.pairing)
+        and it.pairing.top != player
+        and it.pairing.bottom != player)
   }
 
   @bracket.withdraw(@seed_of(player))
@@ -506,6 +543,8 @@ pub fn mistake_leaves_no_trace(before: Tournament, player: PlayerId) -> ProofOnl
       and after.has_same_draw(before)
       and after.bracket.games == before.bracket.games
       and after.bracket.withdrawn == before.bracket.withdrawn
+      and after.hall == before.hall
+      and after.results == before.results
   )
 }
 

@@ -32,6 +32,7 @@ pub fn amend_results(edit results: List<Size>, change: Change, games: [Game]) {
   }
 
   claim lists_results(results, games)
+  claim results == entered(old results, change).filter(at => games[at].outcome is :played(_))
 
   // A replaced result keeps its place, but a walkover had none.
   if change is :replace(at, _) { results.push_unique(at) }
@@ -89,6 +90,11 @@ pub spec fn lists_results(results: [Size], games: [Game]) -> Bool {
     and every at, game in games {
       if game.outcome is :played(_) { results.has(at) }
     }
+}
+
+// A slip that replaces a walkover is the latest.
+spec fn entered(results: [Size], change: Change) -> [Size] {
+  if change is :replace(at, _) and not results.has(at) { results + [at] } else { results }
 }
 
 spec fn have_players(indexes: [Size], games: [Game], field_size: Int) -> Bool {

@@ -18,6 +18,17 @@ proof fn runs_are_paths(before: Bracket, after: Bracket, at: Size) {
   }
 }
 
+pub proof fn same_runs_are_same_paths(before: Bracket, after: Bracket) {
+  require identical(before.draw, after.draw)
+  claim every at, game in before.games {
+    if is_filled(game) {
+      has_same_runs(game, after.games[at]) == has_same_paths(before.games, after.games, at)
+    }
+  } by {
+    run_is_path(before, after, at)
+  }
+}
+
 proof fn run_is_path(before: Bracket, after: Bracket, at: Size) {
   require identical(before.draw, after.draw) and at < before.games.size
   claim if before.games[at].top is :player(run) {
