@@ -94,25 +94,75 @@ export fn Tournament.tables(self) -> List<Table> {
 
 // Returns the ready matches that aren't on a table. Those with a player from the latest result go
 // last. Then it's longest road first, longest rest first and lowest number first (see NOTES.md).
-export fn Tournament.queue(self) -> List<Pairing> { @queued().map(at => @pairing_at(at)) }
+export fn Tournament.queue(self) -> List<Pairing> {
+  claim every pairing: Pairing {
+    result.has(pairing) == (@is_called(pairing) and not @is_started(pairing.number))
+  }
+
+  claim every turn, later in result {
+    every earlier in result[..turn] { @is_ahead(earlier.number, later.number) }
+  }
+
+  @queued().map(at => @pairing_at(at))
+}
 
 // Starts the head of the queue on the lowest free table, until either runs out. Returns what it
 // started, in that order.
 export fn Tournament.fill_hall(edit self) -> List<Assignment> {
-  queue = @queued()
-  free = @hall.tables().filter(table => @hall.game_on(table, @bracket.games) is none)
-  var started = List<Assignment>()
-  for turn in 0..min(queue.size, free.size) {
-    invariant identical(self, Tournament { ..old self, hall: @hall })
-    invariant identical(@hall.open_tables, old @hall.open_tables) and @hall.fits(@bracket.games)
-    invariant every later in turn..queue.size { not @hall.has_booking_for(queue[later]) }
-
-    (at, table) = (queue[turn], free[turn])
-    @hall.start(table, Booking { at, game: @bracket.games[at] })
-    started.push(Assignment { table, pairing: @pairing_at(at) })
+  claim @has_same_play(old self) and identical(@hall.open_tables, old @hall.open_tables)
+  claim every it in result {
+    (old self).is_waiting(it.pairing.number)
+      and (old self).is_free(it.table)
+      and @is_on(it.table, it.pairing)
   }
 
-  started
+  claim every table: TableNumber {
+    result.any(it => it.table == table)
+      or @hall.bookings.get(table) == (old @hall.bookings).get(table)
+  }
+
+  // It takes the matches and the tables in order, and passes over neither.
+  claim every turn in 1..result.size {
+    (earlier, later) = (result[turn - 1], result[turn])
+    earlier.table < later.table and @is_ahead(earlier.pairing.number, later.pairing.number)
+  }
+
+  claim every number: MatchNumber {
+    if @is_waiting(number) {
+      every it in result { @is_ahead(it.pairing.number, number) }
+    }
+  }
+
+  claim every table: TableNumber {
+    if @is_free(table) {
+      every it in result { it.table < table }
+    }
+  }
+
+  // No table is left free while a match waits.
+  claim every table: TableNumber {
+    every number: MatchNumber { not (@is_free(table) and @is_waiting(number)) }
+  }
+
+  queue = @queued()
+  tables = @hall.fill(queue, @bracket.games)
+  prove every at in 0..@bracket.games.size {
+    if (old @hall).has_booking_for(at) and is_playable(@bracket.games[at]) { @is_started(at + 1) }
+  }
+
+  prove every turn in 0..tables.size { @is_started(queue[turn] + 1) }
+  prove every number: MatchNumber {
+    if @is_waiting(number) { (old self).is_waiting(number) }
+  }
+
+  prove every number: MatchNumber {
+    if @is_waiting(number) { queue[tables.size..].has(number - 1) }
+  }
+
+  List.filled_by(tables.size, turn => Assignment {
+    table: tables[turn],
+    pairing: @pairing_at(queue[turn]),
+  })
 }
 
 // Returns the matches that a correction would stop, in table order, and changes nothing. A match is
@@ -155,7 +205,9 @@ fn Tournament.queued(self) -> List<Size> {
     if @is_waiting(at + 1) { result.has(at) }
   }
 
-  claim result.all_distinct(at => at)
+  claim every turn, later in result {
+    every earlier in result[..turn] { earlier != later and @is_ahead(earlier + 1, later + 1) }
+  }
 
   proof games_are_of_field(@bracket)
   in_turn(@hall.waiting(@bracket.games), @bracket.draw, @bracket.games, @results)
@@ -243,6 +295,10 @@ spec fn Tournament.is_fault_of_start(self, problem: Problem, number: MatchNumber
 
 spec fn Tournament.is_started(self, number: Int) -> Bool {
   any table in @hall.open_tables { @match_on(table) == number }
+}
+
+spec fn Tournament.is_ahead(self, one: Int, other: Int) -> Bool {
+  goes_before(one - 1, other - 1, @bracket.draw.fixtures, @bracket.games, @results)
 }
 
 // Whether a match is ready, and on no table.

@@ -45,6 +45,50 @@ pub fn Hall.start(edit self, table: TableNumber, booking: Booking) {
 
 pub fn Hall.stop(edit self, table: TableNumber) { @bookings.swap_remove(table) }
 
+// Starts the queue's games on the free tables, both in order. Returns the tables that it used.
+pub fn Hall.fill(edit self, queue: [Size], games: [Game]) -> List<TableNumber> {
+  proved require @fits(games) and queue.all_distinct(at => at)
+  proved require every at in queue {
+    at < games.size and is_playable(games[at]) and not @has_booking_for(at)
+  }
+
+  claim identical(@open_tables, old @open_tables) and @fits(games) and result.size <= queue.size
+  claim every turn, table in result {
+    (old self).is_free(table, games)
+      and @bookings.get(table) is some(booking)
+      and booking.at == queue[turn]
+  }
+
+  claim every table: TableNumber {
+    result.has(table) or @bookings.get(table) == (old @bookings).get(table)
+  }
+
+  claim every turn in 1..result.size { result[turn - 1] < result[turn] }
+  claim every table: TableNumber {
+    if (old self).is_free(table, games) and not result.has(table) {
+      result.size == queue.size and every used in result { used < table }
+    }
+  }
+
+  var tables = @free_tables(games)
+  tables.truncate(queue.size)
+  for turn, table in tables {
+    invariant identical(@open_tables, old @open_tables) and @fits(games)
+    invariant every later in turn..queue.size { not @has_booking_for(queue[later]) }
+    invariant every done in 0..turn {
+      @bookings.get(tables[done]) is some(booking) and booking.at == queue[done]
+    }
+
+    invariant every other: TableNumber {
+      tables[..turn].has(other) or @bookings.get(other) == (old @bookings).get(other)
+    }
+
+    @start(table, Booking { at: queue[turn], game: games[queue[turn]] })
+  }
+
+  tables
+}
+
 // Ends each booking whose game now has a result, or other players or paths.
 pub fn Hall.follow(edit self, games: [Game]) {
   proved require every _, booking in @bookings { booking.at < games.size }
@@ -70,6 +114,30 @@ pub fn Hall.tables(self) -> List<TableNumber> {
   }
 
   @open_tables.keys().sorted()
+}
+
+fn Hall.free_tables(self, games: [Game]) -> List<TableNumber> {
+  proved require @fits(games)
+  claim every table: TableNumber { result.has(table) == @is_free(table, games) }
+  claim every at, later in result {
+    every earlier in result[..at] { earlier < later }
+  }
+
+  tables = @tables()
+  var free = List<TableNumber>()
+  for done, table in tables {
+    invariant every other: TableNumber {
+      free.has(other) == (tables[..done].has(other) and @is_free(other, games))
+    }
+
+    invariant every at, later in free {
+      every earlier in free[..at] { earlier < later }
+    }
+
+    if @game_on(table, games) is none { free.push(table) }
+  }
+
+  free
 }
 
 // Returns the index of the game that's on a table.
@@ -114,6 +182,11 @@ pub spec fn Booking.fits(self, games: [Game]) -> Bool {
 
 pub spec fn Hall.fits(self, games: [Game]) -> Bool {
   every _, booking in @bookings { booking.fits(games) }
+}
+
+pub spec fn Hall.is_free(self, table: TableNumber, games: [Game]) -> Bool {
+  @open_tables.has(table)
+    and not (@bookings.get(table) is some(booking) and games.get(booking.at) == booking.game)
 }
 
 pub spec fn Hall.has_booking_for(self, at: Int) -> Bool {

@@ -16,7 +16,7 @@ import ./bracket {
 }
 import ./draw { Seed, Side, Source, Stage, bye_count }
 import ./hall { Booking, Hall, TableNumber }
-import ./order { amend_results, in_turn, lists_results }
+import ./order { amend_results, goes_before, in_turn, lists_results, still_standing }
 
 // Any number that the club uses for a player.
 pub type PlayerId = Int
@@ -216,6 +216,8 @@ export fn Tournament.record(edit self, slip: Result) fails Problem {
     has_same_results((old @bracket.games).with_item_at(at, @bracket.games[at]), @bracket.games)
   }
 
+  claim if succeeds { @results == old @results + [slip.number - 1] }
+
   // It frees its match's table, and leaves the others alone.
   claim identical(@hall.open_tables, old @hall.open_tables)
   claim if succeeds {
@@ -298,6 +300,15 @@ export fn Tournament.correct(edit self, correction: Correction) -> List<Result> 
   claim if succeeds and correction is :reinstate(player) and @seeding.find(player) is some(seed) {
     @is_still_in(player) == (defeats(@bracket.games, seed) < 2)
       and every game in @bracket.games { not is_forfeit(game, seed) }
+  }
+
+  // The results that stand keep their order, and one that replaces a walkover is the latest.
+  claim if succeeds {
+    if correction is :replace(_) and not (old self).is_played(number) {
+      @results == still_standing(old @results + [number - 1], @bracket.games)
+    } else {
+      @results == still_standing(old @results, @bracket.games)
+    }
   }
 
   // It stops just the matches that it said it would.
