@@ -95,13 +95,7 @@ export fn Tournament.tables(self) -> List<Table> {
 // Returns the ready matches that aren't on a table. Those with a player from the latest result go
 // last. Then it's longest road first, longest rest first and lowest number first (see NOTES.md).
 export fn Tournament.queue(self) -> List<Pairing> {
-  claim every pairing: Pairing {
-    result.has(pairing) == (@is_called(pairing) and not @is_started(pairing.number))
-  }
-
-  claim every turn, later in result {
-    every earlier in result[..turn] { @is_ahead(earlier.number, later.number) }
-  }
+  claim @is_queue(result)
 
   @queued().map(at => @pairing_at(at))
 }
@@ -295,6 +289,16 @@ spec fn Tournament.is_fault_of_start(self, problem: Problem, number: MatchNumber
 
 spec fn Tournament.is_started(self, number: Int) -> Bool {
   any table in @hall.open_tables { @match_on(table) == number }
+}
+
+// Whether these are the ready matches that are on no table, in turn.
+spec fn Tournament.is_queue(self, queue: [Pairing]) -> Bool {
+  every pairing: Pairing {
+    queue.has(pairing) == (@is_called(pairing) and not @is_started(pairing.number))
+  }
+    and every turn, later in queue {
+      every earlier in queue[..turn] { @is_ahead(earlier.number, later.number) }
+    }
 }
 
 spec fn Tournament.is_ahead(self, one: Int, other: Int) -> Bool {

@@ -549,6 +549,8 @@ pub fn mistake_leaves_no_trace(before: Tournament, player: PlayerId) -> ProofOnl
     is_voided(between.bracket.games[listed.number - 1], after.bracket.games[listed.number - 1])
   }
 
+  (queue, old_queue) = (after.queue(), before.queue())
+  proof queues_agree(before, after, old_queue, queue)
   proof_only(
     voided.is_empty()
       and after.has_same_draw(before)
@@ -556,6 +558,7 @@ pub fn mistake_leaves_no_trace(before: Tournament, player: PlayerId) -> ProofOnl
       and after.bracket.withdrawn == before.bracket.withdrawn
       and after.hall == before.hall
       and after.results == before.results
+      and queue == old_queue
   )
 }
 

@@ -35,3 +35,17 @@ proof fn call_is_fair(tournament: Tournament, pairing: Pairing) {
     due_player_is_in(tournament.bracket, at, run.seed)
   }
 }
+
+// The queue's rules leave just one list that it could be.
+proof fn queues_agree(one: Tournament, other: Tournament, first: [Pairing], second: [Pairing]) {
+  require one.has_same_draw(other) and one.bracket.games == other.bracket.games
+  require one.hall == other.hall and one.results == other.results
+  require one.is_queue(first) and other.is_queue(second)
+  claim first == second
+
+  prove every table: TableNumber { one.match_on(table) == other.match_on(table) }
+  prove every number: MatchNumber { one.is_started(number) == other.is_started(number) }
+  prove every pairing: Pairing { first.has(pairing) == second.has(pairing) }
+
+  same_members_sorted(first, second, (a, b) => one.is_ahead(a.number, b.number))
+}
