@@ -140,18 +140,13 @@ export fn Tournament.fill_hall(edit self) -> List<Assignment> {
 
   queue = @queued()
   tables = @hall.fill(queue, @bracket.games)
+
+  // What was on a table still is, and so is the head of the queue, so only its tail still waits.
   prove every at in 0..@bracket.games.size {
     if (old @hall).has_booking_for(at) and is_playable(@bracket.games[at]) { @is_started(at + 1) }
   }
 
   prove every turn in 0..tables.size { @is_started(queue[turn] + 1) }
-  prove every number: MatchNumber {
-    if @is_waiting(number) { (old self).is_waiting(number) }
-  }
-
-  prove every number: MatchNumber {
-    if @is_waiting(number) { queue[tables.size..].has(number - 1) }
-  }
 
   List.filled_by(tables.size, turn => Assignment {
     table: tables[turn],

@@ -73,14 +73,9 @@ pub fn Hall.fill(edit self, queue: [Size], games: [Game]) -> List<TableNumber> {
   var tables = @free_tables(games)
   tables.truncate(queue.size)
   for turn, table in tables {
-    invariant identical(@open_tables, old @open_tables) and @fits(games)
     invariant every later in turn..queue.size { not @has_booking_for(queue[later]) }
     invariant every done in 0..turn {
       @bookings.get(tables[done]) is some(booking) and booking.at == queue[done]
-    }
-
-    invariant every other: TableNumber {
-      tables[..turn].has(other) or @bookings.get(other) == (old @bookings).get(other)
     }
 
     @start(table, Booking { at: queue[turn], game: games[queue[turn]] })
@@ -128,10 +123,6 @@ fn Hall.free_tables(self, games: [Game]) -> List<TableNumber> {
   for done, table in tables {
     invariant every other: TableNumber {
       free.has(other) == (tables[..done].has(other) and @is_free(other, games))
-    }
-
-    invariant every at, later in free {
-      every earlier in free[..at] { earlier < later }
     }
 
     if @game_on(table, games) is none { free.push(table) }

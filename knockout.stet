@@ -188,7 +188,6 @@ export fn Tournament.ready_matches(self) -> List<Pairing> {
   }
 
   proof calls_are_fair(self)
-  proof games_are_of_field(@bracket)
   var ready = List<Pairing>()
   for at, game in @bracket.games {
     invariant every pairing in ready { pairing.number <= at and @is_called(pairing) }

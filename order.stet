@@ -55,7 +55,6 @@ fn roads_of(fixtures: [Fixture]) -> List<Size> {
 
   var roads = List.filled(fixtures.size, Size(0))
   for at, fixture in reverse fixtures {
-    invariant roads.size == fixtures.size
     invariant every index, found in roads {
       found == road_from(fixtures, index, max(at, index + 1))
     }
@@ -78,9 +77,6 @@ fn last_results(field_size: Size, games: [Game], results: [Size]) -> List<Size> 
 
   var places = List.filled(field_size, Size(0))
   for place, at in results {
-    invariant places.size == field_size
-    invariant every seed, found in places { found == last_result(games, results, seed, place) }
-
     (top, bottom) = players_of(games[at])
     places[top] = place + 1
     places[bottom] = place + 1

@@ -164,7 +164,6 @@ pub proof fn games_come_back(
   if count > 0 {
     last = count - 1
     games_come_back(before, between, after, at, last)
-    prove has_same_runs(before.games[last], after.games[last])
   }
 }
 

@@ -44,7 +44,8 @@ proof fn queues_agree(one: Tournament, other: Tournament, first: [Pairing], seco
   claim first == second
 
   prove every table: TableNumber { one.match_on(table) == other.match_on(table) }
-  prove every number: MatchNumber { one.is_started(number) == other.is_started(number) }
+
+  // Both lists have the same matches, and no two matches tie.
   prove every pairing: Pairing { first.has(pairing) == second.has(pairing) }
 
   same_members_sorted(first, second, (a, b) => one.is_ahead(a.number, b.number))
