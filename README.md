@@ -2,7 +2,8 @@
 
 A double-elimination tournament, as a library for a program in C. You give it entrants, rankings,
 results and withdrawals. It gives back the matches that are ready, each player's possible next
-opponents, and the results that a correction would void. It takes any field of one or more players.
+opponents, and the results that a correction would void. It also runs the tables and the order of
+play. It takes any field of one or more players.
 
 ## Try it
     stet release knockout.stet --lib c -o out
@@ -18,6 +19,11 @@ That runs a day's play through a small caller, which reads a command from each l
 | To look | `ready`, `board`, `player NAME`, `opponents NAME` |
 | To mend | `preview MATCH WINNER LOSER`, `correct MATCH WINNER LOSER`. With just MATCH, they erase its result |
 | To take back a withdrawal | `preview-reinstate NAME`, `reinstate NAME` |
+| To run the tables | `open TABLE`, `close TABLE`, `start MATCH TABLE`, `stop TABLE`, and `call`, which fills the hall |
+| To look at them | `tables`, `queue` |
+
+Previews and corrections list the results that they void, and then any matches that they stop.
+hosts/c/tables.txt is a day that uses tables.
 
 A NAME is one word. The caller exits with 1 if it refused a line, and with 2 as soon as it can't read
 its input or write its output.
@@ -56,11 +62,16 @@ Each name below begins with `knockout_Tournament_`, and out/knockout.h has the d
 | `record`, `withdraw` | Take a result or a withdrawal |
 | `voided_by`, `correct` | List the results that a correction would void, and make it. A correction can `replace` a result or a walkover, `erase` a result, or `reinstate` a player who has withdrawn |
 | `ready_matches`, `next_opponents` | Say what can be played now, and who a player could face next |
+| `open_table`, `close_table`, `start`, `stop` | Open or close a table, and put a ready match on one or take it off |
+| `tables`, `queue` | List the open tables with their matches, and the ready matches that wait, in the order of play |
+| `fill_hall` | Starts the head of the queue on the lowest free table until either runs out, and returns what it started |
+| `stopped_by` | Lists the matches that a correction would stop. `correct` only returns the void results, so ask this first |
 | `seeds`, `byes`, `matches`, `standing`, `champion` | Give what the scoreboard shows |
 
 Free each list and tournament with its `knockout_drop_` function. To save a tournament, keep the
-entrants and each `record`, `withdraw` and `correct` that was accepted, and make the same calls again
-to load it. Playing a whole field of 256 takes milliseconds, and one of 10,000 a few seconds.
+entrants and each `record`, `withdraw`, `correct`, `open_table`, `close_table`, `start`, `stop` and
+`fill_hall` that was accepted, and make the same calls again to load it. Playing a whole field of 256
+takes milliseconds, and one of 10,000 a few seconds, even if the hall is filled after every result.
 
 NOTES.md has the rules, and the choices that were made where SPEC.md is silent.
 
@@ -69,8 +80,11 @@ NOTES.md has the rules, and the choices that were made where SPEC.md is silent.
 - **Calls.** No call panics or runs forever. A field is accepted if it has players and no id twice,
   a result if it names both players of a ready match, a withdrawal if the player entered, a
   replacement if it names both players of a played match or a walkover, an erasure if its match was
-  played, and a reinstatement if the player is withdrawn. All else is refused, with a reason that's
-  true of the match or player that it names, and changes nothing.
+  played, and a reinstatement if the player is withdrawn. A table can be opened if it's closed and
+  numbered from 1, closed if it's free, and stopped if it's busy. A match can be started if it's
+  ready and on no table, and the table is free. A preview is accepted if its correction would be.
+  All else is refused, with a reason that's true of the match, player or table that it names, and
+  changes nothing.
 - **Seeding.** Each entrant is seeded once, by ranking and then by order of entry, with the unranked
   last. The seeding and the draw never change.
 - **Opening byes.** Just enough players skip the first round to fill the smallest bracket of 2, 4, 8
@@ -96,10 +110,24 @@ NOTES.md has the rules, and the choices that were made where SPEC.md is silent.
 - **Taking back a withdrawal.** It ends that player's withdrawal alone, and is a correction of the
   first match that they forfeited, which they're back in. No forfeit stands against them, and they're
   out only if they've lost twice. If a player who wasn't withdrawn is withdrawn and reinstated at
-  once, nothing is void and the tournament is as it was.
+  once, nothing is void, and the tournament, its tables and its queue are as they were.
 - **Next opponents.** Each is another player who's still in. A player who's out has none, and one
   whose match is ready has just that opponent. One who's waiting has all those, and only those, that
   the draw could still bring to the other side of their match.
+- **Tables.** None is open at first. `tables` lists the open ones in order. Nobody is on two, and a
+  table's match is ready and has the players that were started there. Opening, closing, starting and
+  stopping change just their own table. A result frees its match's table, and a withdrawal its
+  player's, and no other.
+- **The queue.** It has just the ready matches that are on no table, in the order that NOTES.md gives.
+  It goes by the standing results in the order entered, where a replaced result keeps its place, and
+  a slip that replaces a walkover is the latest.
+- **Filling the hall.** It starts matches from the head of the queue on the lowest free tables, in
+  order, and returns just those. It leaves no table free while a match waits.
+- **Stopped matches.** A correction leaves a match on its table if both players still reach it by the
+  same paths. It stops the rest, and those are just the ones that `stopped_by` listed, in table
+  order. It only puts a match on a table by taking back a withdrawal. That match was started there,
+  and goes back when it's ready, unless meanwhile its players or paths changed, it had a result, or
+  the table was closed or used.
 
 **Where the proofs stop.** They're about the Stet source, and not the compiler or the C caller. The
 program is still aborted if it runs out of memory or stack, or passes a `Correction` whose `kind` is
@@ -117,7 +145,9 @@ which proves nothing, lists them all as not proved.
 - That no results can bring a rematch before the last two to six rounds of the losers' bracket, for
   fields of 5 to 128, and seven larger ones of up to 2,048. That if the favourites win, there's none
   before the losers' final, for fields of up to 130.
-- That the draws for up to 130 players don't change between versions, which saved files rely on.
+- That the draws for up to 130 players don't change between versions, which saved files rely on. Nor
+  does the order of play, for up to 40 players on three tables when the favourites win.
+- That playing 256 entrants, and filling the hall after every result, takes under a second.
 - That some run of results really gives each of a waiting player's next opponents, and that they're
   listed once each, in order. That's against every way that a field of up to 9 could go on from random
   positions, and one result ahead in four larger fields.
@@ -125,4 +155,5 @@ which proves nothing, lists them all as not proved.
   writes.
 
 A referee who sees only what a caller does also checks the rules on play, withdrawals and each kind
-of correction after every step of random tournaments.
+of correction after every step of random tournaments. A slow model of the tables and the queue is
+compared with the library in the same way.
