@@ -14,7 +14,8 @@ None.
 6. My possible next opponents are just the players that I could really play next.
 7. I don't meet someone again in the losers' bracket while it's wide enough to keep us apart.
 8. Calls that were accepted give the same tournament again, in later versions too, so that saved files
-   still load. That includes the matches that filling the hall started, so the queue's order is fixed.
+   still load. That includes the matches that filling the hall started, so the queue's order is
+   fixed.
 9. If I'm withdrawn by mistake and it's taken back at once, the tournament is exactly as it was, and
    so are the tables and the queue.
 10. Once my withdrawal is taken back, no forfeit stands against me, and I'm not out until I've lost
@@ -72,8 +73,8 @@ None.
   that changes either stops it, and names the players that it had. Reversing the correction doesn't
   start it again. A stopped, erased or voided match queues when it's ready.
 - A withdrawal frees its player's table, and filling the hall treats that like any free table. If
-  taking back a withdrawal makes the match ready again, it goes back there. So if both of its players
-  withdrew, it goes back once both have returned, in either order.
+  taking back a withdrawal makes the match ready again, it goes back there. So if both of its
+  players withdrew, it goes back once both have returned, in either order.
 - It doesn't go back if meanwhile its players or paths changed, it had a result, or the table was
   closed or used, even if that has since been undone. It then joins the queue.
 - Starting a match that's unknown, played or otherwise not ready is refused as its result would be.

@@ -192,7 +192,7 @@ static const char *amend(knockout_Correction correction, bool is_preview) {
   knockout_ResultListOrProblem voided =
       is_preview ? knockout_Tournament_voided_by(&tournament, &correction)
                  : knockout_Tournament_correct(&tournament, &correction);
-  assert(voided.kind == knockout_ResultListOrProblem_ok);  // Only what stopped_by refuses can fail.
+  assert(voided.kind == knockout_ResultListOrProblem_ok);  // stopped_by has the same refusals.
 
   const char *title = is_preview ? "Would void" : "Void";
   if (voided.ok.size == 0) printf("%s: none\n", title);
