@@ -1,11 +1,14 @@
 # Notes
 
 ## Open questions
-None.
+- May a swap hand an opening bye to a lower seed? The ticket for swaps doesn't mention byes, and
+  SPEC.md gives them to the highest seeds (rule 2). So a swap between a player who has one and a
+  player who hasn't is refused. In a field of three, that means that seeds 2 and 3 can't be parted.
+  Allowing it later would break no saved file.
 
 ## Rules that must always hold
 1. I'm not out until I've lost twice, even in the final, unless I withdraw.
-2. Opening byes go to the highest seeds, and a bye is never a loss.
+2. Opening byes go to the highest seeds, even after a swap, and a bye is never a loss.
 3. A correction keeps every result whose players and paths are unchanged, and voids just the results
    that it said it would. Replacing a walkover and taking back a withdrawal are corrections too.
 4. Nothing but a correction takes a result away, and a call that's refused changes nothing.
@@ -25,12 +28,14 @@ None.
 12. Every ready match is either on one table or in the queue, and filling the hall leaves no open
     table free while one waits.
 13. A correction stops just the matches that it said it would.
+14. A swap moves just those two players, and changes no seed, result or table.
+15. Swapping the same two again at once leaves the tournament exactly as it was.
 
 ## Other rules
 - "Byes go to the highest seeds" is about the opening round, as the owner has settled. The losers'
-  byes are fixed in the draw, so a lower seed can get one after an upset, and in fields of 5, 9, 11,
-  17, 19, 21, 23, 33 and so on: the odd ones that fill under three quarters of their bracket. The
-  draws stay as they are, since saved tournaments matter more.
+  byes are fixed in the draw, so a lower seed can get one after an upset or a swap, and in fields of
+  5, 9, 11, 17, 19, 21, 23, 33 and so on: the odd ones that fill under three quarters of their
+  bracket. The draws stay as they are, since saved tournaments matter more.
 - A "path" is the matches that a player went through, and whether they won or lost each, whoever the
   opponent was. The owner has settled that too. So if a correction turns a player's win into a
   walkover, their later results stay. If the same two players reach a match by other routes, its
@@ -79,3 +84,11 @@ None.
   closed or used, even if that has since been undone. It then joins the queue.
 - Starting a match that's unknown, played or otherwise not ready is refused as its result would be.
   If a call has several faults, any one of them may be given.
+- In a swap, each player takes the other's place in their first match, on the same side, and goes on
+  from there. Two who face each other change sides. Matches keep their numbers, and whatever is
+  listed by seed still is. It may be done during play, and more than once for a player.
+- A swap is refused for an unknown player, the same player twice, or one who is withdrawn, is on a
+  table, or has a standing result or walkover, won or lost. Once that's undone, they can be swapped.
+  The refusal names the player who's in the way.
+- A bye isn't a walkover, so two players who both have an opening bye can be swapped, even once their
+  opponents are known.
