@@ -4,8 +4,8 @@
 part proofs/bracket, proofs/players, proofs/paths
 
 import ./draw {
-  Draw, Fixture, Seed, Side, Source, champion_goes_nowhere, comes_before, fits_stage, has_place,
-  is_beaten, is_unbeaten, is_unused, is_wired, needs_place, sources_go_one_way,
+  Draw, Fixture, Seed, Side, Source, are_seeded, champion_goes_nowhere, comes_before, fits_stage,
+  has_place, is_beaten, is_unbeaten, is_unused, is_wired, needs_place, sources_go_one_way,
 }
 
 // A player, and the path that brought them to a match. In a fixed draw, the match that they first
@@ -37,6 +37,8 @@ pub fn Game.is_ready(self) -> Bool { @outcome == :open and @has_players() }
 // Whether it has both a winner and a loser, by play or by a walkover.
 pub fn Game.is_decided(self) -> Bool { @outcome != :open and @has_players() }
 
+pub fn Game.has_player(self, seed: Seed) -> Bool { @top.seed() == seed or @bottom.seed() == seed }
+
 fn Game.has_players(self) -> Bool { @top is :player(_) and @bottom is :player(_) }
 
 pub fn Game.winner(self) -> Seat {
@@ -62,12 +64,13 @@ pub type Bracket {
   pub readonly withdrawn: Set<Seed>,
 }
   claim is_settled(@games, @draw.fixtures, @withdrawn)
-  claim every method { identical(@draw, old @draw) }
+  claim every method except [swap] { identical(@draw, old @draw) }
   claim every method except [withdraw, correct] { identical(@withdrawn, old @withdrawn) }
 
 pub fn Bracket.new(field_size: Size) -> Bracket {
   require field_size >= 1
   claim result.draw.field_size == field_size and result.is_unplayed()
+  claim are_seeded(field_size, result.draw.fixtures)
 
   draw = Draw.new(field_size)
   var games = List.filled(draw.fixtures.size, Game {})
@@ -98,6 +101,14 @@ pub fn Bracket.withdraw(edit self, seed: Seed) {
   @withdrawn.add(seed)
   settle(edit @games, @draw.fixtures, @withdrawn)
   proof only_fills_in(old self, old @games, @games, @withdrawn, @games.size)
+}
+
+// Gives each of two players the other's place in the draw.
+pub fn Bracket.swap(edit self, one: Seed, other: Seed) {
+  proved require @draw.may_swap(one, other) and @is_yet_to_play(one) and @is_yet_to_play(other)
+
+  @draw.swap(one, other)
+  settle(edit @games, @draw.fixtures, @withdrawn)
 }
 
 pub fn Bracket.correct(edit self, change: Change) {
@@ -447,6 +458,13 @@ pub spec fn has_match_to_come(games: [Game], seed: Int) -> Bool {
 
 pub spec fn Bracket.is_unplayed(self) -> Bool {
   @withdrawn.is_empty() and every game in @games { game.outcome is not :played(_) }
+}
+
+// Whether a player hasn't withdrawn, and has no result or walkover, won or lost.
+pub spec fn Bracket.is_yet_to_play(self, seed: Seed) -> Bool {
+  not @withdrawn.has(seed) and every game in @games {
+    if game.outcome is :played(_) | :forfeited(_) { part_in(game, seed) == :absent }
+  }
 }
 
 pub spec fn Bracket.has_title(self, seed: Int) -> Bool {

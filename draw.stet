@@ -46,7 +46,7 @@ pub type Draw {
   claim is_placed_once(@field_size, @fixtures, @champion)
 
   // The highest seeds skip the first round of the winners' bracket, and nobody skips another.
-  claim are_seeded(@field_size, @fixtures)
+  claim are_in_their_rounds(@field_size, @fixtures)
   claim @champion is not :seed(_) or @field_size == 1
 
 // A line of the bracket, which is empty where the field is too small to fill it.
@@ -57,7 +57,7 @@ data Exits { winners: List<Line>, losers: List<Line> }
 
 pub fn Draw.new(field_size: Size) -> Draw {
   require field_size >= 1
-  claim result.field_size == field_size
+  claim result.field_size == field_size and are_seeded(field_size, result.fixtures)
 
   var fixtures = List<Fixture>()
   lines = opening_lines(field_size)
@@ -112,7 +112,7 @@ pub fn Draw.byes(self) -> List<Seed> {
     // Each seed that has a bye is listed as often as it has been placed, which in the end is once.
     invariant has_byes_of(seeds, @field_size, @fixtures[..at])
 
-    prove is_seeded(@field_size, @fixtures, fixture)
+    prove is_in_its_round(@field_size, @fixtures, fixture)
     if fixture.round > 1 and fixture.top is :seed(seed) { seeds.push(seed) }
     if fixture.round > 1 and fixture.bottom is :seed(seed) { seeds.push(seed) }
   }
@@ -121,6 +121,22 @@ pub fn Draw.byes(self) -> List<Seed> {
   byes = seeds.sorted()
   proof byes_are_highest(self, found, byes)
   byes
+}
+
+// Gives each of two seeds the other's place. Either both have a bye or neither has.
+pub fn Draw.swap(edit self, one: Seed, other: Seed) {
+  proved require @may_swap(one, other)
+
+  for edit fixture in @fixtures {
+    fixture.top = swapped(fixture.top, one, other)
+    fixture.bottom = swapped(fixture.bottom, one, other)
+  }
+}
+
+fn swapped(source: Source, one: Seed, other: Seed) -> Source {
+  if source == :seed(one) { return :seed(other) }
+  if source == :seed(other) { return :seed(one) }
+  source
 }
 
 // Returns the seeds in bracket order, as in 1 8 4 5 2 7 3 6. The best seed faces the worst, so the
@@ -331,23 +347,41 @@ spec fn full_size(field_size: Int) -> Int {
 
 pub spec fn bye_count(field_size: Int) -> Int { full_size(field_size) - field_size }
 
-spec fn are_seeded(field_size: Int, fixtures: [Fixture]) -> Bool {
+pub spec fn Draw.has_bye(self, seed: Int) -> Bool { seed < bye_count(@field_size) }
+
+pub spec fn Draw.may_swap(self, one: Seed, other: Seed) -> Bool {
+  one < @field_size and other < @field_size and @has_bye(one) == @has_bye(other)
+}
+
+// Whether these are the matches as they're first drawn, before any swap.
+pub spec fn are_seeded(field_size: Int, fixtures: [Fixture]) -> Bool {
   opaque
   every fixture in fixtures { is_seeded(field_size, fixtures, fixture) }
 }
 
 // Whether a match's players are due in its round. The first pairs the seeds from the outside in.
 spec fn is_seeded(field_size: Int, fixtures: [Fixture], fixture: Fixture) -> Bool {
+  is_in_its_round(field_size, fixtures, fixture)
+    and if fixture.stage == :winners and fixture.round == 1 {
+      fixture.top is :seed(better)
+        and fixture.bottom is :seed(worse)
+        and better + worse == full_size(field_size) - 1
+    }
+}
+
+spec fn are_in_their_rounds(field_size: Int, fixtures: [Fixture]) -> Bool {
+  opaque
+  every fixture in fixtures { is_in_its_round(field_size, fixtures, fixture) }
+}
+
+// Whether a match's players are due in its round, whoever they're paired with.
+spec fn is_in_its_round(field_size: Int, fixtures: [Fixture], fixture: Fixture) -> Bool {
   Fixture { stage, round, top, bottom } = fixture
   if stage != :winners { return top is not :seed(_) and bottom is not :seed(_) }
 
   is_due_in(field_size, fixtures, top, round)
     and is_due_in(field_size, fixtures, bottom, round)
-    and if round == 1 {
-      top is :seed(better)
-        and bottom is :seed(worse)
-        and better + worse == full_size(field_size) - 1
-    }
+    and if round == 1 { top is :seed(_) and bottom is :seed(_) }
 }
 
 spec fn is_due_in(field_size: Int, fixtures: [Fixture], source: Source, round: Int) -> Bool {

@@ -14,7 +14,7 @@ import ./bracket {
   player_has_one_status, seats_have_history, has_same_paths, same_runs_are_same_paths,
   takes_nothing_back,
 }
-import ./draw { Seed, Side, Source, Stage, bye_count }
+import ./draw { Seed, Side, Source, Stage, are_seeded, bye_count }
 import ./hall { Booking, Hall, TableNumber }
 import ./order { amend_results, goes_before, in_turn, lists_results, still_standing }
 
@@ -77,6 +77,12 @@ pub type Problem =
   | table_busy(TableNumber)
   | table_free(TableNumber)
   | already_started(MatchNumber)
+  | same_player(PlayerId)
+  | has_withdrawn(PlayerId)
+  | on_table(PlayerId)
+  | has_result(PlayerId)
+  | has_walkover(PlayerId)
+  | has_bye(PlayerId)
 
 pub type Tournament {
   entrants: ProofOnly<List<Entrant>>,
@@ -103,6 +109,7 @@ pub type Tournament {
 export fn Tournament.new(entrants: [Entrant]) -> Tournament fails Problem {
   claim succeeds == (entrants.size > 0 and entrants.all_distinct(entrant => entrant.id))
   claim if succeeds { is_seeding(result.seeding, entrants) }
+  claim if succeeds { are_seeded(entrants.size, result.bracket.draw.fixtures) }
   claim if succeeds {
     result.bracket.is_unplayed() and result.hall.open_tables.is_empty()
   }
@@ -361,6 +368,21 @@ export fn Tournament.withdraw(edit self, player: PlayerId) fails Problem {
   @bracket.withdraw(@seed_of(player))
 }
 
+// Gives each of two players the other's place in their first match. Both keep their seeds. Neither
+// may be withdrawn, be on a table, or have a result or a walkover. Opening byes stay with the
+// highest seeds, so a player who has one can only be swapped with another who has.
+export fn Tournament.swap(edit self, one: PlayerId, other: PlayerId) fails Problem {
+  (seed, other_seed) = (@movable_seed(one), @movable_seed(other))
+  if one == other { fail :same_player(one) }
+
+  byes = @bracket.draw.byes()
+  if byes.has(seed) != byes.has(other_seed) {
+    fail :has_bye(if byes.has(seed) { one } else { other })
+  }
+
+  @bracket.swap(seed, other_seed)
+}
+
 export fn Tournament.standing(self, player: PlayerId) -> Standing fails Problem {
   claim fails == not @seeding.has(player)
   claim if fails Problem(problem) { problem == :unknown_player(player) }
@@ -436,6 +458,22 @@ export fn Tournament.champion(self) -> PlayerId? {
 
 fn Tournament.seed_of(self, player: PlayerId) -> Seed fails Problem {
   @seeding.find(player) else fail :unknown_player(player)
+}
+
+// Returns a player's seed, if nothing ties them to their place in the draw.
+fn Tournament.movable_seed(self, player: PlayerId) -> Seed fails Problem {
+  seed = @seed_of(player)
+  if @bracket.withdrawn.has(seed) { fail :has_withdrawn(player) }
+
+  for at, game in @bracket.games {
+    if game.has_player(seed) {
+      if game.outcome is :played(_) { fail :has_result(player) }
+      if game.outcome is :forfeited(_) { fail :has_walkover(player) }
+      if @hall.is_booked(at) { fail :on_table(player) }
+    }
+  }
+
+  seed
 }
 
 fn Tournament.index_of(self, number: MatchNumber) -> Size fails Problem {
