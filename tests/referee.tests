@@ -1,16 +1,16 @@
-// Runs tournaments with random results, withdrawals and corrections. A referee who keeps their own
-// slips, and sees only what a caller does, checks the rules in NOTES.md after every step.
+// Runs tournaments with random results, withdrawals, corrections and swaps. A referee who keeps
+// their own slips, and sees only what a caller does, checks the rules in NOTES.md after every step.
 
 import random
 import ../knockout {
-  Correction, Entrant, Match, MatchNumber, Pairing, PlayerId, Result, Slot, Tournament,
+  Correction, Entrant, Match, MatchNumber, Pairing, PlayerId, Problem, Result, Slot, Tournament,
 }
 
 type Referee {
   tournament: Tournament,
   players: List<PlayerId>,
 
-  // The board before anything happened, which shows where each match's players come from.
+  // The board before any play, with the swaps made. It shows where each match's players come from.
   poster: List<Match>,
   slips: List<Result> = [],
   gone: Set<PlayerId> = Set(),
@@ -210,6 +210,87 @@ test "the rules hold while players keep leaving and coming back" {
   }
 }
 
+// Returns the players whose first match is after the first round.
+fn Referee.byes(self) -> List<PlayerId> {
+  @players.filter(player => @poster.any(it => it.round > 1 and has_player(it, player)))
+}
+
+// Returns every true reason for refusing a swap. The referee opens no tables.
+fn Referee.objections(self, one: PlayerId, other: PlayerId) -> List<Problem> {
+  var reasons = List<Problem>()
+  if one == other { reasons.push(:same_player(one)) }
+
+  walkovers = @tournament.matches().filter(it => it.progress is :forfeited_by(_))
+  for (player, partner) in [(one, other), (other, one)] {
+    if @gone.has(player) { reasons.push(:has_withdrawn(player)) }
+    if @slips.any(it => it.winner == player or it.loser == player) {
+      reasons.push(:has_result(player))
+    }
+
+    if walkovers.any(it => has_player(it, player)) { reasons.push(:has_walkover(player)) }
+    if @byes().has(player) and not @byes().has(partner) { reasons.push(:has_bye(player)) }
+  }
+
+  reasons
+}
+
+fn Referee.swap(edit self, one: PlayerId, other: PlayerId) {
+  (before, reasons) = (@tournament.matches(), @objections(one, other))
+  if not reasons.is_empty() {
+    expect @tournament.swap(one, other) fails Problem(problem) and reasons.has(problem)
+    expect @tournament.matches() == before
+    return
+  }
+
+  @tournament.swap(one, other)
+  for edit entry in @poster {
+    entry.top = exchanged(entry.top, one, other)
+    entry.bottom = exchanged(entry.bottom, one, other)
+  }
+
+  var undone = copy @tournament
+  undone.swap(other, one)
+  expect undone.matches() == before
+}
+
+fn exchanged(slot: Slot, one: PlayerId, other: PlayerId) -> Slot {
+  if slot == :player(one) {
+    :player(other)
+  } else if slot == :player(other) {
+    :player(one)
+  } else {
+    slot
+  }
+}
+
+fn Referee.swap_any(edit self, edit rng: random.Rng) {
+  (one, other) = (@players[rng.below(@players.size)], @players[rng.below(@players.size)])
+  @swap(one, other)
+}
+
+test "the rules hold while players are swapped" {
+  field_size = each(1, 2, 3, 4, 5, 6, 7, 8, 9, 12, 16, 21)
+  var referee = Referee.new(field_size), rng = random.new(each(0..30) * 100 + field_size)
+  byes = referee.tournament.byes()
+  for _ in 0..12 * field_size {
+    // Erasing results and taking back withdrawals keep freeing players to be swapped.
+    match rng.below(8) {
+      0..=3 => referee.swap_any(edit rng)
+      4 => if rng.choice(referee.slips) is some(slip) { referee.correct(:erase(slip.number)) }
+      5 => if rng.choice(referee.gone.keys()) is some(back) { referee.correct(:reinstate(back)) }
+      else => referee.take_step(edit rng)
+    }
+
+    referee.check_board()
+    referee.check_players()
+    expect referee.tournament.seeds() == referee.players
+    expect referee.tournament.byes() == byes and referee.byes() == byes
+    for seed, player in referee.players {
+      expect referee.tournament.standing(player).seed == seed + 1
+    }
+  }
+}
+
 // Plays a tournament out in every way, and adds who each of `waiting` meets first.
 fn add_meetings(tournament: Tournament, waiting: [PlayerId], edit met: Set<(PlayerId, PlayerId)>) {
   pairing = tournament.ready_matches().first() else return
@@ -231,7 +312,10 @@ fn add_meetings(tournament: Tournament, waiting: [PlayerId], edit met: Set<(Play
 test "the possible next opponents are those that some run of results would give" {
   field_size = each(2..=9)
   var referee = Referee.new(field_size), rng = random.new(each(0..20) * 100 + field_size)
+  has_swaps = each(false, true)
   for _ in 0..4 * field_size {
+    if has_swaps { referee.swap_any(edit rng) }
+
     var met = Set<(PlayerId, PlayerId)>()
     add_meetings(referee.tournament, referee.players.filter(it => referee.is_in(it)), edit met)
     for player in referee.players {

@@ -141,6 +141,17 @@ fn Steward.withdraw(edit self, player: PlayerId) {
   }
 }
 
+// The referee checks the other reasons for a refusal. A swap leaves the steward's paper as it was.
+fn Steward.swap(edit self, one: PlayerId, other: PlayerId) {
+  on_tables = @playing.flat_map(it => [it.pairing.top, it.pairing.bottom])
+  @tournament.swap(one, other) catch problem {
+    if problem is :on_table(player) { expect on_tables.has(player) and [one, other].has(player) }
+    return
+  }
+
+  expect not on_tables.has(one) and not on_tables.has(other)
+}
+
 fn has_same_paths(before: [Match], after: [Match], pairing: Pairing) -> Bool {
   [pairing.top, pairing.bottom].all(
     player => path(before, player, pairing.number) == path(after, player, pairing.number)
@@ -208,7 +219,13 @@ test "the tables and the queue agree with the steward's through any mix of calls
   field_size = each(1, 2, 3, 4, 5, 6, 7, 8, 9, 12, 16, 21)
   var steward = Steward.new(field_size), rng = random.new(each(0..40) * 100 + field_size)
   var gone = List<PlayerId>()
+  has_swaps = each(false, true)
   for _ in 0..20 * field_size + 40 {
+    if has_swaps {
+      steward.swap(steward.players[rng.below(field_size)], steward.players[rng.below(field_size)])
+      steward.check()
+    }
+
     steward.take_step(edit rng, edit gone)
     steward.check()
 
