@@ -43,6 +43,7 @@ replay saturday 0
 replay sunday 0
 replay tables 0
 replay refusals 1
+replay swaps 1
 
 gives_up read dist/scoreboard <hosts/c
 gives_up write dist/scoreboard <hosts/c/saturday.txt 1</dev/null

@@ -1,5 +1,5 @@
-// Plays a large tournament through the library, and then corrects it. The argument is the size of
-// the field, which has to be at least 2.
+// Swaps players in a large tournament, plays it through the library, and then corrects it. The
+// argument is the size of the field, which has to be at least 2.
 #include <assert.h>
 #include <stdio.h>
 #include <stdlib.h>
@@ -48,6 +48,14 @@ int main(int argc, char **argv) {
   free(entrants);  // The library keeps nothing of the caller's.
   assert(made.kind == knockout_TournamentOrProblem_ok);
   knockout_Tournament *tournament = &made.ok;
+
+  // Each player is swapped with the next seed, which is refused just where the byes end.
+  knockout_IntList byes = knockout_Tournament_byes(tournament);
+  for (int64_t id = 1; id < (int64_t)size; id++) {
+    knockout_NothingOrProblem done = knockout_Tournament_swap(tournament, id - 1, id);
+    assert((done.kind == knockout_NothingOrProblem_failed) == (id == (int64_t)byes.size));
+  }
+  knockout_drop_IntList(&byes);
 
   for (int64_t id = 0; id < (int64_t)size; id++) {
     knockout_IntListOrProblem opponents = knockout_Tournament_next_opponents(tournament, id);

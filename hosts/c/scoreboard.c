@@ -17,6 +17,9 @@ static size_t entrant_count;
 static knockout_Tournament tournament;
 static bool is_drawn;
 
+// A swap names two players, so its refusal sets this to the one that it's about.
+static const char *in_the_way;
+
 static const char *const stages[] = {
     [knockout_Stage_winners] = "winners",
     [knockout_Stage_losers] = "losers",
@@ -47,6 +50,12 @@ static const char *const problems[] = {
     [knockout_Problem_table_busy] = "that table is busy",
     [knockout_Problem_table_free] = "that table is free",
     [knockout_Problem_already_started] = "that match is already on a table",
+    [knockout_Problem_same_player] = "that's the same player twice",
+    [knockout_Problem_has_withdrawn] = "that player is withdrawn",
+    [knockout_Problem_on_table] = "that player is on a table",
+    [knockout_Problem_has_result] = "that player has a result",
+    [knockout_Problem_has_walkover] = "that player has a walkover",
+    [knockout_Problem_has_bye] = "only one of them has a bye, which has to stay with that seed",
 };
 
 static _Noreturn void give_up(const char *job) {
@@ -233,6 +242,30 @@ static const char *withdraw(const char *name) {
   return refusal_of(knockout_Tournament_withdraw(&tournament, id_of(name)));
 }
 
+// Returns the player that a refused swap names.
+static int64_t player_in(knockout_Problem problem) {
+  switch (problem.kind) {
+    case knockout_Problem_unknown_player: return problem.unknown_player;
+    case knockout_Problem_same_player: return problem.same_player;
+    case knockout_Problem_has_withdrawn: return problem.has_withdrawn;
+    case knockout_Problem_on_table: return problem.on_table;
+    case knockout_Problem_has_result: return problem.has_result;
+    case knockout_Problem_has_walkover: return problem.has_walkover;
+    case knockout_Problem_has_bye: return problem.has_bye;
+    default: abort();  // A swap has no other refusal.
+  }
+}
+
+// Reads the two words NAME NAME.
+static const char *swap(char **words) {
+  int64_t one = id_of(words[0]), other = id_of(words[1]);
+  knockout_NothingOrProblem done = knockout_Tournament_swap(&tournament, one, other);
+  if (done.kind == knockout_NothingOrProblem_failed) {
+    in_the_way = player_in(done.failed) == one ? words[0] : words[1];
+  }
+  return refusal_of(done);
+}
+
 static const char *player(const char *name) {
   knockout_StandingOrProblem found = knockout_Tournament_standing(&tournament, id_of(name));
   if (found.kind == knockout_StandingOrProblem_failed) return problems[found.failed.kind];
@@ -312,6 +345,7 @@ static const char *run(char **words, int count) {
   if (IS("withdraw", 1)) return withdraw(words[1]);
   if (IS("preview-reinstate", 1)) return reinstate(words[1], true);
   if (IS("reinstate", 1)) return reinstate(words[1], false);
+  if (IS("swap", 2)) return swap(words + 1);
   if (IS("player", 1)) return player(words[1]);
   if (IS("opponents", 1)) return opponents(words[1]);
   if (IS("open", 1)) return on_table(knockout_Tournament_open_table, words[1]);
@@ -346,10 +380,13 @@ int main(void) {
     // A failed read can leave part of a line, which may be a different command from the whole.
     if (ferror(stdin)) give_up("read");
 
+    in_the_way = NULL;
     const char *refusal = run_line(line, (size_t)size);
     if (ferror(stdout)) give_up("write");
     if (refusal) {
-      fprintf(stderr, "Line %ld is refused: %s.\n", number, refusal);
+      fprintf(stderr, "Line %ld is refused: %s", number, refusal);
+      if (in_the_way) fprintf(stderr, " (%s)", in_the_way);
+      fputs(".\n", stderr);
       status = 1;
     }
   }
