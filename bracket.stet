@@ -5,7 +5,7 @@ part proofs/bracket, proofs/players, proofs/paths
 
 import ./draw {
   Draw, Fixture, Seed, Side, Source, are_seeded, champion_goes_nowhere, comes_before, fits_stage,
-  has_place, is_beaten, is_unbeaten, is_unused, is_wired, needs_place, sources_go_one_way,
+  has_place, is_beaten, is_unbeaten, is_unused, is_wired, needs_place, sources_go_one_way, stand_in,
 }
 
 // A player, and the path that brought them to a match. In a fixed draw, the match that they first
@@ -106,9 +106,12 @@ pub fn Bracket.withdraw(edit self, seed: Seed) {
 // Gives each of two players the other's place in the draw.
 pub fn Bracket.swap(edit self, one: Seed, other: Seed) {
   proved require @draw.may_swap(one, other) and @is_yet_to_play(one) and @is_yet_to_play(other)
+  claim @is_swap_of(old self, one, other)
+  claim has_same_results(old @games, @games)
 
   @draw.swap(one, other)
   settle(edit @games, @draw.fixtures, @withdrawn)
+  proof only_two_move(old self, @draw, @games, one, other, @games.size)
 }
 
 pub fn Bracket.correct(edit self, change: Change) {
@@ -464,6 +467,30 @@ pub spec fn Bracket.is_unplayed(self) -> Bool {
 pub spec fn Bracket.is_yet_to_play(self, seed: Seed) -> Bool {
   not @withdrawn.has(seed) and every game in @games {
     if game.outcome is :played(_) | :forfeited(_) { part_in(game, seed) == :absent }
+  }
+}
+
+// Whether two players have each other's places, in the draw and in its games, and that's all.
+pub spec fn Bracket.is_swap_of(self, before: Bracket, one: Seed, other: Seed) -> Bool {
+  @draw.is_swap_of(before.draw, one, other)
+    and identical(@withdrawn, before.withdrawn)
+    and @games.size == before.games.size
+    and every at, game in before.games { @games[at] == game_after_swap(game, one, other) }
+}
+
+spec fn game_after_swap(game: Game, one: Seed, other: Seed) -> Game {
+  Game {
+    ..game,
+    top: seat_after_swap(game.top, one, other),
+    bottom: seat_after_swap(game.bottom, one, other),
+  }
+}
+
+spec fn seat_after_swap(seat: Seat, one: Seed, other: Seed) -> Seat {
+  if seat is :player(run) {
+    :player(Run { ..run, seed: stand_in(run.seed, one, other) })
+  } else {
+    seat
   }
 }
 

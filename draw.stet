@@ -100,6 +100,7 @@ pub fn Draw.new(field_size: Size) -> Draw {
 
   prove is_placed_once(field_size, fixtures, champion)
   proof places_exist(field_size, fixtures, champion)
+  proof seeded_are_in_their_rounds(field_size, fixtures)
   Draw { field_size, fixtures, champion }
 }
 
@@ -126,11 +127,15 @@ pub fn Draw.byes(self) -> List<Seed> {
 // Gives each of two seeds the other's place. Either both have a bye or neither has.
 pub fn Draw.swap(edit self, one: Seed, other: Seed) {
   proved require @may_swap(one, other)
+  claim @is_swap_of(old self, one, other)
 
-  for edit fixture in @fixtures {
-    fixture.top = swapped(fixture.top, one, other)
-    fixture.bottom = swapped(fixture.bottom, one, other)
-  }
+  @fixtures = @fixtures.map(fixture => Fixture {
+    ..fixture,
+    top: swapped(fixture.top, one, other),
+    bottom: swapped(fixture.bottom, one, other),
+  })
+
+  proof swap_keeps_shape(old self, @fixtures, one, other)
 }
 
 fn swapped(source: Source, one: Seed, other: Seed) -> Source {
@@ -351,6 +356,32 @@ pub spec fn Draw.has_bye(self, seed: Int) -> Bool { seed < bye_count(@field_size
 
 pub spec fn Draw.may_swap(self, one: Seed, other: Seed) -> Bool {
   one < @field_size and other < @field_size and @has_bye(one) == @has_bye(other)
+}
+
+// Whether this is `before`, but for two seeds that have each other's places.
+pub spec fn Draw.is_swap_of(self, before: Draw, one: Seed, other: Seed) -> Bool {
+  @field_size == before.field_size
+    and @champion == before.champion
+    and are_swapped(before.fixtures, @fixtures, one, other)
+}
+
+spec fn are_swapped(before: [Fixture], after: [Fixture], one: Seed, other: Seed) -> Bool {
+  before.size == after.size and every at, fixture in before {
+    after[at] == Fixture {
+      ..fixture,
+      top: source_after_swap(fixture.top, one, other),
+      bottom: source_after_swap(fixture.bottom, one, other),
+    }
+  }
+}
+
+spec fn source_after_swap(source: Source, one: Seed, other: Seed) -> Source {
+  if source is :seed(seed) { :seed(stand_in(seed, one, other)) } else { source }
+}
+
+// Who has a seed's place once two have been swapped.
+pub spec fn stand_in(seed: Seed, one: Seed, other: Seed) -> Seed {
+  if seed == one { other } else if seed == other { one } else { seed }
 }
 
 // Whether these are the matches as they're first drawn, before any swap.

@@ -11,7 +11,7 @@ import ./bracket {
   Bracket, Change, games_come_back, first_forfeit, is_forfeit, has_same_runs, Game, Outcome, Seat,
   defeats, due_player_is_in, games_are_of_field, has_match_to_come, has_same_results, is_correction,
   is_filled, is_of_field, is_playable, is_voided, keeps_losing_sides, keeps_same_paths, parting,
-  player_has_one_status, seats_have_history, has_same_paths, same_runs_are_same_paths,
+  part_in, player_has_one_status, seats_have_history, has_same_paths, same_runs_are_same_paths,
   takes_nothing_back,
 }
 import ./draw { Seed, Side, Source, Stage, are_seeded, bye_count }
@@ -372,6 +372,23 @@ export fn Tournament.withdraw(edit self, player: PlayerId) fails Problem {
 // may be withdrawn, be on a table, or have a result or a walkover. Opening byes stay with the
 // highest seeds, so a player who has one can only be swapped with another who has.
 export fn Tournament.swap(edit self, one: PlayerId, other: PlayerId) fails Problem {
+  claim succeeds == (old self).can_swap(one, other)
+  claim if fails { identical(self, old self) }
+  claim if fails Problem(problem) {
+    @is_fault_of_swap(problem, one, other) or @is_fault_of_swap(problem, other, one)
+  }
+
+  claim if succeeds and @seeding.find(one) is some(first) and @seeding.find(other) is some(second) {
+    @bracket.is_swap_of(old @bracket, first, second)
+  }
+
+  // No seed, result or table changes, and nobody who's on a table is moved.
+  claim identical(self, Tournament { ..old self, bracket: @bracket })
+  claim has_same_results(old @bracket.games, @bracket.games)
+  claim every it: Assignment {
+    @is_on(it.table, it.pairing) == (old self).is_on(it.table, it.pairing)
+  }
+
   (seed, other_seed) = (@movable_seed(one), @movable_seed(other))
   if one == other { fail :same_player(one) }
 
@@ -462,6 +479,16 @@ fn Tournament.seed_of(self, player: PlayerId) -> Seed fails Problem {
 
 // Returns a player's seed, if nothing ties them to their place in the draw.
 fn Tournament.movable_seed(self, player: PlayerId) -> Seed fails Problem {
+  claim succeeds == @is_movable(player)
+  claim if fails Problem(problem) { @is_fault_of_player(problem, player) }
+  claim if succeeds {
+    @seeding.find(player) == result and @bracket.is_yet_to_play(result)
+  }
+
+  claim if succeeds {
+    every _, booking in @hall.bookings { part_in(booking.game, result) == :absent }
+  }
+
   seed = @seed_of(player)
   if @bracket.withdrawn.has(seed) { fail :has_withdrawn(player) }
 
@@ -599,6 +626,23 @@ pub fn mistake_leaves_no_trace(before: Tournament, player: PlayerId) -> ProofOnl
   )
 }
 
+// Swapping the same two again at once, in either order, leaves the tournament exactly as it was.
+// Nothing calls this either.
+pub fn second_swap_undoes_first(
+  before: Tournament,
+  one: PlayerId,
+  other: PlayerId,
+  is_reversed: Bool,
+) -> ProofOnly<Bool> fails Problem {
+  proved require before.can_swap(one, other)
+  claim succeeds and result
+
+  var after = copy before
+  after.swap(one, other)
+  if is_reversed { after.swap(other, one) } else { after.swap(one, other) }
+  proof_only(identical(after, before))
+}
+
 // The rest are the terms that the claims use. They call none of the code that they judge.
 
 // Whether these are the entrants, each once, with everyone above those that they outrank.
@@ -623,8 +667,8 @@ spec fn outranks(one: Entrant, other: Entrant, entered_first: Bool) -> Bool {
   ranking < other_ranking
 }
 
-// Each method that edits a tournament claims this for itself. An `every method` claim would say it
-// once, but the C header lists such a claim as not proved, even when it is.
+// Each method that edits a tournament, but `swap`, claims this for itself. An `every method` claim
+// would say it once, but the C header lists such a claim as not proved, even when it is.
 spec fn Tournament.has_same_draw(self, before: Tournament) -> Bool {
   @seeding == before.seeding and identical(@bracket.draw, before.bracket.draw)
 }
@@ -753,4 +797,56 @@ spec fn Tournament.match_of(self, correction: Correction) -> MatchNumber {
     :replace(Result { number, .. }) | :erase(number) => number
     :reinstate(player) => first_forfeit(@bracket.games, @seeding.find(player) else -1) + 1
   }
+}
+
+spec fn Tournament.can_swap(self, one: PlayerId, other: PlayerId) -> Bool {
+  one != other and @is_movable(one) and @is_movable(other) and @has_bye(one) == @has_bye(other)
+}
+
+spec fn Tournament.is_movable(self, player: PlayerId) -> Bool {
+  @seeding.has(player)
+    and not @is_withdrawn(player)
+    and not @is_on_table(player)
+    and not @has_played(player)
+    and not @has_walkover(player)
+}
+
+spec fn Tournament.has_bye(self, player: PlayerId) -> Bool {
+  @seeding.find(player) is some(seed) and @bracket.draw.has_bye(seed)
+}
+
+spec fn Tournament.is_in_game(self, player: PlayerId, game: Game) -> Bool {
+  @is_in_seat(player, game.top) or @is_in_seat(player, game.bottom)
+}
+
+spec fn Tournament.is_on_table(self, player: PlayerId) -> Bool {
+  any at, game in @bracket.games { @is_in_game(player, game) and @is_started(at + 1) }
+}
+
+spec fn Tournament.has_played(self, player: PlayerId) -> Bool {
+  any game in @bracket.games { @is_in_game(player, game) and game.outcome is :played(_) }
+}
+
+spec fn Tournament.has_walkover(self, player: PlayerId) -> Bool {
+  any game in @bracket.games { @is_in_game(player, game) and game.outcome is :forfeited(_) }
+}
+
+// Whether a reason for refusing a swap names the first of these players, and is true of them.
+spec fn Tournament.is_fault_of_swap(
+  self,
+  problem: Problem,
+  player: PlayerId,
+  partner: PlayerId,
+) -> Bool {
+  @is_fault_of_player(problem, player)
+    or problem == :same_player(player) and player == partner and @seeding.has(player)
+    or problem == :has_bye(player) and @has_bye(player) and not @has_bye(partner)
+}
+
+spec fn Tournament.is_fault_of_player(self, problem: Problem, player: PlayerId) -> Bool {
+  problem == :unknown_player(player) and not @seeding.has(player)
+    or problem == :has_withdrawn(player) and @is_withdrawn(player)
+    or problem == :on_table(player) and @is_on_table(player)
+    or problem == :has_result(player) and @has_played(player)
+    or problem == :has_walkover(player) and @has_walkover(player)
 }

@@ -167,6 +167,35 @@ pub proof fn games_come_back(
   }
 }
 
+// Settling after a swap changes nothing in the first `count` games but those two players' seats.
+proof fn only_two_move(
+  before: Bracket,
+  draw: Draw,
+  after: [Game],
+  one: Seed,
+  other: Seed,
+  count: Size,
+) {
+  require before.is_yet_to_play(one) and before.is_yet_to_play(other)
+  require draw.is_swap_of(before.draw, one, other)
+  require count <= after.size and is_settled(after, draw.fixtures, before.withdrawn)
+  require every at, game in before.games { is_reseated(game, after[at], before.withdrawn) }
+  claim every at in 0..count { after[at] == game_after_swap(before.games[at], one, other) }
+  decreases count
+
+  if count > 0 {
+    at = count - 1
+    only_two_move(before, draw, after, one, other, at)
+    prove fits_stage(before.draw.fixtures, at)
+    prove is_seated(before.games, before.draw.fixtures[at], before.games[at])
+      and is_sound(before.games[at], before.withdrawn)
+    prove is_seated(after, draw.fixtures[at], after[at])
+    prove after[at].top == seat_after_swap(before.games[at].top, one, other)
+    prove after[at].bottom == seat_after_swap(before.games[at].bottom, one, other)
+    prove after[at] == game_after_swap(before.games[at], one, other)
+  }
+}
+
 // The title is pending just as long as a game is open, and then one is ready.
 proof fn title_waits_for_games(bracket: Bracket) {
   spec title = sent_by(bracket.games, bracket.draw.champion)

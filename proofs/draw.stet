@@ -342,6 +342,58 @@ proof fn seeded_so_far(field_size: Size, fixtures: [Fixture], unbeaten: [Line]) 
   claim field_size == 1 or unbeaten.size != 1 or unbeaten[0] is some(:winner_of(_))
 }
 
+proof fn seeded_are_in_their_rounds(field_size: Size, fixtures: [Fixture]) {
+  require are_seeded(field_size, fixtures)
+  claim are_in_their_rounds(field_size, fixtures)
+}
+
+// A swap leaves all that a draw claims true.
+proof fn swap_keeps_shape(draw: Draw, after: [Fixture], one: Seed, other: Seed) {
+  require draw.may_swap(one, other) and are_swapped(draw.fixtures, after, one, other)
+  claim is_wired(after)
+  claim is_placed_once(draw.field_size, after, draw.champion)
+  claim are_in_their_rounds(draw.field_size, after)
+  claim every source: Source {
+    has_place(after, draw.champion, source) == needs_place(draw.field_size, after, source)
+  }
+
+  prove every at in 0..after.size { fits_stage(after, at) } by {
+    prove fits_stage(draw.fixtures, at)
+  }
+
+  prove every at, fixture in after { is_in_its_round(draw.field_size, after, fixture) } by {
+    prove is_in_its_round(draw.field_size, draw.fixtures, draw.fixtures[at])
+  }
+
+  prove every source: Source {
+    times_placed(after, source) + Int(source == draw.champion)
+      == Int(needs_place(draw.field_size, after, source))
+  } by {
+    swap_keeps_count(draw.fixtures, after, one, other, source)
+    moved = source_after_swap(source, one, other)
+    prove times_placed(draw.fixtures, moved) + Int(moved == draw.champion)
+      == Int(needs_place(draw.field_size, draw.fixtures, moved))
+  }
+
+  places_exist(draw.field_size, after, draw.champion)
+}
+
+proof fn swap_keeps_count(
+  before: [Fixture],
+  after: [Fixture],
+  one: Seed,
+  other: Seed,
+  source: Source,
+) {
+  require are_swapped(before, after, one, other)
+  claim times_placed(after, source) == times_placed(before, source_after_swap(source, one, other))
+  decreases before.size
+
+  if before.size > 0 {
+    swap_keeps_count(before[..before.size - 1], after[..after.size - 1], one, other, source)
+  }
+}
+
 spec fn has_byes_of(seeds: [Int], field_size: Int, fixtures: [Fixture]) -> Bool {
   every seed in seeds { 0 <= seed < bye_count(field_size) } and every seed: Seed {
     if seed < bye_count(field_size) {
