@@ -357,10 +357,6 @@ proof fn swap_keeps_shape(draw: Draw, after: [Fixture], one: Seed, other: Seed) 
     has_place(after, draw.champion, source) == needs_place(draw.field_size, after, source)
   }
 
-  prove every at in 0..after.size { fits_stage(after, at) } by {
-    prove fits_stage(draw.fixtures, at)
-  }
-
   prove every at, fixture in after { is_in_its_round(draw.field_size, after, fixture) } by {
     prove is_in_its_round(draw.field_size, draw.fixtures, draw.fixtures[at])
   }
@@ -370,12 +366,7 @@ proof fn swap_keeps_shape(draw: Draw, after: [Fixture], one: Seed, other: Seed) 
       == Int(needs_place(draw.field_size, after, source))
   } by {
     swap_keeps_count(draw.fixtures, after, one, other, source)
-    moved = source_after_swap(source, one, other)
-    prove times_placed(draw.fixtures, moved) + Int(moved == draw.champion)
-      == Int(needs_place(draw.field_size, draw.fixtures, moved))
   }
-
-  places_exist(draw.field_size, after, draw.champion)
 }
 
 proof fn swap_keeps_count(
