@@ -15,6 +15,7 @@ That runs a day's play through a small caller, which reads a command from each l
 | When | Commands |
 |-|-|
 | Before the draw | `enter NAME [RANKING]`, `draw` |
+| To swap two players in the draw | `swap NAME NAME` |
 | To play | `result MATCH WINNER LOSER`, `withdraw NAME` |
 | To look | `ready`, `board`, `player NAME`, `opponents NAME` |
 | To mend | `preview MATCH WINNER LOSER`, `correct MATCH WINNER LOSER`. With just MATCH, they erase its result |
@@ -23,7 +24,7 @@ That runs a day's play through a small caller, which reads a command from each l
 | To look at them | `tables`, `queue` |
 
 Previews and corrections list the results that they void, and then any matches that they stop.
-hosts/c/tables.txt is a day that uses tables.
+hosts/c/tables.txt is a day that uses tables, and hosts/c/swaps.txt shows swaps and their refusals.
 
 A NAME is one word. The caller exits with 1 if it refused a line, and with 2 as soon as it can't read
 its input or write its output.
@@ -59,6 +60,7 @@ Each name below begins with `knockout_Tournament_`, and out/knockout.h has the d
 | Call | What it does |
 |-|-|
 | `new` | Seeds the entrants and makes the draw. A lower ranking is better, ties go by order of entry, and the unranked come last |
+| `swap` | Gives each of two players the other's place in their first match. Both keep their seeds. A player with an opening bye can only be swapped with another who has one |
 | `record`, `withdraw` | Take a result or a withdrawal |
 | `voided_by`, `correct` | List the results that a correction would void, and make it. A correction can `replace` a result or a walkover, `erase` a result, or `reinstate` a player who has withdrawn |
 | `ready_matches`, `next_opponents` | Say what can be played now, and who a player could face next |
@@ -69,9 +71,10 @@ Each name below begins with `knockout_Tournament_`, and out/knockout.h has the d
 | `seeds`, `byes`, `matches`, `standing`, `champion` | Give what the scoreboard shows |
 
 Free each list and tournament with its `knockout_drop_` function. To save a tournament, keep the
-entrants and each `record`, `withdraw`, `correct`, `open_table`, `close_table`, `start`, `stop` and
-`fill_hall` that was accepted, and make the same calls again to load it. Playing a whole field of 256
-takes milliseconds, and one of 10,000 a few seconds, even if the hall is filled after every result.
+entrants and each `swap`, `record`, `withdraw`, `correct`, `open_table`, `close_table`, `start`,
+`stop` and `fill_hall` that was accepted, and make the same calls again to load it. Playing a whole
+field of 256 takes milliseconds, and one of 10,000 a few seconds, even if the hall is filled after
+every result.
 
 NOTES.md has the rules, and the choices that were made where SPEC.md is silent.
 
@@ -83,13 +86,17 @@ NOTES.md has the rules, and the choices that were made where SPEC.md is silent.
   played, and a reinstatement if the player is withdrawn. A table can be opened if it's closed and
   numbered from 1, closed if it's free, and stopped if it's busy. A match can be started if it's
   ready and on no table, and the table is free. A preview is accepted if its correction would be.
-  All else is refused, with a reason that's true of the match, player or table that it names, and
-  changes nothing.
+  Two different players can be swapped if neither is withdrawn, is on a table or has a result or a
+  walkover, and both or neither have an opening bye. All else is refused, with a reason that's true
+  of the match, player or table that it names, and changes nothing.
 - **Seeding.** Each entrant is seeded once, by ranking and then by order of entry, with the unranked
-  last. The seeding and the draw never change.
+  last. The seeding never changes, and only a swap changes the draw.
 - **Opening byes.** Just enough players skip the first round to fill the smallest bracket of 2, 4, 8
-  or more lines, and they're the highest seeds. The rest are paired best against worst. Nobody skips
-  another round of the winners' bracket.
+  or more lines, and they're the highest seeds, even after a swap. A new draw pairs the rest best
+  against worst. Nobody skips another round of the winners' bracket.
+- **Swaps.** The two players take each other's places, on the same sides. Nobody else moves, and no
+  seed, match number, result, walkover, withdrawal or table changes. Swapping them again at once, in
+  either order, is accepted and leaves the tournament exactly as it was.
 - **Moving on.** The draw has just one place for each seed, each winner and each first-time loser,
   and every match has the players that the earlier ones send it. `matches` shows them and its outcome.
 - **Losses.** Only a match that was played is a loss, and never a bye or a forfeit. A player is shown
@@ -141,19 +148,19 @@ which proves nothing, lists them all as not proved.
 **Only tested:**
 - That the losers' bracket has byes only in its first round, and that they go to its highest seeds if
   the favourites win, with the exception in NOTES.md. That the best seeds stay apart after the first
-  round. Both are for fields of up to 130.
+  round. Both are for fields of up to 130, with no swap.
 - That no results can bring a rematch before the last two to six rounds of the losers' bracket, for
   fields of 5 to 128, and seven larger ones of up to 2,048. That if the favourites win, there's none
-  before the losers' final, for fields of up to 130.
+  before the losers' final, for fields of up to 130 with no swap.
 - That the draws for up to 130 players don't change between versions, which saved files rely on. Nor
   does the order of play, for up to 40 players on three tables when the favourites win.
 - That playing 256 entrants, and filling the hall after every result, takes under a second.
 - That some run of results really gives each of a waiting player's next opponents, and that they're
-  listed once each, in order. That's against every way that a field of up to 9 could go on from random
-  positions, and one result ahead in four larger fields.
+  listed once each, by seed. That's against every way that a field of up to 9 could go on from random
+  positions, with and without swaps, and one result ahead in four larger fields.
 - The callers in hosts/c, which test/hosts.sh runs, also with damaged files and failed reads and
   writes.
 
-A referee who sees only what a caller does also checks the rules on play, withdrawals and each kind
-of correction after every step of random tournaments. A slow model of the tables and the queue is
-compared with the library in the same way.
+A referee who sees only what a caller does also checks the rules on play, withdrawals, swaps and each
+kind of correction after every step of random tournaments. A slow model of the tables and the queue
+is compared with the library in the same way.
