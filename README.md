@@ -80,15 +80,17 @@ NOTES.md has the rules, and the choices that were made where SPEC.md is silent.
 
 ## How sure it is
 **Proved,** for any field and any order of calls:
-- **Calls.** No call panics or runs forever. A field is accepted if it has players and no id twice,
-  a result if it names both players of a ready match, a withdrawal if the player entered, a
-  replacement if it names both players of a played match or a walkover, an erasure if its match was
-  played, and a reinstatement if the player is withdrawn. A table can be opened if it's closed and
-  numbered from 1, closed if it's free, and stopped if it's busy. A match can be started if it's
-  ready and on no table, and the table is free. A preview is accepted if its correction would be.
-  Two different players can be swapped if neither is withdrawn, is on a table or has a result or a
-  walkover, and both or neither have an opening bye. All else is refused, with a reason that's true
-  of the match, player or table that it names, and changes nothing.
+- **Calls.** No call panics or runs forever. A refused call changes nothing, and its reason is true
+  of the match, player or table that it names. These are accepted, and all else is refused:
+  - A field that has players, and no id twice.
+  - A result that names both players of a ready match.
+  - The withdrawal of a player who entered.
+  - A correction, or its preview, that erases a result, reinstates a withdrawn player, or replaces a
+    result or a walkover and names both of its players.
+  - Opening a closed table that's numbered from 1, closing a free one, or stopping a busy one.
+  - Starting a ready match on a free table, unless it's on one already.
+  - A swap of two different players, if neither is withdrawn, is on a table or has a result or a
+    walkover, and both or neither have an opening bye.
 - **Seeding.** Each entrant is seeded once, by ranking and then by order of entry, with the unranked
   last. The seeding never changes, and only a swap changes the draw.
 - **Opening byes.** Just enough players skip the first round to fill the smallest bracket of 2, 4, 8
@@ -103,24 +105,28 @@ NOTES.md has the rules, and the choices that were made where SPEC.md is silent.
   as eliminated just when they have two, and as playing just when they have a match to come, which
   is until they're eliminated, withdraw or take the title. The champion has fewer than two losses,
   and everyone else has two or has withdrawn.
-- **Ready matches.** The list has just the unplayed matches whose players are both known. Nobody is
-  in it twice, or after they're out. It's empty just when there's a champion.
+- **Ready matches.** The list has just the matches whose players are both known, and that have no
+  result or walkover. Nobody is in it twice, or after they're out. It's empty just when there's a
+  champion.
 - **Results and withdrawals.** A result is stored as it was given, and a withdrawal withdraws that
   player alone. Neither changes another result or a walkover, or takes anyone's place in a match
   away. A champion who withdraws is still champion.
-- **Corrections.** Each kind keeps every other result whose players both still reach its match
-  through the same matches, winning or losing each as before. It voids the rest, and those are just
-  the results that it lists, and that `voided_by` listed. It doesn't touch another match unless one
-  that feeds it changed. Where it leaves a walkover between two players who have withdrawn, the side
-  that had lost still loses, or else the bottom one. A replacement is stored as a played result, even
-  for a walkover. Neither it nor an erasure changes who's withdrawn.
+- **Corrections.** Each kind keeps every other result whose players both have the same paths: they
+  reach its match through the same matches, winning or losing each as before. It voids the rest, and
+  those are just the results that it lists, and that `voided_by` listed. It doesn't touch another
+  match unless one that feeds it changed.
+- **Replacing and erasing.** A replacement is stored as a played result, even for a walkover. Neither
+  it nor an erasure changes who's withdrawn.
+- **When both have withdrawn.** If a correction leaves a walkover between two such players, it goes
+  against the side that had lost that match, or the bottom side if neither had.
 - **Taking back a withdrawal.** It ends that player's withdrawal alone, and is a correction of the
   first match that they forfeited, which they're back in. No forfeit stands against them, and they're
   out only if they've lost twice. If a player who wasn't withdrawn is withdrawn and reinstated at
   once, nothing is void, and the tournament, its tables and its queue are as they were.
 - **Next opponents.** Each is another player who's still in. A player who's out has none, and one
-  whose match is ready has just that opponent. One who's waiting has all those, and only those, that
-  the draw could still bring to the other side of their match.
+  whose match is ready has just that opponent. One who's waiting has just those who have a route
+  through the draw to the other side of their match. That results could really bring each of them
+  there is only tested. A later withdrawal, swap or correction can bring someone who wasn't listed.
 - **Tables.** None is open at first. `tables` lists the open ones in order. Nobody is on two, and a
   table's match is ready and has the players that were started there. Opening, closing, starting and
   stopping change just their own table. A result frees its match's table, and a withdrawal its
@@ -132,9 +138,10 @@ NOTES.md has the rules, and the choices that were made where SPEC.md is silent.
   order, and returns just those. It leaves no table free while a match waits.
 - **Stopped matches.** A correction leaves a match on its table if both players still reach it by the
   same paths. It stops the rest, and those are just the ones that `stopped_by` listed, in table
-  order. It only puts a match on a table by taking back a withdrawal. That match was started there,
-  and goes back when it's ready, unless meanwhile its players or paths changed, it had a result, or
-  the table was closed or used.
+  order.
+- **Going back to a table.** If a withdrawal took a match off its table, and taking one back makes it
+  ready again, it goes back there. It doesn't if meanwhile its players or paths changed, it had a
+  result, or the table was closed or used. A correction puts no other match on a table.
 
 **Where the proofs stop.** They're about the Stet source, and not the compiler or the C caller. The
 program is still aborted if it runs out of memory or stack, or passes a `Correction` whose `kind` is
