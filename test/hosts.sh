@@ -34,6 +34,24 @@ gives_up() {
   complains 2 "scoreboard: can't $job: " "$@"
 }
 
+# Runs its input, which has to end with the given status and print just the given lines.
+prints() {
+  expected=$1
+  shift
+  status=0
+  dist/scoreboard >dist/case.printed 2>&1 || status=$?
+  for wanted; do echo "$wanted"; done | diff -u - dist/case.printed
+  test "$status" = "$expected"
+}
+
+# The same, for input that follows a draw in which match 1 is Ana v Dani, and 2 is Beto v Caro.
+four_players() {
+  expected=$1
+  shift
+  { printf 'enter %s\n' Ana Beto Caro Dani && echo draw && cat; } |
+    prints "$expected" 'Seeds: Ana Beto Caro Dani' 'Byes: none' "$@"
+}
+
 offsets() {
   seq 0 $(($(wc -c <"$1") - 1))
 }
@@ -72,6 +90,16 @@ for at in $(offsets hosts/c/saturday.txt); do
   { printf '\0' && tail -c "+$((at + 2))" hosts/c/saturday.txt; } >>dist/zeroed.txt
   complains 1 "Line $line is refused" dist/scoreboard <dist/zeroed.txt >/dev/null
 done
+
+# A file can end in the middle of a line. Up to there, this correction is an erasure.
+no_line_feed='is refused: it has no line feed, so the file may be cut short.'
+results='result 1 Ana Dani\nresult 2 Beto Caro\nresult 4 Ana Beto'
+printf "$results\ncorrect 1" | four_players 1 "Line 9 $no_line_feed"
+printf "$results\ncorrect 1\n" | four_players 0 'Void: 4. Ana beat Beto'
+for unfinished in '# Saturday' '  ' 'ready\r'; do
+  printf "$unfinished" | four_players 1 "Line 6 $no_line_feed"
+done
+prints 0 </dev/null
 
 compile large
 dist/large 3000
