@@ -8,11 +8,11 @@ compile() {
   cc -O2 -Wall -Wextra -Werror -iquote dist/c "hosts/c/$1.c" dist/c/libknockout.a -pthread -o "dist/$1"
 }
 
-# Runs hosts/c/NAME.txt, which has to end with the given status and print hosts/c/NAME.expected.
+# Runs DAY.txt, which has to end with the given status and print DAY.expected.
 replay() {
   status=0
-  dist/scoreboard <"hosts/c/$1.txt" >"dist/$1.printed" 2>&1 || status=$?
-  diff -u "hosts/c/$1.expected" "dist/$1.printed"
+  dist/scoreboard <"$1.txt" >dist/day.printed 2>&1 || status=$?
+  diff -u "$1.expected" dist/day.printed
   test "$status" = "$2"
 }
 
@@ -57,11 +57,11 @@ offsets() {
 }
 
 compile scoreboard
-replay saturday 0
-replay sunday 0
-replay tables 0
-replay refusals 1
-replay swaps 1
+replay hosts/c/saturday 0
+replay hosts/c/sunday 0
+replay hosts/c/tables 0
+replay hosts/c/refusals 1
+replay hosts/c/swaps 1
 
 gives_up read dist/scoreboard <hosts/c
 gives_up write dist/scoreboard <hosts/c/saturday.txt 1</dev/null
@@ -100,6 +100,25 @@ for unfinished in '# Saturday' '  ' 'ready\r'; do
   printf "$unfinished" | four_players 1 "Line 6 $no_line_feed"
 done
 prints 0 </dev/null
+
+# Wherever a file ends, its whole lines are carried out, and whatever follows them is just refused.
+end_at_each_byte() {
+  for bytes in $(offsets "$1"); do
+    head -c "$bytes" "$1" >dist/ended.txt
+    whole=$(wc -l <dist/ended.txt)
+    head -n "$whole" "$1" | dist/scoreboard >dist/ended.expected
+    if [ "$(tail -c 1 dist/ended.txt)" ]; then
+      echo "Line $((whole + 1)) $no_line_feed" >>dist/ended.expected
+      replay dist/ended 1
+    else
+      replay dist/ended 0
+    fi
+  done
+}
+
+end_at_each_byte hosts/c/saturday.txt
+awk '{ print $0 "\r" }' hosts/c/tables.txt >dist/crlf.txt
+end_at_each_byte dist/crlf.txt
 
 compile large
 dist/large 3000
