@@ -18,7 +18,8 @@
 7. I don't meet someone again in the losers' bracket while it's wide enough to keep us apart.
 8. Calls that were accepted give the same tournament again, in later versions too, so that saved files
    still load. That includes the matches that filling the hall started, so the queue's order is
-   fixed.
+   fixed. The only exception is a line that the scoreboard refuses as text that it could misread
+   (README.md).
 9. If I'm withdrawn by mistake and it's taken back at once, the tournament is exactly as it was, and
    so are the tables and the queue.
 10. Once my withdrawal is taken back, no forfeit stands against me, and I'm not out until I've lost
@@ -30,6 +31,7 @@
 13. A correction stops just the matches that it said it would.
 14. A swap moves just those two players, and changes no seed, result or table.
 15. Swapping the same two again at once leaves the tournament exactly as it was.
+16. Wherever a saved file is cut, no part of a line is carried out.
 
 ## Other rules
 - "Byes go to the highest seeds" is about the opening round, as the owner has settled. The losers'

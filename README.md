@@ -26,8 +26,12 @@ That runs a day's play through a small caller, which reads a command from each l
 Previews and corrections list the results that they void, and then any matches that they stop.
 hosts/c/tables.txt is a day that uses tables, and hosts/c/swaps.txt shows swaps and their refusals.
 
-A NAME is one word. The caller exits with 1 if it refused a line, and with 2 as soon as it can't read
-its input or write its output.
+A NAME is one word. A line that's refused changes nothing, and the later ones still run. The caller
+exits with 1 if it refused a line, and with 2 as soon as it can't read its input or write its output.
+
+It also refuses text that it could misread:
+- **A last line that has no line feed,** even a comment or just spaces, since the file may be cut
+  short. A file that's cut just after a line feed looks whole.
 
 ## Call it
 ```c
@@ -165,8 +169,8 @@ which proves nothing, lists them all as not proved.
 - That some run of results really gives each of a waiting player's next opponents, and that they're
   listed once each, by seed. That's against every way that a field of up to 9 could go on from random
   positions, with and without swaps, and one result ahead in four larger fields.
-- The callers in hosts/c, which test/hosts.sh runs, also with damaged files and failed reads and
-  writes.
+- The callers in hosts/c, which test/hosts.sh runs, also with failed reads and writes, and with
+  files that are damaged or cut at any byte.
 
 A referee who sees only what a caller does also checks the rules on play, withdrawals, swaps and each
 kind of correction after every step of random tournaments. A slow model of the tables and the queue

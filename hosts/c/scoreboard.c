@@ -361,6 +361,7 @@ static const char *run(char **words, int count) {
 
 static const char *run_line(char *line, size_t size) {
   if (strlen(line) != size) return "it has a zero byte, so the file may be damaged";
+  if (line[size - 1] != '\n') return "it has no line feed, so the file may be cut short";
 
   enum { MAX_WORDS = 5 };  // This is one more than any command has.
   char *words[MAX_WORDS];
