@@ -120,6 +120,12 @@ end_at_each_byte hosts/c/saturday.txt
 awk '{ print $0 "\r" }' hosts/c/tables.txt >dist/crlf.txt
 end_at_each_byte dist/crlf.txt
 
+# Pasted text can have a no-break space. In UTF-8, an à ends with the same byte.
+nbsp=$(printf '\302\240')
+has_nbsp='is refused: it has a no-break space, which looks like a space but is part of a word.'
+printf '%s\n' 'enter Ana 2' 'enter Beto 3' "enter Caro${nbsp}1" 'enter Adrià 4' "# A${nbsp}note" draw |
+  prints 1 "Line 3 $has_nbsp" 'Seeds: Ana Beto Adrià' 'Byes: Ana'
+
 compile large
 dist/large 3000
 
