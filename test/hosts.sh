@@ -126,6 +126,44 @@ has_nbsp='is refused: it has a no-break space, which looks like a space but is p
 printf '%s\n' 'enter Ana 2' 'enter Beto 3' "enter Caro${nbsp}1" 'enter Adrià 4' "# A${nbsp}note" draw |
   prints 1 "Line 3 $has_nbsp" 'Seeds: Ana Beto Adrià' 'Byes: Ana'
 
+# Puts some text into the day at an offset. Sets `line`, and what's `before` and `after` it there.
+insert() {
+  head -c "$2" hosts/c/saturday.txt >dist/spoilt.txt
+  line=$(($(wc -l <dist/spoilt.txt) + 1))
+  before=$(sed -n "${line}p" dist/spoilt.txt)
+  after=$(tail -c "+$(($2 + 1))" hosts/c/saturday.txt | sed -n 1p)
+  { printf %s "$1" && tail -c "+$(($2 + 1))" hosts/c/saturday.txt; } >>dist/spoilt.txt
+}
+
+day_is_unchanged() {
+  cp hosts/c/saturday.expected dist/spoilt.expected
+  replay dist/spoilt 0
+}
+
+# Apart from the given reason, the day has to go just as it would if that line were nonsense.
+line_is_refused() {
+  sed "${line}s/.*/nonsense/" hosts/c/saturday.txt | dist/scoreboard 2>&1 |
+    sed "s/^Line $line is refused.*/Line $line $1/" >dist/spoilt.expected
+  replay dist/spoilt 1
+}
+
+# Wherever a no-break space is, its line is refused, unless it's inside a comment.
+for at in $(offsets hosts/c/saturday.txt); do
+  insert "$nbsp" "$at"
+  case $before in
+    '#'*) day_is_unchanged ;;
+    *) line_is_refused "$has_nbsp" ;;
+  esac
+done
+
+# A name may have any other character of two bytes, or either of a no-break space's bytes alone.
+LC_ALL=C awk 'BEGIN {
+  for (code = 128; code < 2048; code++) {
+    if (code != 160) printf "enter A%c%ca\n", 192 + int(code / 64), 128 + code % 64
+  }
+  printf "enter A%ca\nenter A%ca\n", 194, 160
+}' | prints 0
+
 compile large
 dist/large 3000
 
