@@ -1,6 +1,10 @@
 # Notes
 
 ## Open questions
+- Should the scoreboard refuse other spaces that pasted text can have, such as the narrow no-break
+  space (U+202F), or Latin-1's no-break space? They still count as part of a word, so one before a
+  ranking loses it. The owner has only named U+00A0 in UTF-8, and refusing more could stop an old
+  saved file from loading (rule 8).
 - May a swap hand an opening bye to a lower seed? The ticket for swaps doesn't mention byes, and
   SPEC.md gives them to the highest seeds (rule 2). So a swap between a player who has one and a
   player who hasn't is refused. In a field of three, that means that seeds 2 and 3 can't be parted.

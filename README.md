@@ -32,6 +32,9 @@ exits with 1 if it refused a line, and with 2 as soon as it can't read its input
 It also refuses text that it could misread:
 - **A last line that has no line feed,** even a comment or just spaces, since the file may be cut
   short. A file that's cut just after a line feed looks whole.
+- **A command that has a no-break space** (U+00A0, in UTF-8), as pasted text can. A comment, which is
+  a line that begins with `#`, may have them. Names are compared byte for byte, so a José typed in two
+  encodings is two players.
 
 ## Call it
 ```c

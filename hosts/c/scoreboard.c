@@ -363,11 +363,18 @@ static const char *run_line(char *line, size_t size) {
   if (strlen(line) != size) return "it has a zero byte, so the file may be damaged";
   if (line[size - 1] != '\n') return "it has no line feed, so the file may be cut short";
 
+  static const char blanks[] = " \t\r\n";
+  const char *text = line + strspn(line, blanks);
+  if (*text == '\0' || *text == '#') return NULL;
+  if (strstr(text, "\xC2\xA0")) {
+    return "it has a no-break space, which looks like a space but is part of a word";
+  }
+
   enum { MAX_WORDS = 5 };  // This is one more than any command has.
   char *words[MAX_WORDS];
   int count = 0;
-  while (count < MAX_WORDS && (words[count] = strtok(count ? NULL : line, " \t\r\n"))) count++;
-  return count == 0 || words[0][0] == '#' ? NULL : run(words, count);
+  while (count < MAX_WORDS && (words[count] = strtok(count ? NULL : line, blanks))) count++;
+  return run(words, count);
 }
 
 // Exits with 1 if any line was refused, or with 2 as soon as it can't read, write or allocate.
