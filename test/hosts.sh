@@ -164,6 +164,13 @@ LC_ALL=C awk 'BEGIN {
   printf "enter A%ca\nenter A%ca\n", 194, 160
 }' | prints 0
 
+# With only carriage returns between its lines, a whole day is one line, which may be a comment.
+has_return='is refused: it has a carriage return before more text, but only a line feed ends a line.'
+printf '%s\r' '# Saturday' 'enter Ana' 'enter Beto' draw >dist/returns.txt
+prints 1 "Line 1 $has_return" <dist/returns.txt
+{ cat dist/returns.txt && echo; } | prints 1 "Line 1 $has_return"
+printf '%s\r\n' '# Saturday' 'enter Ana' 'enter Beto' draw | prints 0 'Seeds: Ana Beto' 'Byes: none'
+
 compile large
 dist/large 3000
 
