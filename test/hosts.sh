@@ -171,6 +171,16 @@ prints 1 "Line 1 $has_return" <dist/returns.txt
 { cat dist/returns.txt && echo; } | prints 1 "Line 1 $has_return"
 printf '%s\r\n' '# Saturday' 'enter Ana' 'enter Beto' draw | prints 0 'Seeds: Ana Beto' 'Byes: none'
 
+# Wherever a carriage return is, its line is refused just if more text follows, and blanks aren't text.
+for at in $(offsets hosts/c/saturday.txt); do
+  insert "$(printf '\r')" "$at"
+  if [ "$after" ]; then line_is_refused "$has_return"; else day_is_unchanged; fi
+done
+for ending in '\r' '\r\r' ' \r' '\r \t'; do
+  awk -v ending="$ending" '{ print $0 ending }' hosts/c/saturday.txt >dist/spoilt.txt
+  day_is_unchanged
+done
+
 compile large
 dist/large 3000
 
