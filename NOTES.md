@@ -98,3 +98,5 @@
   The refusal names the player who's in the way.
 - A bye isn't a walkover, so two players who both have an opening bye can be swapped, even once their
   opponents are known.
+- The scoreboard accepts a carriage return that's followed only by spaces, tabs or more carriage
+  returns on its line, since those aren't text.

@@ -35,6 +35,8 @@ It also refuses text that it could misread:
 - **A command that has a no-break space** (U+00A0, in UTF-8), as pasted text can. A comment, which is
   a line that begins with `#`, may have them. Names are compared byte for byte, so a José typed in two
   encodings is two players.
+- **A line in which a carriage return comes before more text,** even a comment, since it may be
+  several lines. A line may end in a carriage return and a line feed.
 
 ## Call it
 ```c

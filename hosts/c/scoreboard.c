@@ -359,12 +359,20 @@ static const char *run(char **words, int count) {
 #undef IS
 }
 
+static const char blanks[] = " \t\r\n";
+
+static const char *skip_blanks(const char *text) { return text + strspn(text, blanks); }
+
 static const char *run_line(char *line, size_t size) {
   if (strlen(line) != size) return "it has a zero byte, so the file may be damaged";
+
+  const char *carriage_return = strchr(line, '\r');
+  if (carriage_return && *skip_blanks(carriage_return) != '\0') {
+    return "it has a carriage return before more text, but only a line feed ends a line";
+  }
   if (line[size - 1] != '\n') return "it has no line feed, so the file may be cut short";
 
-  static const char blanks[] = " \t\r\n";
-  const char *text = line + strspn(line, blanks);
+  const char *text = skip_blanks(line);
   if (*text == '\0' || *text == '#') return NULL;
   if (strstr(text, "\xC2\xA0")) {
     return "it has a no-break space, which looks like a space but is part of a word";
