@@ -87,6 +87,45 @@ every result.
 
 NOTES.md has the rules, and the choices that were made where SPEC.md is silent.
 
+## Survive a lack of memory
+A call that runs out of memory aborts the program, unless it's made inside `knockout_TRY`. **Pass
+`NULL` as the first argument,** where the example in out/knockout_rt.h passes a heap. Using a heap on a
+tournament that was made without it corrupts memory, even if the call reports success.
+```c
+#include <stdio.h>
+#include "knockout.h"
+
+int main(void) {
+  knockout_Entrant entrants[8];
+  for (int i = 0; i < 8; i++) entrants[i] = (knockout_Entrant){.id = i + 1};
+  knockout_TournamentOrProblem made = knockout_Tournament_new((knockout_EntrantSlice){entrants, 8});
+  if (made.kind == knockout_TournamentOrProblem_failed) return 1;
+
+  knockout_Result result = {.number = 1, .winner = 1, .loser = 8};
+  if (knockout_Tournament_record(&made.ok, &result).kind == knockout_NothingOrProblem_failed) {
+    puts("That result was refused");
+  }
+
+  // Only this call is protected. Any other can be wrapped in the same way.
+  knockout_Correction erase = {.kind = knockout_Correction_erase, .erase = 1};
+  knockout_ResultListOrProblem voided;
+  knockout_TryStatus status =
+      knockout_TRY(NULL, voided = knockout_Tournament_correct(&made.ok, &erase));
+  if (status != knockout_RETURNED) {
+    printf("Load the tournament again (%s)\n", knockout_stopped());
+    return 1;
+  }
+
+  if (voided.kind == knockout_ResultListOrProblem_ok) {
+    printf("Erased, with %zu void\n", voided.ok.size);  // Erased, with 0 void
+    knockout_drop_ResultList(&voided.ok);
+  }
+  knockout_drop_Tournament(&made.ok);
+}
+```
+If a call stops, it has no result, and the tournament that it was changing is lost. Don't use or free
+that one, but load it again from the calls that you saved. Its memory isn't given back.
+
 ## How sure it is
 **Proved,** for any field and any order of calls:
 - **Calls.** No call panics or runs forever. A refused call changes nothing, and its reason is true
@@ -154,10 +193,9 @@ NOTES.md has the rules, and the choices that were made where SPEC.md is silent.
 
 **Where the proofs stop.** They're about the Stet source, and not the compiler or the C caller. The
 program is still aborted if it runs out of memory or stack, or passes a `Correction` whose `kind` is
-none of the three. To survive a lack of memory or a bad `kind`, make the call inside `knockout_TRY`
-(see out/knockout_rt.h), and load the tournament again if it stops. The program has to pass valid
-pointers and sizes. The header from `stet release` lists each call's claims. One from `stet build`,
-which proves nothing, lists them all as not proved.
+none of the three. `knockout_TRY(NULL, …)`, as above, survives a bad `kind` as well as a lack of
+memory. The program has to pass valid pointers and sizes. The header from `stet release` lists each
+call's claims. One from `stet build`, which proves nothing, lists them all as not proved.
 
 **Checked at run time:** only that `kind`. No proof rests on a check.
 
@@ -176,6 +214,8 @@ which proves nothing, lists them all as not proved.
   positions, with and without swaps, and one result ahead in four larger fields.
 - The callers in hosts/c, which test/hosts.sh runs, also with failed reads and writes, and with
   files that are damaged or cut at any byte.
+- The two examples above, which test/readme.sh runs as they're shown, and the second with each of its
+  correction's allocations failing in turn.
 
 A referee who sees only what a caller does also checks the rules on play, withdrawals, swaps and each
 kind of correction after every step of random tournaments. A slow model of the tables and the queue
