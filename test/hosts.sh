@@ -181,6 +181,22 @@ for ending in '\r' '\r\r' ' \r' '\r \t'; do
   day_is_unchanged
 done
 
+# Taking back a withdrawal says which match goes back on its table, and the preview moves nothing.
+back='1. Ana v Dani on table 1'
+printf '%s\n' 'open 1' call 'withdraw Ana' 'result 2 Beto Caro' 'preview-reinstate Ana' tables \
+  'reinstate Ana' |
+  four_players 0 'Table 1: 1. Ana v Dani' 'Would void: none' "Would go back: $back" 'Table 1: free' \
+    'Void: none' "Back: $back"
+printf '%s\n' 'open 1' 'open 2' call 'withdraw Ana' 'result 2 Beto Caro' 'start 4 2' 'reinstate Ana' |
+  four_players 0 'Table 1: 1. Ana v Dani' 'Table 2: 2. Beto v Caro' \
+    'Void: none' 'Stopped: 4. Dani v Beto on table 2' "Back: $back"
+
+# It says nothing while the opponent is still withdrawn, or if the table has been used since.
+printf '%s\n' 'open 1' call 'withdraw Ana' 'withdraw Dani' 'reinstate Ana' 'reinstate Dani' |
+  four_players 0 'Table 1: 1. Ana v Dani' 'Void: none' 'Void: none' "Back: $back"
+printf '%s\n' 'open 1' call 'withdraw Ana' call 'reinstate Ana' queue |
+  four_players 0 'Table 1: 1. Ana v Dani' 'Table 1: 2. Beto v Caro' 'Void: none' 'Next: 1. Ana v Dani'
+
 compile large
 dist/large 3000
 
