@@ -197,6 +197,16 @@ printf '%s\n' 'open 1' call 'withdraw Ana' 'withdraw Dani' 'reinstate Ana' 'rein
 printf '%s\n' 'open 1' call 'withdraw Ana' call 'reinstate Ana' queue |
   four_players 0 'Table 1: 1. Ana v Dani' 'Table 1: 2. Beto v Caro' 'Void: none' 'Next: 1. Ana v Dani'
 
+# Whatever the command, no match comes onto a table unannounced. These days put many back.
+for field_size in 2 3 4 5 6 8; do
+  for seed in $(seq 10); do
+    awk -v seed="$seed" -v field_size="$field_size" -f test/random_day.awk >dist/random.txt
+    complains 1 'Line ' dist/scoreboard <dist/random.txt >dist/random.printed
+    awk -f test/announcer.awk dist/random.txt dist/random.printed
+  done
+done >dist/went_back.txt
+test "$(wc -l <dist/went_back.txt)" -ge 100
+
 compile large
 dist/large 3000
 
