@@ -32,7 +32,8 @@
     that were started there.
 12. Every ready match is either on one table or in the queue, and filling the hall leaves no open
     table free while one waits.
-13. A correction stops just the matches that it said it would.
+13. A correction stops just the matches that it said it would, and puts back on tables just those
+    that it said it would.
 14. A swap moves just those two players, and changes no seed, result or table.
 15. Swapping the same two again at once leaves the tournament exactly as it was.
 16. Wherever a saved file is cut, no part of a line is carried out.

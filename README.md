@@ -76,7 +76,7 @@ Each name below begins with `knockout_Tournament_`, and out/knockout.h has the d
 | `open_table`, `close_table`, `start`, `stop` | Open or close a table, and put a ready match on one or take it off |
 | `tables`, `queue` | List the open tables with their matches, and the ready matches that wait, in the order of play |
 | `fill_hall` | Starts the head of the queue on the lowest free table until either runs out, and returns what it started |
-| `stopped_by` | Lists the matches that a correction would stop. `correct` only returns the void results, so ask this first |
+| `stopped_by`, `put_back_by` | List the matches that a correction would stop, and those that it would put back on their tables. `correct` only returns the void results, so ask these first |
 | `seeds`, `byes`, `matches`, `standing`, `champion` | Give what the scoreboard shows |
 
 Free each list and tournament with its `knockout_drop_` function. To save a tournament, keep the

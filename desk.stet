@@ -169,23 +169,25 @@ export fn Tournament.stopped_by(self, correction: Correction) -> List<Assignment
     }
   }
 
-  after = @bracket.corrected(@checked(correction))
-  var stopped = List<Assignment>()
-  tables = @hall.tables()
-  for done, table in tables {
-    invariant every it in stopped { tables[..done].has(it.table) and @is_stopped_in(after, it) }
-    invariant every it: Assignment {
-      if tables[..done].has(it.table) and @is_stopped_in(after, it) { stopped.has(it) }
-    }
+  @only_on_tables_in(@bracket.games, @bracket.corrected(@checked(correction)))
+}
 
-    invariant every at in 1..stopped.size { stopped[at - 1].table < stopped[at].table }
+// Returns the matches that a correction would put back on their tables, in table order, and changes
+// nothing. Only taking back a withdrawal puts any back.
+export fn Tournament.put_back_by(self, correction: Correction) -> List<Assignment> fails Problem {
+  @only_on_tables_in(@bracket.corrected(@checked(correction)), @bracket.games)
+}
 
-    if @hall.game_on(table, @bracket.games) is some(at) and @hall.game_on(table, after) is none {
-      stopped.push(Assignment { table, pairing: @pairing_at(at) })
+// Returns the matches that are on a table in `games` but not in `others`, in table order.
+fn Tournament.only_on_tables_in(self, games: [Game], others: [Game]) -> List<Assignment> {
+  var listed = List<Assignment>()
+  for table in @hall.tables() {
+    if @hall.game_on(table, games) is some(at) and @hall.game_on(table, others) is none {
+      listed.push(Assignment { table, pairing: @pairing_at(at) })
     }
   }
 
-  stopped
+  listed
 }
 
 fn Tournament.queued(self) -> List<Size> {

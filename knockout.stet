@@ -266,8 +266,8 @@ export fn Tournament.voided_by(self, correction: Correction) -> List<Result> fai
   @bracket.voided_by(@checked(correction)).map(index => @result_at(index))
 }
 
-// Makes a correction, and returns the results that it voided. To learn which matches it stops, call
-// `stopped_by` first.
+// Makes a correction, and returns the results that it voided. To learn which matches it stops or
+// puts back on their tables, call `stopped_by` or `put_back_by` first.
 export fn Tournament.correct(edit self, correction: Correction) -> List<Result> fails Problem {
   spec before = old @bracket.games
   spec number = (old self).match_of(correction)
@@ -553,8 +553,9 @@ fn Tournament.checked(self, correction: Correction) -> Change fails Problem {
 }
 
 fn Tournament.pairing_at(self, at: Size) -> Pairing {
-  proved require at < @bracket.games.size and is_playable(@bracket.games[at])
-  claim result.number == at + 1 and @is_called(result)
+  proved require at < @bracket.games.size and is_filled(@bracket.games[at])
+  claim result.number == at + 1
+  claim @has_game(at + 1, result.top, result.bottom, @bracket.games[at].outcome)
 
   game = @bracket.games[at]
   proof games_are_of_field(@bracket)

@@ -117,10 +117,12 @@ test "a match goes back to its table once both of its players have returned" {
   for player in [ana, hugo] { tournament.withdraw(player) }
 
   (first, second) = each((ana, hugo), (hugo, ana))
+  expect tournament.put_back_by(:reinstate(first)) == []
   _ = tournament.correct(:reinstate(first))
   expect tournament.shown() == "1: free"
   expect tournament.stop(1) fails :table_free(1)
 
+  expect tournament.put_back_by(:reinstate(second)) == [on_table(1, 1, ana, hugo)]
   _ = tournament.correct(:reinstate(second))
   expect tournament.shown() == "1: 1"
 }
@@ -151,6 +153,9 @@ test "a match doesn't go back after a change to it or its table, even one that's
       tournament.stop(1)
     }
   }
+
+  expect tournament.put_back_by(:reinstate(ana))
+    == if meanwhile == :nothing_happens { [on_table(1, 7, ana, dani)] } else { [] }
 
   _ = tournament.correct(:reinstate(ana))
   expect tournament.ready_matches().has(Pairing { number: 7, top: ana, bottom: dani })
@@ -197,6 +202,16 @@ test "the preview of what's stopped is refused as the correction is" {
   expect tournament.stopped_by(:reinstate(ana)) fails :not_withdrawn(ana)
 }
 
+test "the preview of what's put back is refused as the correction is" {
+  var tournament = eight_with_tables([1])
+  tournament.play([2])
+  expect tournament.put_back_by(:erase(16)) fails :unknown_match(16)
+  expect tournament.put_back_by(beat(1, ana, hugo)) fails :not_played(1)
+  expect tournament.put_back_by(beat(2, ana, hugo)) fails :wrong_players(2)
+  expect tournament.put_back_by(:reinstate(ana)) fails :not_withdrawn(ana)
+  expect tournament.put_back_by(:reinstate(9)) fails :unknown_player(9)
+}
+
 // Ana has withdrawn from match 1 on table 1, and Hugo has gone on to start match 7 on table 2.
 fn without_ana() -> Tournament {
   var tournament = eight_with_tables([1, 2])
@@ -212,6 +227,7 @@ fn without_ana() -> Tournament {
 test "taking back a withdrawal stops what followed from it, and puts its match back" {
   var tournament = without_ana()
   expect tournament.stopped_by(:reinstate(ana)) == [on_table(2, 7, hugo, dani)]
+  expect tournament.put_back_by(:reinstate(ana)) == [on_table(1, 1, ana, hugo)]
   expect tournament.correct(:reinstate(ana)) == []
   expect tournament.shown() == "1: 1, 2: free" and tournament.next() == [3, 4]
 }

@@ -160,7 +160,8 @@ fn has_same_paths(before: [Match], after: [Match], pairing: Pairing) -> Bool {
 
 fn Steward.correct(edit self, correction: Correction) {
   before = @tournament.matches()
-  preview = @tournament.stopped_by(correction)
+  would_stop = @tournament.stopped_by(correction)
+  would_go_back = @tournament.put_back_by(correction)
   voided = @tournament.correct(correction)
   (after, ready) = (@tournament.matches(), @tournament.ready_matches())
 
@@ -176,13 +177,13 @@ fn Steward.correct(edit self, correction: Correction) {
 
   stopped =
     @playing.filter(it => not (ready.has(it.pairing) and has_same_paths(before, after, it.pairing)))
-  expect preview == stopped.sorted_by(it => it.table)
+  expect would_stop == stopped.sorted_by(it => it.table)
   @playing.retain(it => not stopped.has(it))
 
   @interrupted.retain(it => has_same_paths(before, after, it.pairing))
-  if correction is :reinstate(_) {
-    for back in @interrupted.filter(it => ready.has(it.pairing)) { @note_start(back) }
-  }
+  put_back = @interrupted.filter(it => correction is :reinstate(_) and ready.has(it.pairing))
+  expect would_go_back == put_back.sorted_by(it => it.table)
+  for back in put_back { @note_start(back) }
 }
 
 fn Steward.take_step(edit self, edit rng: random.Rng, edit gone: List<PlayerId>) {
@@ -233,6 +234,8 @@ test "the tables and the queue agree with the steward's through any mix of calls
     player = steward.players[rng.below(field_size)]
     if not gone.has(player) {
       steward.tournament.withdraw(player)
+      expect steward.tournament.put_back_by(:reinstate(player))
+        == steward.playing.filter(it => it.pairing.top == player or it.pairing.bottom == player)
       expect steward.tournament.stopped_by(:reinstate(player)) == []
       _ = steward.tournament.correct(:reinstate(player))
       steward.check()
