@@ -23,8 +23,9 @@ That runs a day's play through a small caller, which reads a command from each l
 | To run the tables | `open TABLE`, `close TABLE`, `start MATCH TABLE`, `stop TABLE`, and `call`, which fills the hall |
 | To look at them | `tables`, `queue` |
 
-Previews and corrections list the results that they void, and then any matches that they stop.
-hosts/c/tables.txt is a day that uses tables, and hosts/c/swaps.txt shows swaps and their refusals.
+Previews and corrections list the results that they void, then any matches that they stop, and then
+any that go back on their tables. hosts/c/tables.txt is a day that uses tables, and hosts/c/swaps.txt
+shows swaps and their refusals.
 
 A NAME is one word. A line that's refused changes nothing, and the later ones still run. The caller
 exits with 1 if it refused a line, and with 2 as soon as it can't read its input or write its output.
@@ -213,7 +214,8 @@ call's claims. One from `stet build`, which proves nothing, lists them all as no
   listed once each, by seed. That's against every way that a field of up to 9 could go on from random
   positions, with and without swaps, and one result ahead in four larger fields.
 - The callers in hosts/c, which test/hosts.sh runs, also with failed reads and writes, and with
-  files that are damaged or cut at any byte.
+  files that are damaged or cut at any byte. That the scoreboard announces each match that comes onto
+  a table, unless the desk started it by hand, is tested on random days.
 - The two examples above, which test/readme.sh runs as they're shown, and the second with each of its
   correction's allocations failing in turn.
 

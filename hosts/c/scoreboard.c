@@ -118,6 +118,16 @@ static void print_pairings(const char *title, knockout_PairingList pairings) {
   knockout_drop_PairingList(&pairings);
 }
 
+// The same, for matches on tables.
+static void print_assignments(const char *title, knockout_AssignmentList assignments) {
+  for (size_t i = 0; i < assignments.size; i++) {
+    printf("%s: ", title);
+    print_pairing(assignments.data[i].pairing);
+    printf(" on table %" PRId64 "\n", assignments.data[i].table);
+  }
+  knockout_drop_AssignmentList(&assignments);
+}
+
 // Takes NULL for a table that's free.
 static void print_table(int64_t number, const knockout_Pairing *pairing) {
   printf("Table %" PRId64 ": ", number);
@@ -212,12 +222,7 @@ static const char *amend(knockout_Correction correction, bool is_preview) {
   }
   knockout_drop_ResultList(&voided.ok);
 
-  for (size_t i = 0; i < stopped.ok.size; i++) {
-    printf("%s: ", is_preview ? "Would stop" : "Stopped");
-    print_pairing(stopped.ok.data[i].pairing);
-    printf(" on table %" PRId64 "\n", stopped.ok.data[i].table);
-  }
-  knockout_drop_AssignmentList(&stopped.ok);
+  print_assignments(is_preview ? "Would stop" : "Stopped", stopped.ok);
   return NULL;
 }
 
@@ -232,10 +237,17 @@ static const char *correct(char **words, int count, bool is_preview) {
   return amend(correction, is_preview);
 }
 
+// This is the only correction that can put a match back on its table.
 static const char *reinstate(const char *name, bool is_preview) {
   knockout_Correction correction = {.kind = knockout_Correction_reinstate,
                                     .reinstate = id_of(name)};
-  return amend(correction, is_preview);
+  knockout_AssignmentListOrProblem back = knockout_Tournament_put_back_by(&tournament, &correction);
+  if (back.kind == knockout_AssignmentListOrProblem_failed) return problems[back.failed.kind];
+
+  const char *refusal = amend(correction, is_preview);
+  assert(!refusal);  // put_back_by has the same refusals.
+  print_assignments(is_preview ? "Would go back" : "Back", back.ok);
+  return refusal;
 }
 
 static const char *withdraw(const char *name) {

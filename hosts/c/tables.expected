@@ -12,8 +12,10 @@ Table 2: 7. Hugo v Dani
 Table 3: free
 Would void: none
 Would stop: 7. Hugo v Dani on table 2
+Would go back: 1. Ana v Hugo on table 1
 Void: none
 Stopped: 7. Hugo v Dani on table 2
+Back: 1. Ana v Hugo on table 1
 Table 1: 1. Ana v Hugo
 Table 2: free
 Table 3: free
