@@ -190,7 +190,8 @@ that one, but load it again from the calls that you saved. Its memory isn't give
   order.
 - **Going back to a table.** If a withdrawal took a match off its table, and taking one back makes it
   ready again, it goes back there. It doesn't if meanwhile its players or paths changed, it had a
-  result, or the table was closed or used. A correction puts no other match on a table.
+  result, or the table was closed or used. A correction puts no other match on a table. Those that
+  it puts back, and their tables, are just the ones that `put_back_by` listed, in table order.
 
 **Where the proofs stop.** They're about the Stet source, and not the compiler or the C caller. The
 program is still aborted if it runs out of memory or stack, or passes a `Correction` whose `kind` is

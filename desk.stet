@@ -175,13 +175,39 @@ export fn Tournament.stopped_by(self, correction: Correction) -> List<Assignment
 // Returns the matches that a correction would put back on their tables, in table order, and changes
 // nothing. Only taking back a withdrawal puts any back.
 export fn Tournament.put_back_by(self, correction: Correction) -> List<Assignment> fails Problem {
+  claim succeeds == @can_correct(correction)
+  claim if fails Problem(problem) { @is_fault_of_correction(problem, correction) }
+  claim if succeeds {
+    every at in 1..result.size { result[at - 1].table < result[at].table }
+  }
+
+  claim if succeeds {
+    after = @bracket.corrected(@checked(correction))
+    every it: Assignment { result.has(it) == @is_only_on_in(after, @bracket.games, it) }
+  }
+
   @only_on_tables_in(@bracket.corrected(@checked(correction)), @bracket.games)
 }
 
 // Returns the matches that are on a table in `games` but not in `others`, in table order.
 fn Tournament.only_on_tables_in(self, games: [Game], others: [Game]) -> List<Assignment> {
+  proved require games.size == @bracket.games.size and others.size == games.size
+  claim every at in 1..result.size { result[at - 1].table < result[at].table }
+  claim every it: Assignment { result.has(it) == @is_only_on_in(games, others, it) }
+
   var listed = List<Assignment>()
-  for table in @hall.tables() {
+  tables = @hall.tables()
+  for done, table in tables {
+    invariant every it in listed {
+      tables[..done].has(it.table) and @is_only_on_in(games, others, it)
+    }
+
+    invariant every it: Assignment {
+      if tables[..done].has(it.table) and @is_only_on_in(games, others, it) { listed.has(it) }
+    }
+
+    invariant every at in 1..listed.size { listed[at - 1].table < listed[at].table }
+
     if @hall.game_on(table, games) is some(at) and @hall.game_on(table, others) is none {
       listed.push(Assignment { table, pairing: @pairing_at(at) })
     }
@@ -234,6 +260,16 @@ spec fn Tournament.is_free(self, table: TableNumber) -> Bool {
 spec fn Tournament.is_stopped_in(self, after: [Game], it: Assignment) -> Bool {
   at = it.pairing.number - 1
   @is_on(it.table, it.pairing) and after.get(at) != @bracket.games.get(at)
+}
+
+// Whether a match was started on a table, and is as it was then in `games` but not in `others`.
+spec fn Tournament.is_only_on_in(self, games: [Game], others: [Game], it: Assignment) -> Bool {
+  @hall.bookings.get(it.table) is some(booking)
+    and it.pairing.number == booking.at + 1
+    and @is_in_seat(it.pairing.top, booking.game.top)
+    and @is_in_seat(it.pairing.bottom, booking.game.bottom)
+    and games.get(booking.at) == booking.game
+    and others.get(booking.at) != booking.game
 }
 
 // Whether a correction has left a table as it should. A booking stays unless its match has a

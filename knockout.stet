@@ -326,6 +326,14 @@ export fn Tournament.correct(edit self, correction: Correction) -> List<Result> 
     }
   }
 
+  // It puts back on tables just the matches that it said it would.
+  claim if succeeds {
+    every it: Assignment {
+      (old self).put_back_by(correction).has(it)
+        == (@is_on(it.table, it.pairing) and not (old self).is_on(it.table, it.pairing))
+    }
+  }
+
   claim if succeeds {
     every table: TableNumber { @keeps_table(old self, table, correction) }
   }
