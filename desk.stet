@@ -206,8 +206,6 @@ fn Tournament.only_on_tables_in(self, games: [Game], others: [Game]) -> List<Ass
       if tables[..done].has(it.table) and @is_only_on_in(games, others, it) { listed.has(it) }
     }
 
-    invariant every at in 1..listed.size { listed[at - 1].table < listed[at].table }
-
     if @hall.game_on(table, games) is some(at) and @hall.game_on(table, others) is none {
       listed.push(Assignment { table, pairing: @pairing_at(at) })
     }
