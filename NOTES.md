@@ -5,10 +5,6 @@
   space (U+202F), or Latin-1's no-break space? They still count as part of a word, so one before a
   ranking loses it. The owner has only named U+00A0 in UTF-8, and refusing more could stop an old
   saved file from loading (rule 8).
-- May a swap hand an opening bye to a lower seed? The ticket for swaps doesn't mention byes, and
-  SPEC.md gives them to the highest seeds (rule 2). So a swap between a player who has one and a
-  player who hasn't is refused. In a field of three, that means that seeds 2 and 3 can't be parted.
-  Allowing it later would break no saved file.
 
 ## Rules that must always hold
 1. I'm not out until I've lost twice, even in the final, unless I withdraw.
@@ -59,13 +55,15 @@
 - If both of a match's players have withdrawn, the side that had lost or forfeited it still loses,
   or else the bottom one. The other goes through. So a player who has withdrawn can be champion, but
   only if everyone else has withdrawn or lost twice.
+- If both finalists leave, the one who withdraws first forfeits, as the owner has settled.
 - A correction may replace a walkover whose players are both known, with either as the winner. It's
   then a played match like any other, and erasing it leaves a walkover while one of them is withdrawn.
   Whoever had withdrawn still has, and forfeits the matches that they now reach.
 - Recording a walkover's result is refused as not ready. Erasing a walkover, or replacing one whose
   other player isn't known, is refused as not played.
 - A void result is gone. Playing the match before it again, with the same outcome, or reversing the
-  correction, doesn't bring it back. The list of void results leaves out the one that was corrected.
+  correction, doesn't bring it back, as the owner has settled. The list of void results leaves out
+  the one that was corrected.
 - A player's next opponents are for the next match that they'll really play, past any bye or
   walkover. So a player whose match is ready has just one.
 - Tables are numbered from 1, with any gaps, and none is open at first. The desk can start any ready

@@ -70,7 +70,7 @@ Each name below begins with `knockout_Tournament_`, and out/knockout.h has the d
 | Call | What it does |
 |-|-|
 | `new` | Seeds the entrants and makes the draw. A lower ranking is better, ties go by order of entry, and the unranked come last |
-| `swap` | Gives each of two players the other's place in their first match. Both keep their seeds. A player with an opening bye can only be swapped with another who has one |
+| `swap` | Gives each of two players the other's place in their first match. Both keep their seeds. A player with an opening bye can only be swapped with another who has one. So the opening pair can't be parted in a field of 3, 5, 9, 17 and so on, where everyone else has a bye |
 | `record`, `withdraw` | Take a result or a withdrawal |
 | `voided_by`, `correct` | List the results that a correction would void, and make it. A correction can `replace` a result or a walkover, `erase` a result, or `reinstate` a player who has withdrawn |
 | `ready_matches`, `next_opponents` | Say what can be played now, and who a player could face next |
