@@ -1,6 +1,6 @@
-# Reads a day from test/random_day.awk, and then what the scoreboard printed for it. After each step,
-# the matches that have come onto tables have to be just those that were announced, in table order.
-# Prints a line for each that went back, and exits with 1 at the first step that's wrong.
+# Reads a day from test/random_day.awk, and then what the scoreboard printed for it. After each
+# step, the matches that have come onto tables have to be just those that were announced, in table
+# order. Prints a line for each that went back, and exits with 1 at the first step that's wrong.
 
 # Rewords "…: MATCH on table N" as `tables` would show it.
 function as_table(line) {

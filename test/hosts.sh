@@ -123,7 +123,8 @@ end_at_each_byte dist/crlf.txt
 # Pasted text can have a no-break space. In UTF-8, an à ends with the same byte.
 nbsp=$(printf '\302\240')
 has_nbsp='is refused: it has a no-break space, which looks like a space but is part of a word.'
-printf '%s\n' 'enter Ana 2' 'enter Beto 3' "enter Caro${nbsp}1" 'enter Adrià 4' "# A${nbsp}note" draw |
+printf '%s\n' 'enter Ana 2' 'enter Beto 3' "enter Caro${nbsp}1" 'enter Adrià 4' \
+  "# A${nbsp}note" draw |
   prints 1 "Line 3 $has_nbsp" 'Seeds: Ana Beto Adrià' 'Byes: Ana'
 
 # Puts some text into the day at an offset. Sets `line`, and what's `before` and `after` it there.
@@ -165,13 +166,14 @@ LC_ALL=C awk 'BEGIN {
 }' | prints 0
 
 # With only carriage returns between its lines, a whole day is one line, which may be a comment.
-has_return='is refused: it has a carriage return before more text, but only a line feed ends a line.'
+has_return='is refused: it has a carriage return before more text,'
+has_return="$has_return but only a line feed ends a line."
 printf '%s\r' '# Saturday' 'enter Ana' 'enter Beto' draw >dist/returns.txt
 prints 1 "Line 1 $has_return" <dist/returns.txt
 { cat dist/returns.txt && echo; } | prints 1 "Line 1 $has_return"
 printf '%s\r\n' '# Saturday' 'enter Ana' 'enter Beto' draw | prints 0 'Seeds: Ana Beto' 'Byes: none'
 
-# Wherever a carriage return is, its line is refused just if more text follows, and blanks aren't text.
+# Wherever a carriage return is, its line is refused just if more than blanks follows.
 for at in $(offsets hosts/c/saturday.txt); do
   insert "$(printf '\r')" "$at"
   if [ "$after" ]; then line_is_refused "$has_return"; else day_is_unchanged; fi
@@ -185,9 +187,10 @@ done
 back='1. Ana v Dani on table 1'
 printf '%s\n' 'open 1' call 'withdraw Ana' 'result 2 Beto Caro' 'preview-reinstate Ana' tables \
   'reinstate Ana' |
-  four_players 0 'Table 1: 1. Ana v Dani' 'Would void: none' "Would go back: $back" 'Table 1: free' \
-    'Void: none' "Back: $back"
-printf '%s\n' 'open 1' 'open 2' call 'withdraw Ana' 'result 2 Beto Caro' 'start 4 2' 'reinstate Ana' |
+  four_players 0 'Table 1: 1. Ana v Dani' 'Would void: none' "Would go back: $back" \
+    'Table 1: free' 'Void: none' "Back: $back"
+printf '%s\n' 'open 1' 'open 2' call 'withdraw Ana' 'result 2 Beto Caro' 'start 4 2' \
+  'reinstate Ana' |
   four_players 0 'Table 1: 1. Ana v Dani' 'Table 2: 2. Beto v Caro' \
     'Void: none' 'Stopped: 4. Dani v Beto on table 2' "Back: $back"
 
@@ -195,7 +198,8 @@ printf '%s\n' 'open 1' 'open 2' call 'withdraw Ana' 'result 2 Beto Caro' 'start 
 printf '%s\n' 'open 1' call 'withdraw Ana' 'withdraw Dani' 'reinstate Ana' 'reinstate Dani' |
   four_players 0 'Table 1: 1. Ana v Dani' 'Void: none' 'Void: none' "Back: $back"
 printf '%s\n' 'open 1' call 'withdraw Ana' call 'reinstate Ana' queue |
-  four_players 0 'Table 1: 1. Ana v Dani' 'Table 1: 2. Beto v Caro' 'Void: none' 'Next: 1. Ana v Dani'
+  four_players 0 'Table 1: 1. Ana v Dani' 'Table 1: 2. Beto v Caro' \
+    'Void: none' 'Next: 1. Ana v Dani'
 
 # Whatever the command, no match comes onto a table unannounced. These days put many back.
 for field_size in 2 3 4 5 6 8; do

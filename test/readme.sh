@@ -7,7 +7,8 @@ stet build --lib c knockout.stet -o $dist
 
 # Builds the example that's under a heading. The other arguments are for the compiler.
 compile() {
-  sed -n "/^## $1\$/,/^## /p" README.md | sed -n '/^```c$/,/^```$/p' | sed '/^```/d' >$dist/example.c
+  sed -n "/^## $1\$/,/^## /p" README.md | sed -n '/^```c$/,/^```$/p' |
+    sed '/^```/d' >$dist/example.c
   test -s $dist/example.c || { echo "README.md has no example under '$1'" >&2 && exit 1; }
   shift
   cc -O2 -Wall -Wextra -Werror "$@" -iquote $dist $dist/example.c $dist/libknockout.a -pthread \

@@ -1,5 +1,6 @@
 // Include this ahead of a program, to have it abort if the library frees a block that it doesn't
-// own, or is left with one. If ALLOWED is set, memory runs out that many allocations into a correction.
+// own, or is left with one. If ALLOWED is set, memory runs out that many allocations into a
+// correction.
 #include <assert.h>
 #include <stdlib.h>
 #include <string.h>
