@@ -34,10 +34,13 @@ It also refuses text that it could misread:
 - **A last line that has no line feed,** even a comment or just spaces, since the file may be cut
   short. A file that's cut just after a line feed looks whole.
 - **A command that has a no-break space** (U+00A0, in UTF-8), as pasted text can. A comment, which is
-  a line that begins with `#`, may have them. Names are compared byte for byte, so a José typed in two
-  encodings is two players.
+  a line that begins with `#`, may have them.
 - **A line in which a carriage return comes before more text,** even a comment, since it may be
-  several lines. A line may end in a carriage return and a line feed.
+  several lines. Carriage returns among the spaces and tabs at the end of a line are accepted.
+
+Other odd spaces, such as U+202F, aren't refused, and stay part of a word. So one that comes before a
+ranking makes it part of the name, and the player is unranked. Names are compared byte for byte, so a
+José typed in two encodings is two players.
 
 ## Call it
 ```c
