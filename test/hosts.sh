@@ -1,6 +1,6 @@
 #!/bin/sh
 set -e
-# Builds the library for C, and tests it through the callers in hosts/c.
+# Builds the library for C, and gives the scoreboard damaged text.
 
 stet build --lib c knockout.stet -o dist/c
 
@@ -28,12 +28,6 @@ complains() {
   esac
 } 3>&1
 
-gives_up() {
-  job=$1
-  shift
-  complains 2 "scoreboard: can't $job: " "$@"
-}
-
 # Runs its input, which has to end with the given status and print just the given lines.
 prints() {
   expected=$1
@@ -57,27 +51,6 @@ offsets() {
 }
 
 compile scoreboard
-replay hosts/c/saturday 0
-replay hosts/c/sunday 0
-replay hosts/c/tables 0
-replay hosts/c/refusals 1
-replay hosts/c/swaps 1
-
-gives_up read dist/scoreboard <hosts/c
-gives_up write dist/scoreboard <hosts/c/saturday.txt 1</dev/null
-
-# Cuts the day short at each byte of a file. The scoreboard has to say so, and all that it printed
-# before then has to be right.
-cut_at_each_byte() {
-  for bytes in $(offsets "$2"); do
-    gives_up "$1" dist/cut_short "$1" "$bytes" dist/scoreboard <hosts/c/saturday.txt >dist/cut.printed
-    head -c "$(wc -c <dist/cut.printed)" hosts/c/saturday.expected | cmp - dist/cut.printed
-  done
-}
-
-cc -Wall -Wextra -Werror test/cut_short.c -o dist/cut_short
-cut_at_each_byte read hosts/c/saturday.txt
-cut_at_each_byte write hosts/c/saturday.expected
 
 # A power cut can leave zero bytes in a saved file. Up to its zero, this correction is an erasure.
 printf 'enter Ana\nenter Beto\ndraw\nresult 1 Ana Beto\ncorrect 1\0Beto Ana\n' |
@@ -182,39 +155,3 @@ for ending in '\r' '\r\r' ' \r' '\r \t'; do
   awk -v ending="$ending" '{ print $0 ending }' hosts/c/saturday.txt >dist/spoilt.txt
   day_is_unchanged
 done
-
-# Taking back a withdrawal says which match goes back on its table, and the preview moves nothing.
-back='1. Ana v Dani on table 1'
-printf '%s\n' 'open 1' call 'withdraw Ana' 'result 2 Beto Caro' 'preview-reinstate Ana' tables \
-  'reinstate Ana' |
-  four_players 0 'Table 1: 1. Ana v Dani' 'Would void: none' "Would go back: $back" \
-    'Table 1: free' 'Void: none' "Back: $back"
-printf '%s\n' 'open 1' 'open 2' call 'withdraw Ana' 'result 2 Beto Caro' 'start 4 2' \
-  'reinstate Ana' |
-  four_players 0 'Table 1: 1. Ana v Dani' 'Table 2: 2. Beto v Caro' \
-    'Void: none' 'Stopped: 4. Dani v Beto on table 2' "Back: $back"
-
-# It says nothing while the opponent is still withdrawn, or if the table has been used since.
-printf '%s\n' 'open 1' call 'withdraw Ana' 'withdraw Dani' 'reinstate Ana' 'reinstate Dani' |
-  four_players 0 'Table 1: 1. Ana v Dani' 'Void: none' 'Void: none' "Back: $back"
-printf '%s\n' 'open 1' call 'withdraw Ana' call 'reinstate Ana' queue |
-  four_players 0 'Table 1: 1. Ana v Dani' 'Table 1: 2. Beto v Caro' \
-    'Void: none' 'Next: 1. Ana v Dani'
-
-# Whatever the command, no match comes onto a table unannounced. These days put many back.
-for field_size in 2 3 4 5 6 8; do
-  for seed in $(seq 10); do
-    awk -v seed="$seed" -v field_size="$field_size" -f test/random_day.awk >dist/random.txt
-    complains 1 'Line ' dist/scoreboard <dist/random.txt >dist/random.printed
-    awk -f test/announcer.awk dist/random.txt dist/random.printed
-  done
-done >dist/went_back.txt
-test "$(wc -l <dist/went_back.txt)" -ge 100
-
-compile large
-dist/large 3000
-
-# Playing 256 entrants has to take under a second, however many tables they have.
-compile busy_hall
-for tables in 1 8 128 1000; do timeout 1 dist/busy_hall 256 "$tables"; done
-dist/busy_hall 3000 1000

@@ -1,34 +1,20 @@
 #!/bin/sh
-set -e
 # Builds the examples in README.md just as they're shown, and runs them.
+. test/common.sh
 
-dist=dist/readme
-stet build --lib c knockout.stet -o $dist
-
-# Builds the example that's under a heading. The other arguments are for the compiler.
-compile() {
-  sed -n "/^## $1\$/,/^## /p" README.md | sed -n '/^```c$/,/^```$/p' |
-    sed '/^```/d' >$dist/example.c
-  test -s $dist/example.c || { echo "README.md has no example under '$1'" >&2 && exit 1; }
-  shift
-  cc -O2 -Wall -Wextra -Werror "$@" -iquote $dist $dist/example.c $dist/libknockout.a -pthread \
-    -o $dist/example
-}
-
-# Runs the example, which has to end with the given status and print just the given line.
-prints() {
-  status=0
-  $dist/example >$dist/printed 2>&1 || status=$?
-  echo "$2" | diff -u - $dist/printed
-  test "$status" = "$1"
+# block HEADING LANGUAGE prints the code in that language that's under a heading.
+block() {
+  sed -n "/^## $1\$/,/^## /p" README.md | sed -n "/^\`\`\`$2\$/,/^\`\`\`\$/p" | sed '/^```/d' |
+    grep '' || fail "README.md has no $2 under '$1'"
 }
 
 # Takes a heading, and the line that its example prints, with or without a watch on its memory.
 runs_as_shown() {
-  compile "$1"
-  prints 0 "$2"
-  compile "$1" -include test/strict_memory.h
-  prints 0 "$2"
+  block "$1" c >"$dist/example.c"
+  compile "$dist/example.c"
+  prints 0 "$dist/example" "$2"
+  compile "$dist/example.c" -include test/strict_memory.h
+  prints 0 "$dist/example" "$2"
 }
 
 runs_as_shown 'Call it' '102 v 103'
@@ -38,8 +24,8 @@ runs_as_shown 'Survive a lack of memory' 'Erased, with 0 void'
 
 # It survives whichever of the correction's allocations fails.
 export ALLOWED=0
-until $dist/example >/dev/null 2>&1; do
-  prints 1 'Load the tournament again (Memory)'
+until "$dist/example" >/dev/null 2>&1; do
+  prints 1 "$dist/example" 'Load the tournament again (Memory)'
   ALLOWED=$((ALLOWED + 1))
 done
 test "$ALLOWED" -gt 0

@@ -1,5 +1,5 @@
-// `cut_short read|write BYTES PROGRAM` runs a program whose input, or whose output to a file, fails
-// after that many bytes.
+// `failing_io read|write BYTES PROGRAM` runs a program whose input, or whose output to a file,
+// fails after that many bytes.
 #include <assert.h>
 #include <fcntl.h>
 #include <signal.h>
@@ -9,7 +9,7 @@
 #include <unistd.h>
 
 // Reading from a pipe that's empty, still open and set not to wait is an error.
-static void cut_input(size_t bytes) {
+static void fail_input_after(size_t bytes) {
   char kept[4096];
   int ends[2];
   assert(bytes <= sizeof kept);
@@ -20,7 +20,7 @@ static void cut_input(size_t bytes) {
   }
 }
 
-static void cut_output(size_t bytes) {
+static void fail_output_after(size_t bytes) {
   signal(SIGXFSZ, SIG_IGN);
   if (setrlimit(RLIMIT_FSIZE, &(struct rlimit){bytes, bytes}) != 0) abort();
 }
@@ -29,9 +29,9 @@ int main(int argc, char **argv) {
   assert(argc == 4);
   size_t bytes = strtoul(argv[2], NULL, 10);
   if (strcmp(argv[1], "read") == 0) {
-    cut_input(bytes);
+    fail_input_after(bytes);
   } else {
-    cut_output(bytes);
+    fail_output_after(bytes);
   }
   execv(argv[3], argv + 3);
   abort();
