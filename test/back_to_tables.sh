@@ -13,6 +13,13 @@ lines 'open 1' 'open 2' call 'withdraw Ana' 'result 2 Beto Caro' 'start 4 2' 're
   four_players 0 'Table 1: 1. Ana v Dani' 'Table 2: 2. Beto v Caro' \
     'Void: none' 'Stopped: 4. Dani v Beto on table 2' "Back: $back"
 
+# Void results come first, then stopped matches, and then those that go back, which leave the queue.
+lines 'open 1' 'open 2' call 'withdraw Ana' 'result 2 Beto Caro' 'result 4 Dani Beto' 'start 5 2' \
+  'preview-reinstate Ana' 'reinstate Ana' queue |
+  four_players 0 'Table 1: 1. Ana v Dani' 'Table 2: 2. Beto v Caro' \
+    'Would void: 4. Dani beat Beto' 'Would stop: 5. Beto v Caro on table 2' "Would go back: $back" \
+    'Void: 4. Dani beat Beto' 'Stopped: 5. Beto v Caro on table 2' "Back: $back" 'Next: none'
+
 # It says nothing while the opponent is still withdrawn, or if the table has been used since.
 lines 'open 1' call 'withdraw Ana' 'withdraw Dani' 'reinstate Ana' 'reinstate Dani' |
   four_players 0 'Table 1: 1. Ana v Dani' 'Void: none' 'Void: none' "Back: $back"
