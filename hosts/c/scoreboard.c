@@ -17,9 +17,6 @@ static size_t entrant_count;
 static knockout_Tournament tournament;
 static bool is_drawn;
 
-// A swap names two players, so its refusal sets this to the one that it's about.
-static const char *in_the_way;
-
 static const char *const stages[] = {
     [knockout_Stage_winners] = "winners",
     [knockout_Stage_losers] = "losers",
@@ -135,45 +132,55 @@ static void print_table(int64_t number, const knockout_Pairing *pairing) {
   puts(pairing ? "" : "free");
 }
 
-// Each command returns why it was refused, or NULL if it wasn't.
+// Why a line was refused. Each command returns one of these, which has no reason if it was accepted.
+typedef struct {
+  const char *reason;
+  const char *player;  // Who it's about, if the command names two that it could be.
+} Refusal;
 
-static const char *refusal_of(knockout_NothingOrProblem done) {
-  return done.kind == knockout_NothingOrProblem_failed ? problems[done.failed.kind] : NULL;
+static const Refusal accepted = {0};
+
+static Refusal refuse(const char *reason) { return (Refusal){.reason = reason}; }
+
+static Refusal refusal_of(knockout_NothingOrProblem done) {
+  return done.kind == knockout_NothingOrProblem_ok ? accepted : refuse(problems[done.failed.kind]);
 }
 
-static const char *enter(const char *name, const char *ranking) {
+static Refusal enter(const char *name, const char *ranking) {
   knockout_Entrant entrant = {.id = (int64_t)entrant_count, .ranking.is_some = ranking != NULL};
-  if (ranking && !parse_number(ranking, &entrant.ranking.value)) return "a ranking is a number";
-  if (id_of(name) >= 0) return "that name has already entered";
+  if (ranking && !parse_number(ranking, &entrant.ranking.value)) {
+    return refuse("a ranking is a number");
+  }
+  if (id_of(name) >= 0) return refuse("that name has already entered");
 
   names = or_exit(realloc(names, (entrant_count + 1) * sizeof *names));
   entrants = or_exit(realloc(entrants, (entrant_count + 1) * sizeof *entrants));
   names[entrant_count] = or_exit(strdup(name));
   entrants[entrant_count++] = entrant;
-  return NULL;
+  return accepted;
 }
 
-static const char *draw(void) {
+static Refusal draw(void) {
   knockout_TournamentOrProblem made =
       knockout_Tournament_new((knockout_EntrantSlice){entrants, entrant_count});
-  if (made.kind == knockout_TournamentOrProblem_failed) return problems[made.failed.kind];
+  if (made.kind == knockout_TournamentOrProblem_failed) return refuse(problems[made.failed.kind]);
 
   tournament = made.ok;
   is_drawn = true;
   print_players("Seeds", knockout_Tournament_seeds(&tournament));
   print_players("Byes", knockout_Tournament_byes(&tournament));
-  return NULL;
+  return accepted;
 }
 
-static const char *ready(void) {
+static Refusal ready(void) {
   print_pairings("Ready", knockout_Tournament_ready_matches(&tournament));
 
   knockout_IntOrNone champion = knockout_Tournament_champion(&tournament);
   if (champion.is_some) printf("Champion: %s\n", names[champion.value]);
-  return NULL;
+  return accepted;
 }
 
-static const char *board(void) {
+static Refusal board(void) {
   knockout_MatchList matches = knockout_Tournament_matches(&tournament);
   for (size_t i = 0; i < matches.size; i++) {
     knockout_Match match = matches.data[i];
@@ -192,21 +199,23 @@ static const char *board(void) {
     putchar('\n');
   }
   knockout_drop_MatchList(&matches);
-  return NULL;
+  return accepted;
 }
 
-static const char *record(char **words) {
+static Refusal record(char **words) {
   knockout_Result result;
-  if (!parse_result(words, &result)) return problems[knockout_Problem_unknown_match];
+  if (!parse_result(words, &result)) return refuse(problems[knockout_Problem_unknown_match]);
 
   return refusal_of(knockout_Tournament_record(&tournament, &result));
 }
 
 // Makes or previews a correction, and prints the results that it voids and the matches that it stops.
-static const char *amend(knockout_Correction correction, bool is_preview) {
+static Refusal amend(knockout_Correction correction, bool is_preview) {
   knockout_AssignmentListOrProblem stopped =
       knockout_Tournament_stopped_by(&tournament, &correction);
-  if (stopped.kind == knockout_AssignmentListOrProblem_failed) return problems[stopped.failed.kind];
+  if (stopped.kind == knockout_AssignmentListOrProblem_failed) {
+    return refuse(problems[stopped.failed.kind]);
+  }
 
   knockout_ResultListOrProblem voided =
       is_preview ? knockout_Tournament_voided_by(&tournament, &correction)
@@ -223,34 +232,36 @@ static const char *amend(knockout_Correction correction, bool is_preview) {
   knockout_drop_ResultList(&voided.ok);
 
   print_assignments(is_preview ? "Would stop" : "Stopped", stopped.ok);
-  return NULL;
+  return accepted;
 }
 
 // Takes MATCH WINNER LOSER to replace a result or a walkover, or just MATCH to erase a result.
-static const char *correct(char **words, int count, bool is_preview) {
+static Refusal correct(char **words, int count, bool is_preview) {
   knockout_Correction correction = {
       .kind = count == 1 ? knockout_Correction_erase : knockout_Correction_replace};
   bool is_parsed = count == 1 ? parse_number(words[0], &correction.erase)
                               : parse_result(words, &correction.replace);
-  if (!is_parsed) return problems[knockout_Problem_unknown_match];
+  if (!is_parsed) return refuse(problems[knockout_Problem_unknown_match]);
 
   return amend(correction, is_preview);
 }
 
 // This is the only correction that can put a match back on its table.
-static const char *reinstate(const char *name, bool is_preview) {
+static Refusal reinstate(const char *name, bool is_preview) {
   knockout_Correction correction = {.kind = knockout_Correction_reinstate,
                                     .reinstate = id_of(name)};
   knockout_AssignmentListOrProblem back = knockout_Tournament_put_back_by(&tournament, &correction);
-  if (back.kind == knockout_AssignmentListOrProblem_failed) return problems[back.failed.kind];
+  if (back.kind == knockout_AssignmentListOrProblem_failed) {
+    return refuse(problems[back.failed.kind]);
+  }
 
-  const char *refusal = amend(correction, is_preview);
-  assert(!refusal);  // put_back_by has the same refusals.
+  Refusal refusal = amend(correction, is_preview);
+  assert(!refusal.reason);  // put_back_by has the same refusals.
   print_assignments(is_preview ? "Would go back" : "Back", back.ok);
   return refusal;
 }
 
-static const char *withdraw(const char *name) {
+static Refusal withdraw(const char *name) {
   return refusal_of(knockout_Tournament_withdraw(&tournament, id_of(name)));
 }
 
@@ -269,84 +280,84 @@ static int64_t player_in(knockout_Problem problem) {
 }
 
 // Reads the two words NAME NAME.
-static const char *swap(char **words) {
+static Refusal swap(char **words) {
   int64_t one = id_of(words[0]), other = id_of(words[1]);
   knockout_NothingOrProblem done = knockout_Tournament_swap(&tournament, one, other);
-  if (done.kind == knockout_NothingOrProblem_failed) {
-    in_the_way = player_in(done.failed) == one ? words[0] : words[1];
-  }
-  return refusal_of(done);
+  if (done.kind == knockout_NothingOrProblem_ok) return accepted;
+
+  return (Refusal){.reason = problems[done.failed.kind],
+                   .player = player_in(done.failed) == one ? words[0] : words[1]};
 }
 
-static const char *player(const char *name) {
+static Refusal player(const char *name) {
   knockout_StandingOrProblem found = knockout_Tournament_standing(&tournament, id_of(name));
-  if (found.kind == knockout_StandingOrProblem_failed) return problems[found.failed.kind];
+  if (found.kind == knockout_StandingOrProblem_failed) return refuse(problems[found.failed.kind]);
 
   printf("%s: seed %" PRId64 ", lost %" PRId64 ", %s\n", name, found.ok.seed, found.ok.losses,
          statuses[found.ok.status]);
-  return NULL;
+  return accepted;
 }
 
-static const char *opponents(const char *name) {
+static Refusal opponents(const char *name) {
   knockout_IntListOrProblem found = knockout_Tournament_next_opponents(&tournament, id_of(name));
-  if (found.kind == knockout_IntListOrProblem_failed) return problems[found.failed.kind];
+  if (found.kind == knockout_IntListOrProblem_failed) return refuse(problems[found.failed.kind]);
 
   print_players("Could play next", found.ok);
-  return NULL;
+  return accepted;
 }
 
 // Makes one of the calls that take just a table.
-static const char *on_table(knockout_NothingOrProblem (*change)(knockout_Tournament *, int64_t),
-                            const char *word) {
+static Refusal on_table(knockout_NothingOrProblem (*change)(knockout_Tournament *, int64_t),
+                        const char *word) {
   int64_t table;
-  if (!parse_number(word, &table)) return problems[knockout_Problem_invalid_table];
+  if (!parse_number(word, &table)) return refuse(problems[knockout_Problem_invalid_table]);
 
   return refusal_of(change(&tournament, table));
 }
 
 // Reads the two words MATCH TABLE.
-static const char *start(char **words) {
+static Refusal start(char **words) {
   int64_t number, table;
-  if (!parse_number(words[0], &number)) return problems[knockout_Problem_unknown_match];
-  if (!parse_number(words[1], &table)) return problems[knockout_Problem_invalid_table];
+  if (!parse_number(words[0], &number)) return refuse(problems[knockout_Problem_unknown_match]);
+  if (!parse_number(words[1], &table)) return refuse(problems[knockout_Problem_invalid_table]);
 
   return refusal_of(knockout_Tournament_start(&tournament, number, table));
 }
 
-static const char *tables(void) {
+static Refusal tables(void) {
   knockout_TableList open = knockout_Tournament_tables(&tournament);
   for (size_t i = 0; i < open.size; i++) {
     knockout_Table table = open.data[i];
     print_table(table.number, table.pairing.is_some ? &table.pairing.value : NULL);
   }
   knockout_drop_TableList(&open);
-  return NULL;
+  return accepted;
 }
 
-static const char *call(void) {
+static Refusal call(void) {
   knockout_AssignmentList started = knockout_Tournament_fill_hall(&tournament);
   if (started.size == 0) puts("Called: none");
   for (size_t i = 0; i < started.size; i++) {
     print_table(started.data[i].table, &started.data[i].pairing);
   }
   knockout_drop_AssignmentList(&started);
-  return NULL;
+  return accepted;
 }
 
-static const char *queue(void) {
+static Refusal queue(void) {
   knockout_PairingList waiting = knockout_Tournament_queue(&tournament);
   if (waiting.size == 0) puts("Next: none");
   print_pairings("Next", waiting);
-  return NULL;
+  return accepted;
 }
 
-static const char *run(char **words, int count) {
+static Refusal run(char **words, int count) {
 #define IS(command, arguments) (strcmp(words[0], command) == 0 && count == 1 + (arguments))
   if (!is_drawn) {
     if (IS("enter", 1)) return enter(words[1], NULL);
     if (IS("enter", 2)) return enter(words[1], words[2]);
     if (IS("draw", 0)) return draw();
-    return "that isn't a command before the draw";
+    return refuse("that isn't a command before the draw");
   }
 
   if (IS("ready", 0)) return ready();
@@ -367,7 +378,7 @@ static const char *run(char **words, int count) {
   if (IS("tables", 0)) return tables();
   if (IS("call", 0)) return call();
   if (IS("queue", 0)) return queue();
-  return "that isn't a command after the draw";
+  return refuse("that isn't a command after the draw");
 #undef IS
 }
 
@@ -375,19 +386,19 @@ static const char blanks[] = " \t\r\n";
 
 static const char *skip_blanks(const char *text) { return text + strspn(text, blanks); }
 
-static const char *run_line(char *line, size_t size) {
-  if (strlen(line) != size) return "it has a zero byte, so the file may be damaged";
+static Refusal run_line(char *line, size_t size) {
+  if (strlen(line) != size) return refuse("it has a zero byte, so the file may be damaged");
 
   const char *carriage_return = strchr(line, '\r');
   if (carriage_return && *skip_blanks(carriage_return) != '\0') {
-    return "it has a carriage return before more text, but only a line feed ends a line";
+    return refuse("it has a carriage return before more text, but only a line feed ends a line");
   }
-  if (line[size - 1] != '\n') return "it has no line feed, so the file may be cut short";
+  if (line[size - 1] != '\n') return refuse("it has no line feed, so the file may be cut short");
 
   const char *text = skip_blanks(line);
-  if (*text == '\0' || *text == '#') return NULL;
+  if (*text == '\0' || *text == '#') return accepted;
   if (strstr(text, "\xC2\xA0")) {
-    return "it has a no-break space, which looks like a space but is part of a word";
+    return refuse("it has a no-break space, which looks like a space but is part of a word");
   }
 
   enum { MAX_WORDS = 5 };  // This is one more than any command has.
@@ -395,6 +406,12 @@ static const char *run_line(char *line, size_t size) {
   int count = 0;
   while (count < MAX_WORDS && (words[count] = strtok(count ? NULL : line, blanks))) count++;
   return run(words, count);
+}
+
+static void report(long line_number, Refusal refusal) {
+  fprintf(stderr, "Line %ld is refused: %s", line_number, refusal.reason);
+  if (refusal.player) fprintf(stderr, " (%s)", refusal.player);
+  fputs(".\n", stderr);
 }
 
 // Exits with 1 if any line was refused, or with 2 as soon as it can't read, write or allocate.
@@ -408,13 +425,10 @@ int main(void) {
     // A failed read can leave part of a line, which may be a different command from the whole.
     if (ferror(stdin)) give_up("read");
 
-    in_the_way = NULL;
-    const char *refusal = run_line(line, (size_t)size);
+    Refusal refusal = run_line(line, (size_t)size);
     if (ferror(stdout)) give_up("write");
-    if (refusal) {
-      fprintf(stderr, "Line %ld is refused: %s", number, refusal);
-      if (in_the_way) fprintf(stderr, " (%s)", in_the_way);
-      fputs(".\n", stderr);
+    if (refusal.reason) {
+      report(number, refusal);
       status = 1;
     }
   }
