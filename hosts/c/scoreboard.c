@@ -1,6 +1,5 @@
 // A small scoreboard that calls the library. It reads one command from each line of its input, so
 // a file of the day's commands is also a saved tournament. README.md lists the commands.
-#include <assert.h>
 #include <errno.h>
 #include <inttypes.h>
 #include <stdio.h>
@@ -125,6 +124,17 @@ static void print_assignments(const char *title, knockout_AssignmentList assignm
   knockout_drop_AssignmentList(&assignments);
 }
 
+// The same, for results. It says so if there are none.
+static void print_results(const char *title, knockout_ResultList results) {
+  if (results.size == 0) printf("%s: none\n", title);
+  for (size_t i = 0; i < results.size; i++) {
+    knockout_Result result = results.data[i];
+    printf("%s: %" PRId64 ". %s beat %s\n", title, result.number, names[result.winner],
+           names[result.loser]);
+  }
+  knockout_drop_ResultList(&results);
+}
+
 // Takes NULL for a table that's free.
 static void print_table(int64_t number, const knockout_Pairing *pairing) {
   printf("Table %" PRId64 ": ", number);
@@ -209,7 +219,9 @@ static Refusal record(char **words) {
   return refusal_of(knockout_Tournament_record(&tournament, &result));
 }
 
-// Makes or previews a correction, and prints the results that it voids and the matches that it stops.
+// Makes or previews a correction, and prints what it voids, stops and puts back on tables. Those
+// last two have to be asked first. All four calls are proved to refuse the same corrections, so only
+// the first one's answer is checked.
 static Refusal amend(knockout_Correction correction, bool is_preview) {
   knockout_AssignmentListOrProblem stopped =
       knockout_Tournament_stopped_by(&tournament, &correction);
@@ -217,21 +229,18 @@ static Refusal amend(knockout_Correction correction, bool is_preview) {
     return refuse(problems[stopped.failed.kind]);
   }
 
-  knockout_ResultListOrProblem voided =
-      is_preview ? knockout_Tournament_voided_by(&tournament, &correction)
-                 : knockout_Tournament_correct(&tournament, &correction);
-  assert(voided.kind == knockout_ResultListOrProblem_ok);  // stopped_by has the same refusals.
+  // No other kind puts a match back, and asking takes a pass over the whole bracket.
+  bool may_put_back = correction.kind == knockout_Correction_reinstate;
+  knockout_AssignmentList back = {0};
+  if (may_put_back) back = knockout_Tournament_put_back_by(&tournament, &correction).ok;
 
-  const char *title = is_preview ? "Would void" : "Void";
-  if (voided.ok.size == 0) printf("%s: none\n", title);
-  for (size_t i = 0; i < voided.ok.size; i++) {
-    knockout_Result result = voided.ok.data[i];
-    printf("%s: %" PRId64 ". %s beat %s\n", title, result.number, names[result.winner],
-           names[result.loser]);
-  }
-  knockout_drop_ResultList(&voided.ok);
+  knockout_ResultList voided = is_preview
+                                   ? knockout_Tournament_voided_by(&tournament, &correction).ok
+                                   : knockout_Tournament_correct(&tournament, &correction).ok;
 
+  print_results(is_preview ? "Would void" : "Void", voided);
   print_assignments(is_preview ? "Would stop" : "Stopped", stopped.ok);
+  if (may_put_back) print_assignments(is_preview ? "Would go back" : "Back", back);
   return accepted;
 }
 
@@ -246,19 +255,10 @@ static Refusal correct(char **words, int count, bool is_preview) {
   return amend(correction, is_preview);
 }
 
-// This is the only correction that can put a match back on its table.
 static Refusal reinstate(const char *name, bool is_preview) {
   knockout_Correction correction = {.kind = knockout_Correction_reinstate,
                                     .reinstate = id_of(name)};
-  knockout_AssignmentListOrProblem back = knockout_Tournament_put_back_by(&tournament, &correction);
-  if (back.kind == knockout_AssignmentListOrProblem_failed) {
-    return refuse(problems[back.failed.kind]);
-  }
-
-  Refusal refusal = amend(correction, is_preview);
-  assert(!refusal.reason);  // put_back_by has the same refusals.
-  print_assignments(is_preview ? "Would go back" : "Back", back.ok);
-  return refusal;
+  return amend(correction, is_preview);
 }
 
 static Refusal withdraw(const char *name) {
