@@ -386,25 +386,43 @@ static const char blanks[] = " \t\r\n";
 
 static const char *skip_blanks(const char *text) { return text + strspn(text, blanks); }
 
-static Refusal run_line(char *line, size_t size) {
-  if (strlen(line) != size) return refuse("it has a zero byte, so the file may be damaged");
+// Whether a line is more than blanks or a comment.
+static bool has_command(const char *line) {
+  char first = *skip_blanks(line);
+  return first != '\0' && first != '#';
+}
+
+// Returns why a line could be misread, or NULL if it couldn't.
+static const char *damage_in(const char *line, size_t size) {
+  if (strlen(line) != size) return "it has a zero byte, so the file may be damaged";
 
   const char *carriage_return = strchr(line, '\r');
   if (carriage_return && *skip_blanks(carriage_return) != '\0') {
-    return refuse("it has a carriage return before more text, but only a line feed ends a line");
+    return "it has a carriage return before more text, but only a line feed ends a line";
   }
-  if (line[size - 1] != '\n') return refuse("it has no line feed, so the file may be cut short");
-
-  const char *text = skip_blanks(line);
-  if (*text == '\0' || *text == '#') return accepted;
-  if (strstr(text, "\xC2\xA0")) {
-    return refuse("it has a no-break space, which looks like a space but is part of a word");
+  if (line[size - 1] != '\n') return "it has no line feed, so the file may be cut short";
+  if (strstr(line, "\xC2\xA0") && has_command(line)) {
+    return "it has a no-break space, which looks like a space but is part of a word";
   }
+  return NULL;
+}
 
-  enum { MAX_WORDS = 5 };  // This is one more than any command has.
-  char *words[MAX_WORDS];
+enum { MAX_WORDS = 5 };  // This is one more than any command has.
+
+// Cuts a line into words where it lies, and returns how many it found.
+static int split_words(char *line, char *words[MAX_WORDS]) {
   int count = 0;
   while (count < MAX_WORDS && (words[count] = strtok(count ? NULL : line, blanks))) count++;
+  return count;
+}
+
+static Refusal run_line(char *line, size_t size) {
+  const char *damage = damage_in(line, size);
+  if (damage) return refuse(damage);
+  if (!has_command(line)) return accepted;
+
+  char *words[MAX_WORDS];
+  int count = split_words(line, words);
   return run(words, count);
 }
 
