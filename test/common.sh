@@ -51,8 +51,8 @@ prints() {
   prints_file "$1" "$2" "$dist/expected"
 }
 
-# four_players STATUS LINE... gives its input to the scoreboard after five lines that draw Ana v Dani
-# as match 1, and Beto v Caro as match 2. It expects just those lines to follow the draw's.
+# four_players STATUS LINE... gives its input to the scoreboard after five lines that draw Ana v
+# Dani as match 1, and Beto v Caro as match 2. It expects just those lines to follow the draw's.
 four_players() {
   local status="$1"
   shift

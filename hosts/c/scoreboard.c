@@ -142,7 +142,7 @@ static void print_table(int64_t number, const knockout_Pairing *pairing) {
   puts(pairing ? "" : "free");
 }
 
-// Why a line was refused. Each command returns one of these, which has no reason if it was accepted.
+// Why a line was refused. Each command returns one, which has no reason if it was accepted.
 typedef struct {
   const char *reason;
   const char *player;  // Who it's about, if the command names two that it could be.
@@ -220,8 +220,8 @@ static Refusal record(char **words) {
 }
 
 // Makes or previews a correction, and prints what it voids, stops and puts back on tables. Those
-// last two have to be asked first. All four calls are proved to refuse the same corrections, so only
-// the first one's answer is checked.
+// last two have to be asked first. All four calls are proved to refuse the same corrections, so
+// only the first one's answer is checked.
 static Refusal amend(knockout_Correction correction, bool is_preview) {
   knockout_AssignmentListOrProblem stopped =
       knockout_Tournament_stopped_by(&tournament, &correction);
