@@ -217,7 +217,7 @@ call's claims. One from `stet build`, which proves nothing, lists them all as no
 - That some run of results really gives each of a waiting player's next opponents, and that they're
   listed once each, by seed. That's against every way that a field of up to 9 could go on from random
   positions, with and without swaps, and one result ahead in four larger fields.
-- The callers in hosts/c, which the scripts in test/ run, also with failed reads and writes, and with
+- The scoreboard in hosts/c, which the scripts in test/ run, also with failed reads and writes, and with
   files that are damaged or cut at any byte. That the scoreboard announces each match that comes onto
   a table, unless the desk started it by hand, is tested on random days.
 - The two examples above, which test/readme.sh runs as they're shown, and the second with each of its

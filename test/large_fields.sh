@@ -1,8 +1,8 @@
 #!/bin/sh
 # Plays large tournaments through the library.
 . test/common.sh
-compile hosts/c/large.c
-compile hosts/c/busy_hall.c
+compile test/large.c
+compile test/busy_hall.c
 
 "$dist/large" 3000
 
