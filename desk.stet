@@ -34,7 +34,7 @@ export fn Tournament.close_table(edit self, table: TableNumber) fails Problem {
 
 // Starts any ready match on a free table. It still counts as ready.
 export fn Tournament.start(edit self, number: MatchNumber, table: TableNumber) fails Problem {
-  claim succeeds == ((old self).is_free(table) and (old self).is_waiting(number))
+  claim succeeds == ((old self).is_free(table) and (old self).is_queued(number))
   claim if fails { identical(self, old self) }
   claim if fails Problem(problem) {
     @is_fault_of_table(problem, table) or @is_fault_of_start(problem, number)
@@ -85,7 +85,7 @@ export fn Tournament.tables(self) -> List<Table> {
     }
   }
 
-  proof calls_are_fair(self)
+  proof ready_matches_are_fair(self)
   @hall.tables().map(number => Table {
     number,
     pairing: @hall.game_on(number, @bracket.games).map(at => @pairing_at(at)),
@@ -105,7 +105,7 @@ export fn Tournament.queue(self) -> List<Pairing> {
 export fn Tournament.fill_hall(edit self) -> List<Assignment> {
   claim @has_same_play(old self) and identical(@hall.open_tables, old @hall.open_tables)
   claim every it in result {
-    (old self).is_waiting(it.pairing.number)
+    (old self).is_queued(it.pairing.number)
       and (old self).is_free(it.table)
       and @is_on(it.table, it.pairing)
   }
@@ -122,7 +122,7 @@ export fn Tournament.fill_hall(edit self) -> List<Assignment> {
   }
 
   claim every number: MatchNumber {
-    if @is_waiting(number) {
+    if @is_queued(number) {
       every it in result { @is_ahead(it.pairing.number, number) }
     }
   }
@@ -133,15 +133,15 @@ export fn Tournament.fill_hall(edit self) -> List<Assignment> {
     }
   }
 
-  // No table is left free while a match waits.
+  // No table is left free while a match is queued.
   claim every table: TableNumber {
-    every number: MatchNumber { not (@is_free(table) and @is_waiting(number)) }
+    every number: MatchNumber { not (@is_free(table) and @is_queued(number)) }
   }
 
   queue = @queued()
   tables = @hall.fill(queue, @bracket.games)
 
-  // What was on a table still is, and so is the head of the queue, so only its tail still waits.
+  // What was on a table still is, and so is the head of the queue, so only its tail is left.
   prove every at in 0..@bracket.games.size {
     if (old @hall).has_booking_for(at) and is_playable(@bracket.games[at]) { @is_started(at + 1) }
   }
@@ -169,7 +169,7 @@ export fn Tournament.stopped_by(self, correction: Correction) -> List<Assignment
     }
   }
 
-  @only_on_tables_in(@bracket.games, @bracket.corrected(@checked(correction)))
+  @taken_off_tables(@bracket.games, @bracket.corrected(@checked(correction)))
 }
 
 // Returns the matches that a correction would put back on their tables, in table order, and changes
@@ -183,30 +183,32 @@ export fn Tournament.put_back_by(self, correction: Correction) -> List<Assignmen
 
   claim if succeeds {
     after = @bracket.corrected(@checked(correction))
-    every it: Assignment { result.has(it) == @is_only_on_in(after, @bracket.games, it) }
+    every it: Assignment { result.has(it) == @is_taken_off(after, @bracket.games, it) }
   }
 
-  @only_on_tables_in(@bracket.corrected(@checked(correction)), @bracket.games)
+  // They're the ones that undoing the correction would take off again.
+  @taken_off_tables(@bracket.corrected(@checked(correction)), @bracket.games)
 }
 
-// Returns the matches that are on a table in `games` but not in `others`, in table order.
-fn Tournament.only_on_tables_in(self, games: [Game], others: [Game]) -> List<Assignment> {
-  proved require games.size == @bracket.games.size and others.size == games.size
+// Returns the matches that would leave their tables if the games went from `before` to `after`, in
+// table order.
+fn Tournament.taken_off_tables(self, before: [Game], after: [Game]) -> List<Assignment> {
+  proved require before.size == @bracket.games.size and after.size == before.size
   claim every at in 1..result.size { result[at - 1].table < result[at].table }
-  claim every it: Assignment { result.has(it) == @is_only_on_in(games, others, it) }
+  claim every it: Assignment { result.has(it) == @is_taken_off(before, after, it) }
 
   var listed = List<Assignment>()
   tables = @hall.tables()
   for done, table in tables {
     invariant every it in listed {
-      tables[..done].has(it.table) and @is_only_on_in(games, others, it)
+      tables[..done].has(it.table) and @is_taken_off(before, after, it)
     }
 
     invariant every it: Assignment {
-      if tables[..done].has(it.table) and @is_only_on_in(games, others, it) { listed.has(it) }
+      if tables[..done].has(it.table) and @is_taken_off(before, after, it) { listed.has(it) }
     }
 
-    if @hall.game_on(table, games) is some(at) and @hall.game_on(table, others) is none {
+    if @hall.game_on(table, before) is some(at) and @hall.game_on(table, after) is none {
       listed.push(Assignment { table, pairing: @pairing_at(at) })
     }
   }
@@ -215,9 +217,9 @@ fn Tournament.only_on_tables_in(self, games: [Game], others: [Game]) -> List<Ass
 }
 
 fn Tournament.queued(self) -> List<Size> {
-  claim every at in result { @is_waiting(at + 1) }
+  claim every at in result { @is_queued(at + 1) }
   claim every at in 0..@bracket.games.size {
-    if @is_waiting(at + 1) { result.has(at) }
+    if @is_queued(at + 1) { result.has(at) }
   }
 
   claim every turn, later in result {
@@ -225,7 +227,7 @@ fn Tournament.queued(self) -> List<Size> {
   }
 
   proof games_are_of_field(@bracket)
-  in_turn(@hall.waiting(@bracket.games), @bracket.draw, @bracket.games, @results)
+  in_turn(@hall.ready_to_start(@bracket.games), @bracket.draw, @bracket.games, @results)
 }
 
 // Fails unless the table is open.
@@ -247,7 +249,7 @@ spec fn Tournament.match_on(self, table: TableNumber) -> Int? {
 }
 
 spec fn Tournament.is_on(self, table: TableNumber, pairing: Pairing) -> Bool {
-  @match_on(table) == pairing.number and @is_called(pairing)
+  @match_on(table) == pairing.number and @is_ready(pairing)
 }
 
 spec fn Tournament.is_free(self, table: TableNumber) -> Bool {
@@ -260,14 +262,14 @@ spec fn Tournament.is_stopped_in(self, after: [Game], it: Assignment) -> Bool {
   @is_on(it.table, it.pairing) and after.get(at) != @bracket.games.get(at)
 }
 
-// Whether a match was started on a table, and is as it was then in `games` but not in `others`.
-spec fn Tournament.is_only_on_in(self, games: [Game], others: [Game], it: Assignment) -> Bool {
+// Whether a match was started on a table, and is as it was then in `before` but not in `after`.
+spec fn Tournament.is_taken_off(self, before: [Game], after: [Game], it: Assignment) -> Bool {
   @hall.bookings.get(it.table) is some(booking)
     and it.pairing.number == booking.at + 1
     and @is_in_seat(it.pairing.top, booking.game.top)
     and @is_in_seat(it.pairing.bottom, booking.game.bottom)
-    and games.get(booking.at) == booking.game
-    and others.get(booking.at) != booking.game
+    and before.get(booking.at) == booking.game
+    and after.get(booking.at) != booking.game
 }
 
 // Whether a correction has left a table as it should. A booking stays unless its match has a
@@ -325,7 +327,7 @@ spec fn Tournament.is_started(self, number: Int) -> Bool {
 // Whether these are the ready matches that are on no table, in turn.
 spec fn Tournament.is_queue(self, queue: [Pairing]) -> Bool {
   every pairing: Pairing {
-    queue.has(pairing) == (@is_called(pairing) and not @is_started(pairing.number))
+    queue.has(pairing) == (@is_ready(pairing) and not @is_started(pairing.number))
   }
     and every turn, later in queue {
       every earlier in queue[..turn] { @is_ahead(earlier.number, later.number) }
@@ -337,6 +339,6 @@ spec fn Tournament.is_ahead(self, one: Int, other: Int) -> Bool {
 }
 
 // Whether a match is ready, and on no table.
-spec fn Tournament.is_waiting(self, number: Int) -> Bool {
+spec fn Tournament.is_queued(self, number: Int) -> Bool {
   @bracket.games.get(number - 1) is some(game) and is_playable(game) and not @is_started(number)
 }

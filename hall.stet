@@ -142,7 +142,7 @@ pub fn Hall.game_on(self, table: TableNumber, games: [Game]) -> Size? {
 pub fn Hall.is_booked(self, at: Size) -> Bool { @bookings.any((_, booking) => booking.at == at) }
 
 // Returns the indexes of the games that are ready and on no table, in order.
-pub fn Hall.waiting(self, games: [Game]) -> List<Size> {
+pub fn Hall.ready_to_start(self, games: [Game]) -> List<Size> {
   claim every at in result {
     at < games.size and is_playable(games[at]) and not @has_booking_for(at)
   }
@@ -154,14 +154,14 @@ pub fn Hall.waiting(self, games: [Game]) -> List<Size> {
   claim result.all_distinct(at => at)
 
   booked = Set.of(@bookings.map((_, booking) => booking.at))
-  var waiting = List<Size>()
+  var ready = List<Size>()
   for at, game in games {
-    invariant every listed in waiting { listed < at }
+    invariant every listed in ready { listed < at }
 
-    if game.is_ready() and not booked.has(at) { waiting.push(at) }
+    if game.is_ready() and not booked.has(at) { ready.push(at) }
   }
 
-  waiting
+  ready
 }
 
 // The rest are the terms that the claims use. They call none of the code that they judge.

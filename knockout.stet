@@ -41,7 +41,8 @@ pub data Pairing { number: MatchNumber, top: PlayerId, bottom: PlayerId }
 // One side of a match: its player, or where that player will come from.
 pub type Slot = player(PlayerId) | winner_of(MatchNumber) | loser_of(MatchNumber)
 
-// A match is forfeited by a player who has withdrawn. Only the decider can be `not_needed`.
+// A match is `waiting` until both of its players are known, and is forfeited by a player who has
+// withdrawn. Only the decider can be `not_needed`.
 pub type Progress = waiting | ready | won_by(PlayerId) | forfeited_by(PlayerId) | not_needed
 
 // A match as the scoreboard shows it. Each stage counts its rounds from 1.
@@ -183,9 +184,9 @@ export fn Tournament.matches(self) -> List<Match> {
 // Returns the matches that can be played now, in order. They can all be played at the same time.
 export fn Tournament.ready_matches(self) -> List<Pairing> {
   claim result.size == @bracket.games.count(game => is_playable(game))
-  claim every pairing: Pairing { result.has(pairing) == @is_called(pairing) }
+  claim every pairing: Pairing { result.has(pairing) == @is_ready(pairing) }
 
-  // Nobody is called to play themselves, or after they're out, or to two matches at once.
+  // Nobody is listed to play themselves, or after they're out, or in two matches at once.
   claim every pairing in result {
     pairing.top != pairing.bottom and @is_still_in(pairing.top) and @is_still_in(pairing.bottom)
   }
@@ -194,12 +195,12 @@ export fn Tournament.ready_matches(self) -> List<Pairing> {
     every earlier in result[..at] { earlier.number < later.number and are_apart(earlier, later) }
   }
 
-  proof calls_are_fair(self)
+  proof ready_matches_are_fair(self)
   var ready = List<Pairing>()
   for at, game in @bracket.games {
-    invariant every pairing in ready { pairing.number <= at and @is_called(pairing) }
+    invariant every pairing in ready { pairing.number <= at and @is_ready(pairing) }
     invariant every pairing: Pairing {
-      if pairing.number <= at and @is_called(pairing) { ready.has(pairing) }
+      if pairing.number <= at and @is_ready(pairing) { ready.has(pairing) }
     }
 
     if game.is_ready() { ready.push(@pairing_at(at)) }
@@ -214,7 +215,7 @@ export fn Tournament.record(edit self, slip: Result) fails Problem {
   claim @has_same_draw(old self) and identical(@bracket.withdrawn, old @bracket.withdrawn)
   claim if fails { identical(self, old self) }
   claim if fails Problem(problem) { (old self).is_fault_of_slip(problem, slip.number) }
-  claim if succeeds { @has_result(slip) }
+  claim if succeeds { @is_recorded(slip) }
   claim takes_nothing_back(old @bracket.games, @bracket.games)
 
   claim if succeeds {
@@ -251,7 +252,7 @@ export fn Tournament.voided_by(self, correction: Correction) -> List<Result> fai
   claim if fails Problem(problem) { @is_fault_of_correction(problem, correction) }
   claim if succeeds {
     every at, listed in result {
-      @has_result(listed) and (at == 0 or result[at - 1].number < listed.number)
+      @is_recorded(listed) and (at == 0 or result[at - 1].number < listed.number)
     }
   }
 
@@ -286,7 +287,7 @@ export fn Tournament.correct(edit self, correction: Correction) -> List<Result> 
     is_correction(before, @bracket.games, @bracket.draw.fixtures, number - 1)
   }
 
-  claim if succeeds and correction is :replace(right) { @has_result(right) }
+  claim if succeeds and correction is :replace(right) { @is_recorded(right) }
   claim if succeeds and correction is not :replace(_) { not @is_played(number) }
   claim if succeeds { result == (old self).voided_by(correction) }
 
@@ -455,7 +456,7 @@ export fn Tournament.next_opponents(self, player: PlayerId) -> List<PlayerId> fa
   claim if succeeds and not @is_still_in(player) { result.is_empty() }
   claim if succeeds {
     every pairing: Pairing {
-      if @is_called(pairing) {
+      if @is_ready(pairing) {
         (pairing.top != player or result == [pairing.bottom])
           and (pairing.bottom != player or result == [pairing.top])
       }
@@ -572,7 +573,7 @@ fn Tournament.pairing_at(self, at: Size) -> Pairing {
 
 fn Tournament.result_at(self, at: Size) -> Result {
   proved require at < @bracket.games.size and @bracket.games[at].outcome is :played(_)
-  claim result.number == at + 1 and @has_result(result)
+  claim result.number == at + 1 and @is_recorded(result)
 
   game = @bracket.games[at]
   proof games_are_of_field(@bracket)
@@ -700,7 +701,7 @@ spec fn Tournament.has_game(
     and game.outcome == outcome
 }
 
-spec fn Tournament.is_called(self, pairing: Pairing) -> Bool {
+spec fn Tournament.is_ready(self, pairing: Pairing) -> Bool {
   @has_game(pairing.number, pairing.top, pairing.bottom, :open)
 }
 
@@ -745,7 +746,7 @@ spec fn Tournament.is_slot_of(self, slot: Slot, seat: Seat, source: Source) -> B
   }
 }
 
-spec fn Tournament.has_result(self, result: Result) -> Bool {
+spec fn Tournament.is_recorded(self, result: Result) -> Bool {
   @has_game(result.number, result.winner, result.loser, :played(:bottom))
     or @has_game(result.number, result.loser, result.winner, :played(:top))
 }
@@ -816,7 +817,7 @@ spec fn Tournament.is_movable(self, player: PlayerId) -> Bool {
   @seeding.has(player)
     and not @is_withdrawn(player)
     and not @is_on_table(player)
-    and not @has_played(player)
+    and not @has_result(player)
     and not @has_walkover(player)
 }
 
@@ -832,7 +833,7 @@ spec fn Tournament.is_on_table(self, player: PlayerId) -> Bool {
   any at, game in @bracket.games { @is_in_game(player, game) and @is_started(at + 1) }
 }
 
-spec fn Tournament.has_played(self, player: PlayerId) -> Bool {
+spec fn Tournament.has_result(self, player: PlayerId) -> Bool {
   any game in @bracket.games { @is_in_game(player, game) and game.outcome is :played(_) }
 }
 
@@ -856,6 +857,6 @@ spec fn Tournament.is_fault_of_player(self, problem: Problem, player: PlayerId) 
   problem == :unknown_player(player) and not @seeding.has(player)
     or problem == :has_withdrawn(player) and @is_withdrawn(player)
     or problem == :on_table(player) and @is_on_table(player)
-    or problem == :has_result(player) and @has_played(player)
+    or problem == :has_result(player) and @has_result(player)
     or problem == :has_walkover(player) and @has_walkover(player)
 }

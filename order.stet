@@ -5,19 +5,19 @@ import ./bracket { Change, Game, holds, is_filled, is_of_field }
 import ./draw { Draw, Fixture, Seed, Source, is_wired }
 
 // Sorts games that are ready, given by their indexes, into the order that they should be called in.
-pub fn in_turn(waiting: [Size], draw: Draw, games: [Game], results: [Size]) -> List<Size> {
+pub fn in_turn(ready: [Size], draw: Draw, games: [Game], results: [Size]) -> List<Size> {
   proved require games.size == draw.fixtures.size
-  proved require have_players(waiting, games, draw.field_size)
+  proved require have_players(ready, games, draw.field_size)
   proved require have_players(results, games, draw.field_size)
-  proved require waiting.all_distinct(at => at)
-  claim is_permutation(result, waiting)
+  proved require ready.all_distinct(at => at)
+  claim is_permutation(result, ready)
   claim every turn, later in result {
     every earlier in result[..turn] { goes_before(earlier, later, draw.fixtures, games, results) }
   }
 
   roads = roads_of(draw.fixtures)
   last_played = last_results(draw.field_size, games, results)
-  waiting.sorted_by(at => {
+  ready.sorted_by(at => {
     (top, bottom) = players_of(games[at])
     rest_began = max(last_played[top], last_played[bottom])
     is_tired = rest_began > 0 and rest_began == results.size

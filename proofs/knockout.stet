@@ -2,11 +2,11 @@
 
 part of knockout
 
-proof fn calls_are_fair(tournament: Tournament) {
+proof fn ready_matches_are_fair(tournament: Tournament) {
   claim every pairing: Pairing {
-    if tournament.is_called(pairing) { is_fair(tournament, pairing) }
+    if tournament.is_ready(pairing) { is_fair(tournament, pairing) }
   } by {
-    call_is_fair(tournament, pairing)
+    ready_match_is_fair(tournament, pairing)
   }
 }
 
@@ -15,14 +15,12 @@ spec fn is_fair(tournament: Tournament, pairing: Pairing) -> Bool {
     and tournament.is_still_in(pairing.top)
     and tournament.is_still_in(pairing.bottom)
     and every other: Pairing {
-      if tournament.is_called(other) and other.number != pairing.number {
-        are_apart(pairing, other)
-      }
+      if tournament.is_ready(other) and other.number != pairing.number { are_apart(pairing, other) }
     }
 }
 
-proof fn call_is_fair(tournament: Tournament, pairing: Pairing) {
-  require tournament.is_called(pairing)
+proof fn ready_match_is_fair(tournament: Tournament, pairing: Pairing) {
+  require tournament.is_ready(pairing)
   claim is_fair(tournament, pairing)
 
   at = pairing.number - 1

@@ -86,9 +86,9 @@ fn Referee.check_board(self) {
 
 fn Referee.check_players(self) {
   champion = @tournament.champion()
-  called = @tournament.ready_matches().flat_map(pairing => [pairing.top, pairing.bottom])
-  expect called.is_empty() == (champion is not none)
-  expect called.all(player => @is_in(player)) and Set.of(called).size == called.size
+  due = @tournament.ready_matches().flat_map(pairing => [pairing.top, pairing.bottom])
+  expect due.is_empty() == (champion is not none)
+  expect due.all(player => @is_in(player)) and Set.of(due).size == due.size
 
   for player in @players {
     standing = @tournament.standing(player)
@@ -291,21 +291,21 @@ test "the rules hold while players are swapped" {
   }
 }
 
-// Plays a tournament out in every way, and adds who each of `waiting` meets first.
-fn add_meetings(tournament: Tournament, waiting: [PlayerId], edit met: Set<(PlayerId, PlayerId)>) {
+// Plays a tournament out in every way, and adds who each of `watched` meets first.
+fn add_meetings(tournament: Tournament, watched: [PlayerId], edit met: Set<(PlayerId, PlayerId)>) {
   pairing = tournament.ready_matches().first() else return
   orders = [(pairing.top, pairing.bottom), (pairing.bottom, pairing.top)]
   for (player, opponent) in orders {
-    if waiting.has(player) { met.add((player, opponent)) }
+    if watched.has(player) { met.add((player, opponent)) }
   }
 
-  still_waiting = waiting.filter(player => player != pairing.top and player != pairing.bottom)
-  if still_waiting.is_empty() { return }
+  still_watched = watched.filter(player => player != pairing.top and player != pairing.bottom)
+  if still_watched.is_empty() { return }
 
   for (winner, loser) in orders {
     var next = copy tournament
     next.record(Result { number: pairing.number, winner, loser })
-    add_meetings(next, still_waiting, edit met)
+    add_meetings(next, still_watched, edit met)
   }
 }
 

@@ -345,9 +345,9 @@ static Refusal call(void) {
 }
 
 static Refusal queue(void) {
-  knockout_PairingList waiting = knockout_Tournament_queue(&tournament);
-  if (waiting.size == 0) puts("Next: none");
-  print_pairings("Next", waiting);
+  knockout_PairingList queued = knockout_Tournament_queue(&tournament);
+  if (queued.size == 0) puts("Next: none");
+  print_pairings("Next", queued);
   return accepted;
 }
 
