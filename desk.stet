@@ -28,6 +28,7 @@ export fn Tournament.close_table(edit self, table: TableNumber) fails Problem {
   claim @has_same_play(old self) and @has_same_other_tables(old self, table)
   claim if succeeds { not @is_open(table) and not @hall.bookings.has(table) }
 
+  @check_open(table)
   if @is_busy(table) { fail :table_busy(table) }
   @hall.close(table)
 }
@@ -43,6 +44,7 @@ export fn Tournament.start(edit self, number: MatchNumber, table: TableNumber) f
   claim @has_same_play(old self) and @has_same_other_tables(old self, table)
   claim if succeeds { @match_on(table) == number }
 
+  @check_open(table)
   if @is_busy(table) { fail :table_busy(table) }
   at = @index_of_ready(number)
   if @hall.is_booked(at) { fail :already_started(number) }
@@ -57,6 +59,7 @@ export fn Tournament.stop(edit self, table: TableNumber) fails Problem {
   claim @has_same_play(old self) and @has_same_other_tables(old self, table)
   claim if succeeds { @is_free(table) and not @hall.bookings.has(table) }
 
+  @check_open(table)
   if not @is_busy(table) { fail :table_free(table) }
   @hall.stop(table)
 }
@@ -230,10 +233,12 @@ fn Tournament.queued(self) -> List<Size> {
   in_turn(@hall.ready_to_start(@bracket.games), @bracket.draw, @bracket.games, @results)
 }
 
-// Fails unless the table is open.
-fn Tournament.is_busy(self, table: TableNumber) -> Bool fails Problem {
+fn Tournament.check_open(self, table: TableNumber) fails Problem {
   if table < 1 { fail :invalid_table(table) }
   if not @hall.open_tables.has(table) { fail :table_closed(table) }
+}
+
+fn Tournament.is_busy(self, table: TableNumber) -> Bool {
   @hall.game_on(table, @bracket.games) is not none
 }
 
