@@ -2,12 +2,6 @@
 
 part of knockout
 
-// An open table, and the match that's on it unless it's free.
-pub data Table { number: TableNumber, pairing: Pairing? }
-
-// A match on a table.
-pub data Assignment { table: TableNumber, pairing: Pairing }
-
 export fn Tournament.open_table(edit self, table: TableNumber) fails Problem {
   claim succeeds == (table >= 1 and not (old self).is_open(table))
   claim if fails { identical(self, old self) }
