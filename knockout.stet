@@ -7,6 +7,7 @@ must terminate
 
 part tournament/desk
 part tournament/types
+part tournament/corrections
 part proofs/knockout
 
 import ./bracket {
@@ -178,109 +179,6 @@ export fn Tournament.record(edit self, slip: Result) fails Problem {
   @bracket.record(at, @losing_side(@bracket.games[at], slip))
   @hall.follow(@bracket.games)
   @results.push(at)
-}
-
-// Returns the later results that a correction would void, in order, and changes nothing. A result
-// is void unless the same two players still reach its match by the same paths.
-export fn Tournament.voided_by(self, correction: Correction) -> List<Result> fails Problem {
-  claim succeeds == @can_correct(correction)
-  claim if fails Problem(problem) { @is_fault_of_correction(problem, correction) }
-  claim if succeeds {
-    every at, listed in result {
-      @is_recorded(listed) and (at == 0 or result[at - 1].number < listed.number)
-    }
-  }
-
-  claim if succeeds {
-    after = @bracket.corrected(@checked(correction))
-    every index, game in @bracket.games {
-      result.any(listed => listed.number == index + 1)
-        == (index + 1 != @match_of(correction) and is_voided(game, after[index]))
-    }
-  }
-
-  @bracket.voided_by(@checked(correction)).map(index => @result_at(index))
-}
-
-// Makes a correction, and returns the results that it voided. To learn which matches it stops or
-// puts back on their tables, call `stopped_by` or `put_back_by` first.
-export fn Tournament.correct(edit self, correction: Correction) -> List<Result> fails Problem {
-  spec before = old @bracket.games
-  spec number = (old self).match_of(correction)
-
-  claim succeeds == (old self).can_correct(correction)
-  claim @has_same_draw(old self)
-  claim correction is :reinstate(_) or identical(@bracket.withdrawn, old @bracket.withdrawn)
-  claim if fails { identical(self, old self) }
-  claim if fails Problem(problem) { (old self).is_fault_of_correction(problem, correction) }
-  claim if succeeds { keeps_same_paths(before, @bracket.games, number - 1) }
-  claim if succeeds {
-    keeps_losing_sides(before, @bracket.games, @bracket.withdrawn)
-  }
-
-  claim if succeeds {
-    is_correction(before, @bracket.games, @bracket.draw.fixtures, number - 1)
-  }
-
-  claim if succeeds and correction is :replace(right) { @is_recorded(right) }
-  claim if succeeds and correction is not :replace(_) { not @is_played(number) }
-  claim if succeeds { result == (old self).voided_by(correction) }
-
-  claim if succeeds {
-    every index, game in before {
-      result.any(listed => listed.number == index + 1)
-        == (index + 1 != number and is_voided(game, @bracket.games[index]))
-    }
-  }
-
-  claim every seed, player in @seeding {
-    @bracket.withdrawn.has(seed)
-      == ((old @bracket.withdrawn).has(seed) and correction != :reinstate(player))
-  }
-
-  // Once my withdrawal is taken back, no forfeit stands against me, and only losses put me out.
-  claim if succeeds and correction is :reinstate(player) and @seeding.find(player) is some(seed) {
-    @is_still_in(player) == (defeats(@bracket.games, seed) < 2)
-      and every game in @bracket.games { not is_forfeit(game, seed) }
-  }
-
-  // The results that stand keep their order, and one that replaces a walkover is the latest.
-  claim if succeeds {
-    if correction is :replace(_) and not (old self).is_played(number) {
-      @results == still_standing(old @results + [number - 1], @bracket.games)
-    } else {
-      @results == still_standing(old @results, @bracket.games)
-    }
-  }
-
-  // It stops just the matches that it said it would.
-  claim identical(@hall.open_tables, old @hall.open_tables)
-  claim if succeeds {
-    every it: Assignment {
-      (old self).stopped_by(correction).has(it)
-        == ((old self).is_on(it.table, it.pairing) and @match_on(it.table) is none)
-    }
-  }
-
-  // It puts back on tables just the matches that it said it would.
-  claim if succeeds {
-    every it: Assignment {
-      (old self).put_back_by(correction).has(it)
-        == (@is_on(it.table, it.pairing) and not (old self).is_on(it.table, it.pairing))
-    }
-  }
-
-  claim if succeeds {
-    every table: TableNumber { @keeps_table(old self, table, correction) }
-  }
-
-  voided = @voided_by(correction)
-  change = @checked(correction)
-  @bracket.correct(change)
-  proof same_runs_are_same_paths(old @bracket, @bracket)
-  @hall.follow(@bracket.games)
-  amend_results(edit @results, change, @bracket.games)
-  voided
 }
 
 // Has a player forfeit all that they haven't played, which frees their table. Their results stay.
@@ -474,28 +372,6 @@ fn Tournament.losing_side(self, game: Game, result: Result) -> Side fails Proble
   fail :wrong_players(result.number)
 }
 
-// Returns what a correction does to the bracket, if it can be made.
-fn Tournament.checked(self, correction: Correction) -> Change fails Problem {
-  proof games_are_of_field(@bracket)
-  match correction {
-    :replace(right) => {
-      at = @index_of(right.number)
-      if not @bracket.games[at].is_decided() { fail :not_played(right.number) }
-      :replace(at, @losing_side(@bracket.games[at], right))
-    }
-    :erase(number) => {
-      at = @index_of(number)
-      if @bracket.games[at].outcome is not :played(_) { fail :not_played(number) }
-      :erase(at)
-    }
-    :reinstate(player) => {
-      seed = @seed_of(player)
-      if not @bracket.withdrawn.has(seed) { fail :not_withdrawn(player) }
-      :reinstate(seed)
-    }
-  }
-}
-
 fn Tournament.pairing_at(self, at: Size) -> Pairing {
   proved require at < @bracket.games.size and is_filled(@bracket.games[at])
   claim result.number == at + 1
@@ -504,15 +380,6 @@ fn Tournament.pairing_at(self, at: Size) -> Pairing {
   game = @bracket.games[at]
   proof games_are_of_field(@bracket)
   Pairing { number: at + 1, top: @id_in(game.top), bottom: @id_in(game.bottom) }
-}
-
-fn Tournament.result_at(self, at: Size) -> Result {
-  proved require at < @bracket.games.size and @bracket.games[at].outcome is :played(_)
-  claim result.number == at + 1 and @is_recorded(result)
-
-  game = @bracket.games[at]
-  proof games_are_of_field(@bracket)
-  Result { number: at + 1, winner: @id_in(game.winner()), loser: @id_in(game.loser()) }
 }
 
 fn Tournament.slot(self, seat: Seat, source: Source) -> Slot {
@@ -686,30 +553,10 @@ spec fn Tournament.is_recorded(self, result: Result) -> Bool {
     or @has_game(result.number, result.loser, result.winner, :played(:top))
 }
 
-spec fn Tournament.is_played(self, number: MatchNumber) -> Bool {
-  @bracket.games.get(number - 1) is some(game) and game.outcome is :played(_)
-}
-
 // Whether a slip names both players of a match that's still to be played.
 spec fn Tournament.can_record(self, slip: Result) -> Bool {
   @has_game(slip.number, slip.winner, slip.loser, :open)
     or @has_game(slip.number, slip.loser, slip.winner, :open)
-}
-
-// Whether a slip names both of its match's players, whatever became of the match.
-spec fn Tournament.has_players_of(self, slip: Result) -> Bool {
-  @bracket.games.get(slip.number - 1) is some(game)
-    and (@is_in_seat(slip.winner, game.top) and @is_in_seat(slip.loser, game.bottom)
-      or @is_in_seat(slip.loser, game.top) and @is_in_seat(slip.winner, game.bottom))
-}
-
-// Any slip that has the right players can be entered: as a correction, if it can't be recorded.
-spec fn Tournament.can_correct(self, correction: Correction) -> Bool {
-  match correction {
-    :replace(right) => @has_players_of(right) and not @can_record(right)
-    :erase(number) => @is_played(number)
-    :reinstate(player) => @is_withdrawn(player)
-  }
 }
 
 // Whether a reason for refusing a result is true of its match.
@@ -718,30 +565,6 @@ spec fn Tournament.is_fault_of_slip(self, problem: Problem, number: MatchNumber)
   problem == :already_played(number) and game.outcome is :played(_)
     or problem == :wrong_players(number) and is_playable(game)
     or problem == :not_ready(number) and game.outcome is not :played(_) and not is_playable(game)
-}
-
-// Whether a reason for refusing a correction is true of its match or its player.
-spec fn Tournament.is_fault_of_correction(self, problem: Problem, correction: Correction) -> Bool {
-  if correction is :reinstate(player) {
-    if not @seeding.has(player) { return problem == :unknown_player(player) }
-    return problem == :not_withdrawn(player) and not @is_withdrawn(player)
-  }
-
-  number = @match_of(correction)
-  game = @bracket.games.get(number - 1) else return problem == :unknown_match(number)
-  if correction is :replace(_) and is_filled(game) and game.outcome != :open {
-    problem == :wrong_players(number)
-  } else {
-    problem == :not_played(number) and game.outcome is not :played(_)
-  }
-}
-
-// The match that a correction is for. For a withdrawal, that's the first one that it forfeited.
-spec fn Tournament.match_of(self, correction: Correction) -> MatchNumber {
-  match correction {
-    :replace(Result { number, .. }) | :erase(number) => number
-    :reinstate(player) => first_forfeit(@bracket.games, @seeding.find(player) else -1) + 1
-  }
 }
 
 spec fn Tournament.can_swap(self, one: PlayerId, other: PlayerId) -> Bool {

@@ -151,68 +151,6 @@ export fn Tournament.fill_hall(edit self) -> List<Assignment> {
   })
 }
 
-// Returns the matches that a correction would stop, in table order, and changes nothing. A match is
-// stopped unless it's still ready with the same players, by the same paths.
-export fn Tournament.stopped_by(self, correction: Correction) -> List<Assignment> fails Problem {
-  claim succeeds == @can_correct(correction)
-  claim if fails Problem(problem) { @is_fault_of_correction(problem, correction) }
-  claim if succeeds {
-    every at in 1..result.size { result[at - 1].table < result[at].table }
-  }
-
-  claim if succeeds {
-    every it: Assignment {
-      result.has(it) == @is_stopped_in(@bracket.corrected(@checked(correction)), it)
-    }
-  }
-
-  @taken_off_tables(@bracket.games, @bracket.corrected(@checked(correction)))
-}
-
-// Returns the matches that a correction would put back on their tables, in table order, and changes
-// nothing. Only taking back a withdrawal puts any back.
-export fn Tournament.put_back_by(self, correction: Correction) -> List<Assignment> fails Problem {
-  claim succeeds == @can_correct(correction)
-  claim if fails Problem(problem) { @is_fault_of_correction(problem, correction) }
-  claim if succeeds {
-    every at in 1..result.size { result[at - 1].table < result[at].table }
-  }
-
-  claim if succeeds {
-    after = @bracket.corrected(@checked(correction))
-    every it: Assignment { result.has(it) == @is_taken_off(after, @bracket.games, it) }
-  }
-
-  // They're the ones that undoing the correction would take off again.
-  @taken_off_tables(@bracket.corrected(@checked(correction)), @bracket.games)
-}
-
-// Returns the matches that would leave their tables if the games went from `before` to `after`, in
-// table order.
-fn Tournament.taken_off_tables(self, before: [Game], after: [Game]) -> List<Assignment> {
-  proved require before.size == @bracket.games.size and after.size == before.size
-  claim every at in 1..result.size { result[at - 1].table < result[at].table }
-  claim every it: Assignment { result.has(it) == @is_taken_off(before, after, it) }
-
-  var listed = List<Assignment>()
-  tables = @hall.tables()
-  for done, table in tables {
-    invariant every it in listed {
-      tables[..done].has(it.table) and @is_taken_off(before, after, it)
-    }
-
-    invariant every it: Assignment {
-      if tables[..done].has(it.table) and @is_taken_off(before, after, it) { listed.has(it) }
-    }
-
-    if @hall.game_on(table, before) is some(at) and @hall.game_on(table, after) is none {
-      listed.push(Assignment { table, pairing: @pairing_at(at) })
-    }
-  }
-
-  listed
-}
-
 fn Tournament.queued(self) -> List<Size> {
   claim every at in result { @is_queued(at + 1) }
   claim every at in 0..@bracket.games.size {
@@ -253,42 +191,6 @@ spec fn Tournament.is_on(self, table: TableNumber, pairing: Pairing) -> Bool {
 
 spec fn Tournament.is_free(self, table: TableNumber) -> Bool {
   @is_open(table) and @match_on(table) is none
-}
-
-// Whether a match is on a table, but in `after` isn't ready with the same runs.
-spec fn Tournament.is_stopped_in(self, after: [Game], it: Assignment) -> Bool {
-  at = it.pairing.number - 1
-  @is_on(it.table, it.pairing) and after.get(at) != @bracket.games.get(at)
-}
-
-// Whether a match was started on a table, and is as it was then in `before` but not in `after`.
-spec fn Tournament.is_taken_off(self, before: [Game], after: [Game], it: Assignment) -> Bool {
-  @hall.bookings.get(it.table) is some(booking)
-    and it.pairing.number == booking.at + 1
-    and @is_in_seat(it.pairing.top, booking.game.top)
-    and @is_in_seat(it.pairing.bottom, booking.game.bottom)
-    and before.get(booking.at) == booking.game
-    and after.get(booking.at) != booking.game
-}
-
-// Whether a correction has left a table as it should. A booking stays unless its match has a
-// result, or other players or paths. If it stays, so does a match that was on, and one that a
-// withdrawal took off only goes back when one is taken back.
-spec fn Tournament.keeps_table(
-  self,
-  before: Tournament,
-  table: TableNumber,
-  correction: Correction,
-) -> Bool {
-  if before.hall.bookings.get(table) is some(booking)
-      and has_same_paths(before.bracket.games, @bracket.games, booking.at)
-      and not @is_played(booking.at + 1) {
-    @hall.bookings.get(table) == booking
-      and (@match_on(table) == before.match_on(table)
-        or before.is_free(table) and correction is :reinstate(_))
-  } else {
-    not @hall.bookings.has(table)
-  }
 }
 
 // Whether nothing but the tables has changed.
