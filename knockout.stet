@@ -8,6 +8,8 @@ must terminate
 part tournament/desk
 part tournament/types
 part tournament/corrections
+part tournament/swaps
+part tournament/laws
 part proofs/knockout
 
 import ./bracket {
@@ -210,38 +212,6 @@ export fn Tournament.withdraw(edit self, player: PlayerId) fails Problem {
   @bracket.withdraw(@seed_of(player))
 }
 
-// Gives each of two players the other's place in their first match. Both keep their seeds. Neither
-// may be withdrawn, be on a table, or have a result or a walkover. Opening byes stay with the
-// highest seeds, so a player who has one can only be swapped with another who has.
-export fn Tournament.swap(edit self, one: PlayerId, other: PlayerId) fails Problem {
-  claim succeeds == (old self).can_swap(one, other)
-  claim if fails { identical(self, old self) }
-  claim if fails Problem(problem) {
-    @is_fault_of_swap(problem, one, other) or @is_fault_of_swap(problem, other, one)
-  }
-
-  claim if succeeds and @seeding.find(one) is some(first) and @seeding.find(other) is some(second) {
-    @bracket.is_swap_of(old @bracket, first, second)
-  }
-
-  // No seed, result or table changes, and nobody who's on a table is moved.
-  claim identical(self, Tournament { ..old self, bracket: @bracket })
-  claim has_same_results(old @bracket.games, @bracket.games)
-  claim every it: Assignment {
-    @is_on(it.table, it.pairing) == (old self).is_on(it.table, it.pairing)
-  }
-
-  (seed, other_seed) = (@movable_seed(one), @movable_seed(other))
-  if one == other { fail :same_player(one) }
-
-  byes = @bracket.draw.byes()
-  if byes.has(seed) != byes.has(other_seed) {
-    fail :has_bye(if byes.has(seed) { one } else { other })
-  }
-
-  @bracket.swap(seed, other_seed)
-}
-
 export fn Tournament.standing(self, player: PlayerId) -> Standing fails Problem {
   claim fails == not @seeding.has(player)
   claim if fails Problem(problem) { problem == :unknown_player(player) }
@@ -319,32 +289,6 @@ fn Tournament.seed_of(self, player: PlayerId) -> Seed fails Problem {
   @seeding.find(player) else fail :unknown_player(player)
 }
 
-// Returns a player's seed, if nothing ties them to their place in the draw.
-fn Tournament.movable_seed(self, player: PlayerId) -> Seed fails Problem {
-  claim succeeds == @is_movable(player)
-  claim if fails Problem(problem) { @is_fault_of_player(problem, player) }
-  claim if succeeds {
-    @seeding.find(player) == result and @bracket.is_yet_to_play(result)
-  }
-
-  claim if succeeds {
-    every _, booking in @hall.bookings { part_in(booking.game, result) == :absent }
-  }
-
-  seed = @seed_of(player)
-  if @bracket.withdrawn.has(seed) { fail :has_withdrawn(player) }
-
-  for at, game in @bracket.games {
-    if game.has_player(seed) {
-      if game.outcome is :played(_) { fail :has_result(player) }
-      if game.outcome is :forfeited(_) { fail :has_walkover(player) }
-      if @hall.is_booked(at) { fail :on_table(player) }
-    }
-  }
-
-  seed
-}
-
 fn Tournament.index_of(self, number: MatchNumber) -> Size fails Problem {
   if not 1 <= number <= @bracket.games.size { fail :unknown_match(number) }
   number - 1
@@ -405,54 +349,6 @@ fn Tournament.progress(self, game: Game) -> Progress {
     :forfeited(_) => :forfeited_by(@id_in(game.loser()))
     :not_needed => :not_needed
   }
-}
-
-// If I'm withdrawn by mistake and it's taken back at once, the tournament is exactly as it was.
-// Nothing calls this. It's here to state a rule about two calls.
-pub fn mistake_leaves_no_trace(before: Tournament, player: PlayerId) -> ProofOnly<Bool>
-    fails Problem {
-  proved require before.seeding.has(player) and not before.is_withdrawn(player)
-  claim succeeds and result
-
-  var after = copy before
-  after.withdraw(player)
-  spec between = after
-  voided = after.correct(:reinstate(player))
-  spec first = between.match_of(:reinstate(player)) - 1
-  spec count = before.bracket.games.size
-  proof games_come_back(before.bracket, between.bracket.games, after.bracket, first, count)
-  prove if voided.first() is some(listed) {
-    is_voided(between.bracket.games[listed.number - 1], after.bracket.games[listed.number - 1])
-  }
-
-  (queue, old_queue) = (after.queue(), before.queue())
-  proof queues_agree(before, after, old_queue, queue)
-  proof_only(
-    voided.is_empty()
-      and after.has_same_draw(before)
-      and after.bracket.games == before.bracket.games
-      and after.bracket.withdrawn == before.bracket.withdrawn
-      and after.hall == before.hall
-      and after.results == before.results
-      and queue == old_queue
-  )
-}
-
-// Swapping the same two again at once, in either order, leaves the tournament exactly as it was.
-// Nothing calls this either.
-pub fn second_swap_undoes_first(
-  before: Tournament,
-  one: PlayerId,
-  other: PlayerId,
-  is_reversed: Bool,
-) -> ProofOnly<Bool> fails Problem {
-  proved require before.can_swap(one, other)
-  claim succeeds and result
-
-  var after = copy before
-  after.swap(one, other)
-  if is_reversed { after.swap(other, one) } else { after.swap(one, other) }
-  proof_only(identical(after, before))
 }
 
 // The rest are the terms that the claims use. They call none of the code that they judge.
@@ -565,56 +461,4 @@ spec fn Tournament.is_fault_of_slip(self, problem: Problem, number: MatchNumber)
   problem == :already_played(number) and game.outcome is :played(_)
     or problem == :wrong_players(number) and is_playable(game)
     or problem == :not_ready(number) and game.outcome is not :played(_) and not is_playable(game)
-}
-
-spec fn Tournament.can_swap(self, one: PlayerId, other: PlayerId) -> Bool {
-  one != other and @is_movable(one) and @is_movable(other) and @has_bye(one) == @has_bye(other)
-}
-
-spec fn Tournament.is_movable(self, player: PlayerId) -> Bool {
-  @seeding.has(player)
-    and not @is_withdrawn(player)
-    and not @is_on_table(player)
-    and not @has_result(player)
-    and not @has_walkover(player)
-}
-
-spec fn Tournament.has_bye(self, player: PlayerId) -> Bool {
-  @seeding.find(player) is some(seed) and @bracket.draw.has_bye(seed)
-}
-
-spec fn Tournament.is_in_game(self, player: PlayerId, game: Game) -> Bool {
-  @is_in_seat(player, game.top) or @is_in_seat(player, game.bottom)
-}
-
-spec fn Tournament.is_on_table(self, player: PlayerId) -> Bool {
-  any at, game in @bracket.games { @is_in_game(player, game) and @is_started(at + 1) }
-}
-
-spec fn Tournament.has_result(self, player: PlayerId) -> Bool {
-  any game in @bracket.games { @is_in_game(player, game) and game.outcome is :played(_) }
-}
-
-spec fn Tournament.has_walkover(self, player: PlayerId) -> Bool {
-  any game in @bracket.games { @is_in_game(player, game) and game.outcome is :forfeited(_) }
-}
-
-// Whether a reason for refusing a swap names the first of these players, and is true of them.
-spec fn Tournament.is_fault_of_swap(
-  self,
-  problem: Problem,
-  player: PlayerId,
-  partner: PlayerId,
-) -> Bool {
-  @is_fault_of_player(problem, player)
-    or problem == :same_player(player) and player == partner and @seeding.has(player)
-    or problem == :has_bye(player) and @has_bye(player) and not @has_bye(partner)
-}
-
-spec fn Tournament.is_fault_of_player(self, problem: Problem, player: PlayerId) -> Bool {
-  problem == :unknown_player(player) and not @seeding.has(player)
-    or problem == :has_withdrawn(player) and @is_withdrawn(player)
-    or problem == :on_table(player) and @is_on_table(player)
-    or problem == :has_result(player) and @has_result(player)
-    or problem == :has_walkover(player) and @has_walkover(player)
 }
