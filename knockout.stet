@@ -5,21 +5,24 @@
 must not panic
 must terminate
 
-part tournament/desk
-part tournament/types
-part tournament/corrections
-part tournament/swaps
-part tournament/laws
-part tournament/play
-part tournament/board
+// This file has the tournament's state, and the lookups that its parts share.
+part tournament/types        // What a caller passes and gets back.
+part tournament/seeding      // Making a tournament.
+part tournament/play         // Ready matches, results and withdrawals.
+part tournament/board        // Every match, standings, next opponents and the champion.
+part tournament/corrections  // Corrections and their previews.
+part tournament/swaps        // Swapping two players in the draw.
+part tournament/desk         // The tables and the queue.
+part tournament/laws         // The rules about two calls in a row.
+part tournament/terms        // The terms that several parts' claims use.
 part proofs/knockout
 
 import ./bracket {
-  Bracket, Change, games_come_back, first_forfeit, is_forfeit, has_same_runs, Game, Outcome, Seat,
-  defeats, due_player_is_in, games_are_of_field, has_match_to_come, has_same_results, is_correction,
-  is_filled, is_of_field, is_playable, is_voided, keeps_losing_sides, keeps_same_paths, parting,
-  part_in, player_has_one_status, seats_have_history, has_same_paths, same_runs_are_same_paths,
-  takes_nothing_back,
+  Bracket, Change, Game, Outcome, Seat, defeats, due_player_is_in, first_forfeit,
+  games_are_of_field, games_come_back, has_match_to_come, has_same_paths, has_same_results,
+  has_same_runs, is_correction, is_filled, is_forfeit, is_of_field, is_playable, is_voided,
+  keeps_losing_sides, keeps_same_paths, part_in, parting, player_has_one_status,
+  same_runs_are_same_paths, seats_have_history, takes_nothing_back,
 }
 import ./draw { Seed, Side, Source, Stage, are_seeded, bye_count }
 import ./hall { Booking, Hall, TableNumber }
@@ -45,57 +48,6 @@ pub type Tournament {
 
   // The queue goes by each standing result once, and by nothing else.
   claim lists_results(@results, @bracket.games)
-
-// Seeds the entrants and makes the draw.
-export fn Tournament.new(entrants: [Entrant]) -> Tournament fails Problem {
-  claim succeeds == (entrants.size > 0 and entrants.all_distinct(entrant => entrant.id))
-  claim if succeeds { is_seeding(result.seeding, entrants) }
-  claim if succeeds { are_seeded(entrants.size, result.bracket.draw.fixtures) }
-  claim if succeeds {
-    result.bracket.is_unplayed() and result.hall.open_tables.is_empty()
-  }
-
-  claim if fails {
-    if entrants.is_empty() {
-      fails :no_entrants
-    } else {
-      fails :entered_twice(id) and entrants.count(entrant => entrant.id == id) >= 2
-    }
-  }
-
-  if entrants.is_empty() { fail :no_entrants }
-
-  var entered = Set<PlayerId>()
-  for at, entrant in entrants {
-    invariant every id: PlayerId { entered.has(id) == entrants[..at].any(each => each.id == id) }
-
-    if entered.has(entrant.id) { fail :entered_twice(entrant.id) }
-    entered.add(entrant.id)
-  }
-
-  ranked = entrants.sorted_by(entrant => (entrant.ranking is none, entrant.ranking else 0))
-  Tournament {
-    entrants: proof_only(entrants),
-    seeding: ranked.map(entrant => entrant.id),
-    bracket: Bracket.new(entrants.size),
-    hall: Hall.new(),
-    results: [],
-  }
-}
-
-// Returns the players, from the best seed to the worst.
-export fn Tournament.seeds(self) -> List<PlayerId> {
-  claim result == @seeding
-
-  @seeding
-}
-
-// Returns the players who skip the first round, from the best seed to the worst.
-export fn Tournament.byes(self) -> List<PlayerId> {
-  claim result == @seeding[..bye_count(@seeding.size)]
-
-  @bracket.draw.byes().map(seed => @seeding[seed])
-}
 
 fn Tournament.seed_of(self, player: PlayerId) -> Seed fails Problem {
   @seeding.find(player) else fail :unknown_player(player)
@@ -136,90 +88,4 @@ fn Tournament.pairing_at(self, at: Size) -> Pairing {
   game = @bracket.games[at]
   proof games_are_of_field(@bracket)
   Pairing { number: at + 1, top: @id_in(game.top), bottom: @id_in(game.bottom) }
-}
-
-// The rest are the terms that the claims use. They call none of the code that they judge.
-
-// Whether these are the entrants, each once, with everyone above those that they outrank.
-spec fn is_seeding(seeding: [PlayerId], entrants: [Entrant]) -> Bool {
-  seeding.size == entrants.size
-    and every entrant in entrants { seeding.has(entrant.id) }
-    and every lower, below in seeding {
-      every above in seeding[..lower] {
-        every first, one in entrants {
-          every second, other in entrants {
-            if one.id == above and other.id == below { outranks(one, other, first < second) }
-          }
-        }
-      }
-    }
-}
-
-spec fn outranks(one: Entrant, other: Entrant, entered_first: Bool) -> Bool {
-  if one.ranking == other.ranking { return entered_first }
-  ranking = one.ranking else return false
-  other_ranking = other.ranking else return true
-  ranking < other_ranking
-}
-
-// Each method that edits a tournament, but `swap`, claims this for itself. An `every method` claim
-// would say it once, but the C header lists such a claim as not proved, even when it is.
-spec fn Tournament.has_same_draw(self, before: Tournament) -> Bool {
-  @seeding == before.seeding and identical(@bracket.draw, before.bracket.draw)
-}
-
-spec fn Tournament.is_in_seat(self, player: PlayerId, seat: Seat) -> Bool {
-  seat is :player(run) and @seeding.get(run.seed) == player
-}
-
-// Whether a match has these players, on these sides, and this outcome.
-spec fn Tournament.has_game(
-  self,
-  number: MatchNumber,
-  top: PlayerId,
-  bottom: PlayerId,
-  outcome: Outcome,
-) -> Bool {
-  @bracket.games.get(number - 1) is some(game)
-    and @is_in_seat(top, game.top)
-    and @is_in_seat(bottom, game.bottom)
-    and game.outcome == outcome
-}
-
-spec fn Tournament.is_ready(self, pairing: Pairing) -> Bool {
-  @has_game(pairing.number, pairing.top, pairing.bottom, :open)
-}
-
-spec fn Tournament.is_still_in(self, player: PlayerId) -> Bool {
-  @seeding.find(player) is some(seed) and not @bracket.is_out(seed)
-}
-
-spec fn Tournament.is_withdrawn(self, player: PlayerId) -> Bool {
-  @seeding.find(player) is some(seed) and @bracket.withdrawn.has(seed)
-}
-
-spec fn are_apart(one: Pairing, other: Pairing) -> Bool {
-  one.top != other.top
-    and one.top != other.bottom
-    and one.bottom != other.top
-    and one.bottom != other.bottom
-}
-
-spec fn Tournament.is_recorded(self, result: Result) -> Bool {
-  @has_game(result.number, result.winner, result.loser, :played(:bottom))
-    or @has_game(result.number, result.loser, result.winner, :played(:top))
-}
-
-// Whether a slip names both players of a match that's still to be played.
-spec fn Tournament.can_record(self, slip: Result) -> Bool {
-  @has_game(slip.number, slip.winner, slip.loser, :open)
-    or @has_game(slip.number, slip.loser, slip.winner, :open)
-}
-
-// Whether a reason for refusing a result is true of its match.
-spec fn Tournament.is_fault_of_slip(self, problem: Problem, number: MatchNumber) -> Bool {
-  game = @bracket.games.get(number - 1) else return problem == :unknown_match(number)
-  problem == :already_played(number) and game.outcome is :played(_)
-    or problem == :wrong_players(number) and is_playable(game)
-    or problem == :not_ready(number) and game.outcome is not :played(_) and not is_playable(game)
 }
