@@ -66,24 +66,28 @@ export fn Tournament.correct(edit self, correction: Correction) -> List<Result> 
   spec before = old @bracket.games
   spec number = (old self).match_of(correction)
 
+  // Refusals: just a proper correction is accepted, and any other changes nothing.
   claim succeeds == (old self).can_correct(correction)
-  claim @has_same_draw(old self)
-  claim correction is :reinstate(_) or identical(@bracket.withdrawn, old @bracket.withdrawn)
   claim if fails { identical(self, old self) }
   claim if fails Problem(problem) { (old self).is_fault_of_correction(problem, correction) }
-  claim if succeeds { keeps_same_paths(before, @bracket.games, number - 1) }
-  claim if succeeds {
-    keeps_losing_sides(before, @bracket.games, @bracket.withdrawn)
-  }
 
+  // The draw and the seeding stay.
+  claim @has_same_draw(old self)
+
+  // Results: its own match has the new result, or else none.
+  claim if succeeds and correction is :replace(right) { @is_recorded(right) }
+  claim if succeeds and correction is not :replace(_) { not @is_played(number) }
+
+  // Results: each other one stays just if its players' paths do.
+  claim if succeeds { keeps_same_paths(before, @bracket.games, number - 1) }
+
+  // Results: no other match changes unless one that feeds it did.
   claim if succeeds {
     is_correction(before, @bracket.games, @bracket.draw.fixtures, number - 1)
   }
 
-  claim if succeeds and correction is :replace(right) { @is_recorded(right) }
-  claim if succeeds and correction is not :replace(_) { not @is_played(number) }
+  // Results: it returns just those that it voided, which are those that it said it would.
   claim if succeeds { result == (old self).voided_by(correction) }
-
   claim if succeeds {
     every index, game in before {
       result.any(listed => listed.number == index + 1)
@@ -91,18 +95,25 @@ export fn Tournament.correct(edit self, correction: Correction) -> List<Result> 
     }
   }
 
+  // Withdrawals: only the one that's taken back ends, and none begins.
+  claim correction is :reinstate(_) or identical(@bracket.withdrawn, old @bracket.withdrawn)
   claim every seed, player in @seeding {
     @bracket.withdrawn.has(seed)
       == ((old @bracket.withdrawn).has(seed) and correction != :reinstate(player))
   }
 
-  // Once my withdrawal is taken back, no forfeit stands against me, and only losses put me out.
+  // Withdrawals: once mine is taken back, no forfeit stands against me, and only losses put me out.
   claim if succeeds and correction is :reinstate(player) and @seeding.find(player) is some(seed) {
     @is_still_in(player) == (defeats(@bracket.games, seed) < 2)
       and every game in @bracket.games { not is_forfeit(game, seed) }
   }
 
-  // The results that stand keep their order, and one that replaces a walkover is the latest.
+  // Withdrawals: if both of a match's players have left, the side that had lost it still loses.
+  claim if succeeds {
+    keeps_losing_sides(before, @bracket.games, @bracket.withdrawn)
+  }
+
+  // The queue: standing results keep their order, and one that replaces a walkover is the latest.
   claim if succeeds {
     if correction is :replace(_) and not (old self).is_played(number) {
       @results == still_standing(old @results + [number - 1], @bracket.games)
@@ -111,8 +122,13 @@ export fn Tournament.correct(edit self, correction: Correction) -> List<Result> 
     }
   }
 
-  // It stops just the matches that it said it would.
+  // Tables: none opens or closes, and a match keeps its own while its players' paths are the same.
   claim identical(@hall.open_tables, old @hall.open_tables)
+  claim if succeeds {
+    every table: TableNumber { @keeps_table(old self, table, correction) }
+  }
+
+  // Tables: it stops just the matches that it said it would.
   claim if succeeds {
     every it: Assignment {
       (old self).stopped_by(correction).has(it)
@@ -120,16 +136,12 @@ export fn Tournament.correct(edit self, correction: Correction) -> List<Result> 
     }
   }
 
-  // It puts back on tables just the matches that it said it would.
+  // Tables: it puts back just the matches that it said it would.
   claim if succeeds {
     every it: Assignment {
       (old self).put_back_by(correction).has(it)
         == (@is_on(it.table, it.pairing) and not (old self).is_on(it.table, it.pairing))
     }
-  }
-
-  claim if succeeds {
-    every table: TableNumber { @keeps_table(old self, table, correction) }
   }
 
   voided = @voided_by(correction)
