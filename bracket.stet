@@ -134,7 +134,7 @@ pub fn Bracket.correct(edit self, change: Change) {
     proof first_forfeit_is_corrected(old self, self, seed)
   }
 
-  proof runs_are_paths(old self, self, at)
+  proof same_runs_are_same_paths(old self, self)
 }
 
 // Returns the other games whose results `correct` would take away, in order.
@@ -596,11 +596,7 @@ pub spec fn keeps_same_paths(before: [Game], after: [Game], at: Int) -> Bool {
   before.size == after.size and every index, game in before {
     if index == at {
       true
-    } else if game.outcome is :played(_)
-        and game.top is :player(top)
-        and has_same_path(before, after, top.seed, index)
-        and game.bottom is :player(bottom)
-        and has_same_path(before, after, bottom.seed, index) {
+    } else if game.outcome is :played(_) and has_same_paths(before, after, index) {
       after[index] == game
     } else {
       after[index].outcome is not :played(_)

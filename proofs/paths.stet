@@ -2,22 +2,6 @@
 
 part of bracket
 
-proof fn runs_are_paths(before: Bracket, after: Bracket, at: Size) {
-  require identical(before.draw, after.draw)
-  require is_correction(before.games, after.games, before.draw.fixtures, at)
-  claim keeps_same_paths(before.games, after.games, at)
-
-  prove every index, game in before.games {
-    if game.top is :player(top) and game.bottom is :player(bottom) {
-      has_same_runs(game, after.games[index])
-        == (has_same_path(before.games, after.games, top.seed, index)
-          and has_same_path(before.games, after.games, bottom.seed, index))
-    }
-  } by {
-    run_is_path(before, after, index)
-  }
-}
-
 pub proof fn same_runs_are_same_paths(before: Bracket, after: Bracket) {
   require identical(before.draw, after.draw)
   claim every at, game in before.games {
