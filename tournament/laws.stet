@@ -22,15 +22,10 @@ pub fn mistake_leaves_no_trace(before: Tournament, player: PlayerId) -> ProofOnl
 
   (queue, old_queue) = (after.queue(), before.queue())
   proof queues_agree(before, after, old_queue, queue)
-  proof_only(
-    voided.is_empty()
-      and after.has_same_draw(before)
-      and after.bracket.games == before.bracket.games
-      and after.bracket.withdrawn == before.bracket.withdrawn
-      and after.hall == before.hall
-      and after.results == before.results
-      and queue == old_queue
-  )
+
+  // Unlike a swap, these calls edit the withdrawn players' Set and the bookings' Map. `identical`
+  // would also compare the order of their keys, which no claim gives and no caller can see.
+  proof_only(voided.is_empty() and after == before and queue == old_queue)
 }
 
 // Swapping the same two again at once, in either order, leaves the tournament exactly as it was.
