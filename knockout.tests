@@ -1,19 +1,35 @@
-// Returns a tournament in which each player's id is their seed.
+// The helpers that the tests in tournament/ share. Each player's id is their seed.
+//
+// In a field of four, match 1 is Ana v Dani, and 2 is Beto v Caro. Their losers meet in 3 and their
+// winners in 4. Match 5 is the losers' final, 6 the final and 7 the decider.
+//
+// In a field of eight, match 1 is Ana v Hugo, 2 Dani v Eli, 3 Beto v Gabi and 4 Caro v Fede.
+
+const ana = 1
+const beto = 2
+const caro = 3
+const dani = 4
+const eli = 5
+const fede = 6
+const gabi = 7
+const hugo = 8
+const zoe = 26
+
 fn field_of(size: Size) -> Tournament {
-  Tournament.new(List.filled_by(size, at => Entrant { id: at + 1, ranking: at + 1 }))
+  Tournament.new(List.filled_by(size, at => Entrant { id: at + 1 }))
 }
 
-fn result(number: MatchNumber, winner: PlayerId, loser: PlayerId) -> Result {
+fn beat(number: MatchNumber, winner: PlayerId, loser: PlayerId) -> Result {
   Result { number, winner, loser }
 }
 
 // Records results, each given as its match, its winner and its loser.
 fn Tournament.play(edit self, results: [(MatchNumber, PlayerId, PlayerId)]) {
-  for (number, winner, loser) in results { @record(result(number, winner, loser)) }
+  for (number, winner, loser) in results { @record(beat(number, winner, loser)) }
 }
 
-fn Tournament.called(self) -> List<(MatchNumber, PlayerId, PlayerId)> {
-  @ready_matches().map(pairing => (pairing.number, pairing.top, pairing.bottom))
+fn listed(pairings: [Pairing]) -> List<(MatchNumber, PlayerId, PlayerId)> {
+  pairings.map(it => (it.number, it.top, it.bottom))
 }
 
 test "seeds go by ranking, then by order of entry, with the unranked last" {
@@ -28,7 +44,7 @@ test "seeds go by ranking, then by order of entry, with the unranked last" {
 
   expect tournament.seeds() == [0, 30, 10, 40, 50, -20]
   expect tournament.byes() == [0, 30]
-  expect tournament.called() == [(1, 40, 50), (2, 10, -20)]
+  expect listed(tournament.ready_matches()) == [(1, 40, 50), (2, 10, -20)]
   expect tournament.standing(10) == Standing { seed: 3, losses: 0, status: :playing }
 }
 
@@ -50,7 +66,7 @@ test "a player who had a bye still has two lives" {
   var tournament = field_of(3)
   tournament.play([(1, 2, 3), (2, 2, 1)])
   expect tournament.standing(1) == Standing { seed: 1, losses: 1, status: :playing }
-  expect tournament.called() == [(3, 1, 3)]
+  expect listed(tournament.ready_matches()) == [(3, 1, 3)]
 
   tournament.play([(3, 1, 3), (4, 1, 2)])
   expect tournament.standing(3) == Standing { seed: 3, losses: 2, status: :eliminated }
@@ -58,7 +74,7 @@ test "a player who had a bye still has two lives" {
 
   tournament.play([(5, 1, 2)])
   expect tournament.standing(1) == Standing { seed: 1, losses: 1, status: :champion }
-  expect tournament.champion() == 1 and tournament.called() == []
+  expect tournament.champion() == 1 and listed(tournament.ready_matches()) == []
 }
 
 test "the scoreboard shows each match's players, or where they'll come from" {
@@ -76,7 +92,7 @@ test "the scoreboard shows each match's players, or where they'll come from" {
 
   tournament.play([(2, 1, 3), (3, 2, 3), (4, 1, 2)])
   expect tournament.matches()[4].progress == :not_needed
-  expect tournament.record(result(5, 2, 1)) fails :not_ready(5)
+  expect tournament.record(beat(5, 2, 1)) fails :not_ready(5)
 }
 
 test "a result that doesn't fit its match is refused" {
@@ -84,13 +100,13 @@ test "a result that doesn't fit its match is refused" {
   tournament.play([(1, 1, 4)])
   before = tournament.matches()
   for number in [0, 8, Int.min_value(), Int.max_value()] {
-    expect tournament.record(result(number, 2, 3)) fails :unknown_match(number)
+    expect tournament.record(beat(number, 2, 3)) fails :unknown_match(number)
   }
 
-  expect tournament.record(result(1, 4, 1)) fails :already_played(1)
-  expect tournament.record(result(4, 1, 2)) fails :not_ready(4)
-  expect tournament.record(result(2, 2, 4)) fails :wrong_players(2)
-  expect tournament.record(result(2, 2, 2)) fails :wrong_players(2)
+  expect tournament.record(beat(1, 4, 1)) fails :already_played(1)
+  expect tournament.record(beat(4, 1, 2)) fails :not_ready(4)
+  expect tournament.record(beat(2, 2, 4)) fails :wrong_players(2)
+  expect tournament.record(beat(2, 2, 2)) fails :wrong_players(2)
   expect tournament.standing(9) fails :unknown_player(9)
   expect tournament.matches() == before
 }
@@ -101,9 +117,9 @@ test "a withdrawal gives walkovers in both brackets, which aren't losses" {
   tournament.play([(2, 2, 3)])
   expect tournament.matches().map(it => it.progress)[..3]
     == [:forfeited_by(4), :won_by(2), :forfeited_by(4)]
-  expect tournament.called() == [(4, 1, 2)]
+  expect listed(tournament.ready_matches()) == [(4, 1, 2)]
   expect tournament.standing(4) == Standing { seed: 4, losses: 0, status: :withdrawn }
-  expect tournament.record(result(1, 4, 1)) fails :not_ready(1)
+  expect tournament.record(beat(1, 4, 1)) fails :not_ready(1)
   expect tournament.withdraw(9) fails :unknown_player(9)
 }
 
@@ -114,7 +130,7 @@ test "a player who had a walkover and played on keeps their results when they wi
   tournament.play([(2, 2, 3), (4, second, 2)])
   tournament.withdraw(second)
   expect tournament.matches()[3].progress == :won_by(second)
-  expect tournament.called() == [(5, 2, 3)]
+  expect listed(tournament.ready_matches()) == [(5, 2, 3)]
 
   tournament.play([(5, 3, 2)])
   expect tournament.champion() == 3
@@ -164,42 +180,42 @@ fn halfway() -> Tournament {
 
 test "a correction voids what followed from the wrong result, and nothing else" {
   var tournament = halfway()
-  voided = [result(5, 5, 8), result(7, 1, 4), result(9, 3, 5), result(10, 4, 6)]
-  expect tournament.correct(:replace(result(2, 5, 4))) == voided
-  expect tournament.called() == [(5, 8, 4), (7, 1, 5)]
+  voided = [beat(5, 5, 8), beat(7, 1, 4), beat(9, 3, 5), beat(10, 4, 6)]
+  expect tournament.correct(:replace(beat(2, 5, 4))) == voided
+  expect listed(tournament.ready_matches()) == [(5, 8, 4), (7, 1, 5)]
   expect tournament.standing(8) == Standing { seed: 8, losses: 1, status: :playing }
   expect tournament.standing(7).status == :eliminated
 
   // This slip is from before the correction.
-  expect tournament.record(result(7, 1, 4)) fails :wrong_players(7)
+  expect tournament.record(beat(7, 1, 4)) fails :wrong_players(7)
 }
 
 test "a correction in the losers' bracket leaves the winners' alone" {
   var tournament = halfway()
   tournament.play([(12, 1, 2)])
-  expect tournament.amend(:replace(result(5, 8, 5))) == [9]
+  expect tournament.amend(:replace(beat(5, 8, 5))) == [9]
 }
 
 test "a correction that keeps the winner changes nothing" {
   var tournament = halfway()
-  expect tournament.amend(:replace(result(1, 1, 8))) == []
+  expect tournament.amend(:replace(beat(1, 1, 8))) == []
   expect tournament.matches() == halfway().matches()
 }
 
 test "an erased result's match is ready again" {
   var tournament = halfway()
   expect tournament.amend(:erase(8)) == [9]
-  expect tournament.called() == [(8, 2, 3)]
+  expect listed(tournament.ready_matches()) == [(8, 2, 3)]
 }
 
 test "correcting the final calls for the decider, or voids it" {
   var tournament = field_of(2)
   tournament.play([(1, 1, 2), (2, 1, 2)])
-  expect tournament.amend(:replace(result(2, 2, 1))) == []
+  expect tournament.amend(:replace(beat(2, 2, 1))) == []
   expect tournament.champion() is none
 
   tournament.play([(3, 2, 1)])
-  expect tournament.amend(:replace(result(2, 1, 2))) == [3]
+  expect tournament.amend(:replace(beat(2, 1, 2))) == [3]
   expect tournament.champion() == 1
 }
 
@@ -208,8 +224,8 @@ test "a result is void if its players come by other paths, even to the same side
   tournament.play([(1, 2, 3), (2, 1, 2)])
   tournament.withdraw(3)
   tournament.play([(4, 1, 2)])
-  expect tournament.amend(:replace(result(1, 3, 2))) == [2, 4]
-  expect tournament.called() == [(4, 1, 2)]
+  expect tournament.amend(:replace(beat(1, 3, 2))) == [2, 4]
+  expect listed(tournament.ready_matches()) == [(4, 1, 2)]
 }
 
 test "results beyond a walkover are kept, though its other player is no longer known" {
@@ -227,7 +243,7 @@ test "a win that becomes a walkover keeps the winner's later results" {
   var tournament = halfway()
   tournament.play([(12, 1, 2)])
   tournament.withdraw(5)
-  expect tournament.amend(:replace(result(2, 5, 4))) == [5, 7, 9, 10]
+  expect tournament.amend(:replace(beat(2, 5, 4))) == [5, 7, 9, 10]
   expect tournament.matches()[11].progress == :won_by(1)
 }
 
@@ -247,7 +263,7 @@ test "a winner who has left keeps their later results, though their new opponent
   (winner, loser, corrected, newcomer) = each((1, 4, 2, 5), (4, 1, 1, 8))
   tournament.play([(7, winner, loser), (12, winner, 2)])
   for player in [winner, newcomer] { tournament.withdraw(player) }
-  expect tournament.amend(:replace(result(corrected, newcomer, loser))) == [7]
+  expect tournament.amend(:replace(beat(corrected, newcomer, loser))) == [7]
   expect tournament.matches()[6].progress == :forfeited_by(newcomer)
   expect tournament.matches()[11].progress == :won_by(winner)
 }
@@ -268,8 +284,8 @@ test "only a match that has ended can be corrected, and only between its players
   before = tournament.matches()
   expect tournament.correct(:erase(0)) fails :unknown_match(0)
   expect tournament.correct(:erase(4)) fails :not_played(4)
-  expect tournament.correct(:replace(result(4, 1, 2))) fails :not_played(4)
-  expect tournament.correct(:replace(result(1, 2, 1))) fails :wrong_players(1)
+  expect tournament.correct(:replace(beat(4, 1, 2))) fails :not_played(4)
+  expect tournament.correct(:replace(beat(1, 2, 1))) fails :wrong_players(1)
   expect tournament.matches() == before
 }
 
@@ -299,15 +315,8 @@ test "the possible next opponents are those beyond any walkover" {
   expect tournament.next_opponents(1) == [3, 6]
 }
 
-// The players in a field of four. Match 1 is Ana v Dani, and 2 is Beto v Caro. Their losers meet in
-// 3 and their winners in 4. Match 5 is the losers' final, 6 the final and 7 the decider.
-const ana = 1
-const beto = 2
-const caro = 3
-const dani = 4
-
 // Dani has gone through on Ana's walkover, and has beaten Beto.
-fn without_ana() -> Tournament {
+fn past_the_walkover() -> Tournament {
   var tournament = field_of(4)
   tournament.withdraw(ana)
   tournament.play([(2, beto, caro), (4, dani, beto)])
@@ -317,33 +326,33 @@ fn without_ana() -> Tournament {
 test "a slip that arrives after its winner has withdrawn goes in as a correction" {
   var tournament = field_of(4)
   tournament.withdraw(ana)
-  expect tournament.record(result(1, ana, dani)) fails :not_ready(1)
-  expect tournament.amend(:replace(result(1, ana, dani))) == []
+  expect tournament.record(beat(1, ana, dani)) fails :not_ready(1)
+  expect tournament.amend(:replace(beat(1, ana, dani))) == []
   expect tournament.standing(dani) == Standing { seed: 4, losses: 1, status: :playing }
   expect tournament.standing(ana) == Standing { seed: 1, losses: 0, status: :withdrawn }
 
   board = tournament.matches()
   expect board[2].top == :player(dani)
   expect board.map(it => it.progress)[2..5] == [:waiting, :forfeited_by(ana), :forfeited_by(ana)]
-  expect tournament.called() == [(2, beto, caro)]
+  expect listed(tournament.ready_matches()) == [(2, beto, caro)]
 }
 
 test "turning a walkover round voids what its winner went on to play" {
-  var tournament = without_ana()
-  expect tournament.voided_by(:replace(result(1, ana, dani))) == [result(4, dani, beto)]
-  expect tournament.amend(:replace(result(1, ana, dani))) == [4]
+  var tournament = past_the_walkover()
+  expect tournament.voided_by(:replace(beat(1, ana, dani))) == [beat(4, dani, beto)]
+  expect tournament.amend(:replace(beat(1, ana, dani))) == [4]
   expect tournament.matches()[1].progress == :won_by(beto)
-  expect tournament.called() == [(3, dani, caro)]
+  expect listed(tournament.ready_matches()) == [(3, dani, caro)]
   expect tournament.matches()[5].top == :player(beto)
   expect tournament.matches()[5].progress == :waiting
   expect tournament.standing(beto) == Standing { seed: 2, losses: 0, status: :playing }
 }
 
 test "a walkover that becomes a win for the same player voids nothing, and counts as a loss" {
-  var tournament = without_ana()
-  expect tournament.amend(:replace(result(1, dani, ana))) == []
+  var tournament = past_the_walkover()
+  expect tournament.amend(:replace(beat(1, dani, ana))) == []
   expect tournament.standing(ana) == Standing { seed: 1, losses: 1, status: :withdrawn }
-  expect tournament.called() == [(5, beto, caro)]
+  expect listed(tournament.ready_matches()) == [(5, beto, caro)]
 }
 
 test "a walkover can't be erased, given other players, or replaced before both are known" {
@@ -351,8 +360,8 @@ test "a walkover can't be erased, given other players, or replaced before both a
   tournament.withdraw(ana)
   before = tournament.matches()
   expect tournament.correct(:erase(1)) fails :not_played(1)
-  expect tournament.correct(:replace(result(1, ana, beto))) fails :wrong_players(1)
-  expect tournament.correct(:replace(result(3, ana, caro))) fails :not_played(3)
+  expect tournament.correct(:replace(beat(1, ana, beto))) fails :wrong_players(1)
+  expect tournament.correct(:replace(beat(3, ana, caro))) fails :not_played(3)
   expect tournament.matches() == before
 }
 
@@ -363,7 +372,7 @@ test "a replaced walkover can be corrected again, and erasing it leaves a walkov
   if have_both_left { tournament.withdraw(dani) }
 
   for (winner, loser) in [(dani, ana), (ana, dani)] {
-    expect tournament.amend(:replace(result(1, winner, loser))) == []
+    expect tournament.amend(:replace(beat(1, winner, loser))) == []
     expect tournament.standing(winner).losses == 0 and tournament.standing(loser).losses == 1
   }
 
@@ -374,7 +383,7 @@ test "a replaced walkover can be corrected again, and erasing it leaves a walkov
 test "a decider that isn't needed can't be given a result" {
   var tournament = field_of(2)
   tournament.withdraw(2)
-  expect tournament.correct(:replace(result(3, 2, 1))) fails :not_played(3)
+  expect tournament.correct(:replace(beat(3, 2, 1))) fails :not_played(3)
 }
 
 test "only a player who's withdrawn can have it taken back" {
@@ -388,11 +397,11 @@ test "only a player who's withdrawn can have it taken back" {
 }
 
 test "taking back a withdrawal voids what followed from its walkovers" {
-  var tournament = without_ana()
-  expect tournament.voided_by(:reinstate(ana)) == [result(4, dani, beto)]
+  var tournament = past_the_walkover()
+  expect tournament.voided_by(:reinstate(ana)) == [beat(4, dani, beto)]
   expect tournament.amend(:reinstate(ana)) == [4]
   expect tournament.matches()[1].progress == :won_by(beto)
-  expect tournament.called() == [(1, ana, dani)]
+  expect listed(tournament.ready_matches()) == [(1, ana, dani)]
   expect tournament.standing(ana) == Standing { seed: 1, losses: 0, status: :playing }
 }
 
@@ -418,10 +427,10 @@ fn won_by_ana() -> Tournament {
 test "a champion who withdrew and lost the title to a correction can come back to play for it" {
   var tournament = won_by_ana()
   tournament.withdraw(ana)
-  expect tournament.amend(:replace(result(5, caro, beto))) == [6]
+  expect tournament.amend(:replace(beat(5, caro, beto))) == [6]
   expect tournament.champion() == caro
   expect tournament.amend(:reinstate(ana)) == []
-  expect tournament.champion() is none and tournament.called() == [(6, ana, caro)]
+  expect tournament.champion() is none and listed(tournament.ready_matches()) == [(6, ana, caro)]
 }
 
 test "a champion's or an eliminated player's withdrawal can be taken back" {
@@ -433,23 +442,23 @@ test "a champion's or an eliminated player's withdrawal can be taken back" {
 }
 
 test "repeated withdrawals are taken back together, and the player may withdraw again" {
-  var tournament = without_ana()
+  var tournament = past_the_walkover()
   tournament.withdraw(ana)
   expect tournament.amend(:reinstate(ana)) == [4]
   expect tournament.correct(:reinstate(ana)) fails :not_withdrawn(ana)
 
   // The void result doesn't come back with the walkover.
   tournament.withdraw(ana)
-  expect tournament.called() == [(4, dani, beto)]
+  expect listed(tournament.ready_matches()) == [(4, dani, beto)]
 }
 
 test "taking back a withdrawal keeps a late result, unless a forfeit led to it" {
   var tournament = field_of(4)
   tournament.withdraw(ana)
   tournament.play([(2, beto, caro)])
-  expect tournament.amend(:replace(result(3, caro, ana))) == []
+  expect tournament.amend(:replace(beat(3, caro, ana))) == []
   if each(false, true) {
-    expect tournament.amend(:replace(result(1, dani, ana))) == []
+    expect tournament.amend(:replace(beat(1, dani, ana))) == []
     expect tournament.amend(:reinstate(ana)) == []
     expect tournament.standing(ana) == Standing { seed: 1, losses: 2, status: :eliminated }
   } else {

@@ -1,30 +1,3 @@
-// Swapping two players, in fields whose ids are their seeds. With eight, match 1 is Ana v Hugo, 2
-// Dani v Eli, 3 Beto v Gabi and 4 Caro v Fede.
-
-import ../knockout { Entrant, MatchNumber, Pairing, PlayerId, Problem, Result, Table, Tournament }
-
-const ana = 1
-const beto = 2
-const caro = 3
-const dani = 4
-const eli = 5
-const fede = 6
-const gabi = 7
-const hugo = 8
-const zoe = 26
-
-fn field_of(size: Size) -> Tournament {
-  Tournament.new(List.filled_by(size, at => Entrant { id: at + 1 }))
-}
-
-fn beat(number: MatchNumber, winner: PlayerId, loser: PlayerId) -> Result {
-  Result { number, winner, loser }
-}
-
-fn listed(pairings: [Pairing]) -> List<(MatchNumber, PlayerId, PlayerId)> {
-  pairings.map(it => (it.number, it.top, it.bottom))
-}
-
 // Tries a swap both ways round. It has to be refused for this reason, and change nothing.
 fn Tournament.refuses(edit self, one: PlayerId, other: PlayerId, reason: Problem) {
   before = (@matches(), @seeds(), @tables(), @queue())

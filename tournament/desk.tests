@@ -1,36 +1,18 @@
-// The tables and the order of play, in a field of eight whose ids are their seeds. Match 1 is Ana v
-// Hugo, 2 Dani v Eli, 3 Beto v Gabi and 4 Caro v Fede.
-
 import crc
-import ../knockout {
-  Assignment, Correction, Entrant, MatchNumber, Pairing, PlayerId, Result, Table, Tournament,
-}
-
-const ana = 1
-const beto = 2
-const caro = 3
-const dani = 4
-const eli = 5
-const fede = 6
-const hugo = 8
 
 fn eight_with_tables(tables: [Int]) -> Tournament {
-  var tournament = Tournament.new(List.filled_by(8, at => Entrant { id: at + 1 }))
+  var tournament = field_of(8)
   for table in tables { tournament.open_table(table) }
   tournament
 }
 
 // Records the better seed's win in each match.
-fn Tournament.play(edit self, numbers: [MatchNumber]) {
+fn Tournament.play_by_form(edit self, numbers: [MatchNumber]) {
   for number in numbers {
     Pairing { top, bottom, .. } =
       @ready_matches().first_where(it => it.number == number) else panic("the match isn't ready")
-    @record(Result { number, winner: min(top, bottom), loser: max(top, bottom) })
+    @record(beat(number, min(top, bottom), max(top, bottom)))
   }
-}
-
-fn beat(number: MatchNumber, winner: PlayerId, loser: PlayerId) -> Correction {
-  :replace(Result { number, winner, loser })
 }
 
 // Describes the open tables, as in "1: 4, 2: free".
@@ -65,7 +47,7 @@ test "a started match is still ready, and its result or a stop frees its table" 
   tournament.start(1, 2)
   expect tournament.ready_matches() == eight_with_tables([]).ready_matches()
 
-  tournament.play([2, 4])
+  tournament.play_by_form([2, 4])
   expect tournament.shown() == "1: free, 2: 1"
 
   tournament.stop(2)
@@ -97,7 +79,7 @@ test "a call that doesn't fit its table or its match is refused" {
   expect tournament.tables() == before.tables() and tournament.matches() == before.matches()
   expect tournament.next() == [2, 3, 4]
 
-  tournament.play([2])
+  tournament.play_by_form([2])
   tournament.withdraw(ana)
   expect tournament.start(2, 2) fails :already_played(2)
   expect tournament.start(1, 2) fails :not_ready(1)
@@ -106,7 +88,7 @@ test "a call that doesn't fit its table or its match is refused" {
 test "a match whose result is erased doesn't go back to its table" {
   var tournament = eight_with_tables([1])
   tournament.start(1, 1)
-  tournament.play([1])
+  tournament.play_by_form([1])
   _ = tournament.correct(:erase(1))
   expect tournament.shown() == "1: free" and tournament.next() == [1, 2, 3, 4]
 }
@@ -131,17 +113,17 @@ type Meanwhile = nothing_happens | players_change | has_result | table_closes | 
 
 test "a match doesn't go back after a change to it or its table, even one that's undone" {
   var tournament = eight_with_tables([1])
-  tournament.play([1, 2])
+  tournament.play_by_form([1, 2])
   tournament.start(7, 1)
   tournament.withdraw(ana)
 
   meanwhile = each(Meanwhile.all)
   match meanwhile {
     :nothing_happens => {}
-    :players_change => for correction in [beat(2, eli, dani), beat(2, dani, eli)] {
-      _ = tournament.correct(correction)
+    :players_change => for slip in [beat(2, eli, dani), beat(2, dani, eli)] {
+      _ = tournament.correct(:replace(slip))
     }
-    :has_result => for correction in [beat(7, dani, ana), :erase(7)] {
+    :has_result => for correction in [Correction.replace(beat(7, dani, ana)), :erase(7)] {
       _ = tournament.correct(correction)
     }
     :table_closes => {
@@ -168,29 +150,28 @@ fn on_table(table: Int, number: MatchNumber, top: PlayerId, bottom: PlayerId) ->
 
 test "a correction stops the matches whose players change, though they're still ready" {
   var tournament = eight_with_tables([1, 2, 3])
-  tournament.play([1, 2])
+  tournament.play_by_form([1, 2])
   for (number, table) in [(5, 1), (7, 2), (3, 3)] { tournament.start(number, table) }
-  expect tournament.stopped_by(beat(1, ana, hugo)) == []
-  expect tournament.stopped_by(beat(1, hugo, ana))
+  expect tournament.stopped_by(:replace(beat(1, ana, hugo))) == []
+  expect tournament.stopped_by(:replace(beat(1, hugo, ana)))
     == [on_table(1, 5, hugo, eli), on_table(2, 7, ana, dani)]
-  expect tournament.correct(beat(1, hugo, ana)) == []
+  expect tournament.correct(:replace(beat(1, hugo, ana))) == []
   expect tournament.shown() == "1: free, 2: free, 3: 3"
-  expect tournament.queue().map(it => (it.number, it.top, it.bottom))
-    == [(4, caro, fede), (5, ana, eli), (7, hugo, dani)]
+  expect listed(tournament.queue()) == [(4, caro, fede), (5, ana, eli), (7, hugo, dani)]
 
-  _ = tournament.correct(beat(1, ana, hugo))
+  _ = tournament.correct(:replace(beat(1, ana, hugo)))
   expect tournament.shown() == "1: free, 2: free, 3: 3"
 }
 
 test "a correction stops a match whose players now come by other paths" {
-  var tournament = Tournament.new([ana, beto, caro].map(id => Entrant { id }))
-  tournament.play([1, 2])
+  var tournament = field_of(3)
+  tournament.play_by_form([1, 2])
   tournament.withdraw(caro)
   tournament.open_table(1)
   tournament.start(4, 1)
-  expect tournament.stopped_by(beat(1, caro, beto)) == [on_table(1, 4, ana, beto)]
+  expect tournament.stopped_by(:replace(beat(1, caro, beto))) == [on_table(1, 4, ana, beto)]
 
-  _ = tournament.correct(beat(1, caro, beto))
+  _ = tournament.correct(:replace(beat(1, caro, beto)))
   expect tournament.ready_matches() == [Pairing { number: 4, top: ana, bottom: beto }]
   expect tournament.shown() == "1: free"
 }
@@ -198,24 +179,24 @@ test "a correction stops a match whose players now come by other paths" {
 test "the preview of what's stopped is refused as the correction is" {
   tournament = eight_with_tables([1])
   expect tournament.stopped_by(:erase(16)) fails :unknown_match(16)
-  expect tournament.stopped_by(beat(1, ana, hugo)) fails :not_played(1)
+  expect tournament.stopped_by(:replace(beat(1, ana, hugo))) fails :not_played(1)
   expect tournament.stopped_by(:reinstate(ana)) fails :not_withdrawn(ana)
 }
 
 test "the preview of what's put back is refused as the correction is" {
   var tournament = eight_with_tables([1])
-  tournament.play([2])
+  tournament.play_by_form([2])
   expect tournament.put_back_by(:erase(16)) fails :unknown_match(16)
-  expect tournament.put_back_by(beat(1, ana, hugo)) fails :not_played(1)
-  expect tournament.put_back_by(beat(2, ana, hugo)) fails :wrong_players(2)
+  expect tournament.put_back_by(:replace(beat(1, ana, hugo))) fails :not_played(1)
+  expect tournament.put_back_by(:replace(beat(2, ana, hugo))) fails :wrong_players(2)
   expect tournament.put_back_by(:reinstate(ana)) fails :not_withdrawn(ana)
   expect tournament.put_back_by(:reinstate(9)) fails :unknown_player(9)
 }
 
 // Ana has withdrawn from match 1 on table 1, and Hugo has gone on to start match 7 on table 2.
-fn without_ana() -> Tournament {
+fn ana_off_her_table() -> Tournament {
   var tournament = eight_with_tables([1, 2])
-  tournament.play([2])
+  tournament.play_by_form([2])
   tournament.start(1, 1)
   tournament.withdraw(ana)
   expect tournament.shown() == "1: free, 2: free"
@@ -225,7 +206,7 @@ fn without_ana() -> Tournament {
 }
 
 test "taking back a withdrawal stops what followed from it, and puts its match back" {
-  var tournament = without_ana()
+  var tournament = ana_off_her_table()
   expect tournament.stopped_by(:reinstate(ana)) == [on_table(2, 7, hugo, dani)]
   expect tournament.put_back_by(:reinstate(ana)) == [on_table(1, 1, ana, hugo)]
   expect tournament.correct(:reinstate(ana)) == []
@@ -233,7 +214,7 @@ test "taking back a withdrawal stops what followed from it, and puts its match b
 }
 
 test "a match doesn't go back to a table that was used meanwhile" {
-  var tournament = without_ana()
+  var tournament = ana_off_her_table()
   tournament.start(3, 1)
   tournament.stop(1)
   _ = tournament.correct(:reinstate(ana))
@@ -241,8 +222,8 @@ test "a match doesn't go back to a table that was used meanwhile" {
 }
 
 test "a walkover that becomes a win for the same player stops nothing" {
-  var tournament = without_ana()
-  for correction in [beat(1, hugo, ana), :reinstate(ana)] {
+  var tournament = ana_off_her_table()
+  for correction in [Correction.replace(beat(1, hugo, ana)), :reinstate(ana)] {
     expect tournament.stopped_by(correction) == []
     _ = tournament.correct(correction)
   }
@@ -252,19 +233,19 @@ test "a walkover that becomes a win for the same player stops nothing" {
 
 test "the longest rested go first, and those who have just played go last" {
   var tournament = eight_with_tables([])
-  tournament.play([3, 4, 1, 2])
+  tournament.play_by_form([3, 4, 1, 2])
   expect tournament.next() == [6, 8, 5, 7]
 
-  tournament.play([5])
+  tournament.play_by_form([5])
   expect tournament.next() == [6, 8, 7]
 }
 
 test "a replaced result keeps its place, and an erased one loses it" {
   var tournament = eight_with_tables([])
-  tournament.play([1, 2, 3, 4, 7, 8, 5, 6])
+  tournament.play_by_form([1, 2, 3, 4, 7, 8, 5, 6])
   expect tournament.next() == [9, 12, 10]
 
-  _ = tournament.correct(beat(5, hugo, eli))
+  _ = tournament.correct(:replace(beat(5, hugo, eli)))
   expect tournament.next() == [9, 12, 10]
   expect tournament.queue()[0] == Pairing { number: 9, top: caro, bottom: hugo }
 
@@ -274,11 +255,11 @@ test "a replaced result keeps its place, and an erased one loses it" {
 
 test "a walkover doesn't end a rest, but a slip that replaces it is the latest result" {
   var tournament = eight_with_tables([])
-  tournament.play([2, 3, 4])
+  tournament.play_by_form([2, 3, 4])
   tournament.withdraw(hugo)
   expect tournament.next() == [7, 6, 8]
 
-  _ = tournament.correct(beat(1, ana, hugo))
+  _ = tournament.correct(:replace(beat(1, ana, hugo)))
   expect tournament.next() == [6, 8, 7]
 
   _ = tournament.correct(:erase(1))
@@ -288,13 +269,13 @@ test "a walkover doesn't end a rest, but a slip that replaces it is the latest r
 test "a rest begins at the result that was entered last, even if it's for an earlier match" {
   var tournament = eight_with_tables([])
   tournament.withdraw(hugo)
-  tournament.play([2, 3, 4])
-  tournament.record(Result { number: 7, winner: dani, loser: ana })
-  tournament.play([6, 8])
+  tournament.play_by_form([2, 3, 4])
+  tournament.record(beat(7, dani, ana))
+  tournament.play_by_form([6, 8])
   expect tournament.next() == [10, 9, 12]
 
   // This is now Ana's last result, though she has played match 7 since, and dropped to 10.
-  _ = tournament.correct(beat(1, ana, hugo))
+  _ = tournament.correct(:replace(beat(1, ana, hugo)))
   expect tournament.next() == [9, 12, 10]
 }
 
@@ -303,7 +284,7 @@ test "filling the hall starts the head of the queue on the lowest free table" {
   expect tournament.fill_hall() == [on_table(1, 1, ana, hugo), on_table(3, 2, dani, eli)]
   expect tournament.next() == [3, 4]
 
-  tournament.play([2])
+  tournament.play_by_form([2])
   expect tournament.shown() == "1: 1, 3: free"
   expect tournament.fill_hall().map(it => (it.table, it.pairing.number)) == [(3, 3)]
 
@@ -324,7 +305,7 @@ test "filling the hall stops when the queue runs out" {
 }
 
 test "filling the hall uses a table that a withdrawal freed" {
-  var tournament = without_ana()
+  var tournament = ana_off_her_table()
   _ = tournament.fill_hall()
   _ = tournament.correct(:reinstate(ana))
   expect tournament.shown() == "1: 3, 2: free" and tournament.next() == [1, 4]
@@ -335,12 +316,12 @@ test "filling the hall uses a table that a withdrawal freed" {
 test "the order of play is the one that saved tournaments were played in" {
   var checksum: u32 = 0
   for field_size in 1..=40 {
-    var tournament = Tournament.new(List.filled_by(field_size, at => Entrant { id: at + 1 }))
+    var tournament = field_of(field_size)
     for table in 1..=3 { tournament.open_table(table) }
     while tournament.champion() is none {
       numbers = tournament.fill_hall().map(it => it.pairing.number)
       checksum = crc.crc32(checksum, "{numbers}")
-      tournament.play(numbers)
+      tournament.play_by_form(numbers)
     }
   }
 
