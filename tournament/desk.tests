@@ -28,6 +28,24 @@ fn Tournament.shown(self) -> Text {
 
 fn Tournament.next(self) -> List<MatchNumber> { @queue().map(pairing => pairing.number) }
 
+fn on_table(table: Int, number: MatchNumber, top: PlayerId, bottom: PlayerId) -> Assignment {
+  Assignment { table, pairing: Pairing { number, top, bottom } }
+}
+
+// Ana has withdrawn from match 1 on table 1, and Hugo has gone on to start match 7 on table 2.
+fn ana_off_her_table() -> Tournament {
+  var tournament = eight_with_tables([1, 2])
+  tournament.play_by_form([2])
+  tournament.start(1, 1)
+  tournament.withdraw(ana)
+  expect tournament.shown() == "1: free, 2: free"
+
+  tournament.start(7, 2)
+  tournament
+}
+
+// Opening, closing, starting and stopping.
+
 test "tables are listed in order, whatever their numbers" {
   expect eight_with_tables([]).tables() == []
 
@@ -85,12 +103,61 @@ test "a call that doesn't fit its table or its match is refused" {
   expect tournament.start(1, 2) fails :not_ready(1)
 }
 
-test "a match whose result is erased doesn't go back to its table" {
-  var tournament = eight_with_tables([1])
-  tournament.start(1, 1)
-  tournament.play_by_form([1])
-  _ = tournament.correct(:erase(1))
-  expect tournament.shown() == "1: free" and tournament.next() == [1, 2, 3, 4]
+// The matches that a correction stops.
+
+test "a correction stops the matches whose players change, though they're still ready" {
+  var tournament = eight_with_tables([1, 2, 3])
+  tournament.play_by_form([1, 2])
+  for (number, table) in [(5, 1), (7, 2), (3, 3)] { tournament.start(number, table) }
+  expect tournament.stopped_by(:replace(beat(1, ana, hugo))) == []
+  expect tournament.stopped_by(:replace(beat(1, hugo, ana)))
+    == [on_table(1, 5, hugo, eli), on_table(2, 7, ana, dani)]
+  expect tournament.correct(:replace(beat(1, hugo, ana))) == []
+  expect tournament.shown() == "1: free, 2: free, 3: 3"
+  expect listed(tournament.queue()) == [(4, caro, fede), (5, ana, eli), (7, hugo, dani)]
+
+  _ = tournament.correct(:replace(beat(1, ana, hugo)))
+  expect tournament.shown() == "1: free, 2: free, 3: 3"
+}
+
+test "a correction stops a match whose players now come by other paths" {
+  var tournament = field_of(3)
+  tournament.play_by_form([1, 2])
+  tournament.withdraw(caro)
+  tournament.open_table(1)
+  tournament.start(4, 1)
+  expect tournament.stopped_by(:replace(beat(1, caro, beto))) == [on_table(1, 4, ana, beto)]
+
+  _ = tournament.correct(:replace(beat(1, caro, beto)))
+  expect tournament.ready_matches() == [Pairing { number: 4, top: ana, bottom: beto }]
+  expect tournament.shown() == "1: free"
+}
+
+test "a walkover that becomes a win for the same player stops nothing" {
+  var tournament = ana_off_her_table()
+  for correction in [Correction.replace(beat(1, hugo, ana)), :reinstate(ana)] {
+    expect tournament.stopped_by(correction) == []
+    _ = tournament.correct(correction)
+  }
+
+  expect tournament.shown() == "1: free, 2: 7" and tournament.next() == [3, 4, 5]
+}
+
+test "the preview of what's stopped is refused as the correction is" {
+  tournament = eight_with_tables([1])
+  expect tournament.stopped_by(:erase(16)) fails :unknown_match(16)
+  expect tournament.stopped_by(:replace(beat(1, ana, hugo))) fails :not_played(1)
+  expect tournament.stopped_by(:reinstate(ana)) fails :not_withdrawn(ana)
+}
+
+// Going back to a table.
+
+test "taking back a withdrawal stops what followed from it, and puts its match back" {
+  var tournament = ana_off_her_table()
+  expect tournament.stopped_by(:reinstate(ana)) == [on_table(2, 7, hugo, dani)]
+  expect tournament.put_back_by(:reinstate(ana)) == [on_table(1, 1, ana, hugo)]
+  expect tournament.correct(:reinstate(ana)) == []
+  expect tournament.shown() == "1: 1, 2: free" and tournament.next() == [3, 4]
 }
 
 test "a match goes back to its table once both of its players have returned" {
@@ -107,6 +174,22 @@ test "a match goes back to its table once both of its players have returned" {
   expect tournament.put_back_by(:reinstate(second)) == [on_table(1, 1, ana, hugo)]
   _ = tournament.correct(:reinstate(second))
   expect tournament.shown() == "1: 1"
+}
+
+test "a match whose result is erased doesn't go back to its table" {
+  var tournament = eight_with_tables([1])
+  tournament.start(1, 1)
+  tournament.play_by_form([1])
+  _ = tournament.correct(:erase(1))
+  expect tournament.shown() == "1: free" and tournament.next() == [1, 2, 3, 4]
+}
+
+test "a match doesn't go back to a table that was used meanwhile" {
+  var tournament = ana_off_her_table()
+  tournament.start(3, 1)
+  tournament.stop(1)
+  _ = tournament.correct(:reinstate(ana))
+  expect tournament.shown() == "1: free, 2: free" and tournament.next() == [1, 3, 4]
 }
 
 type Meanwhile = nothing_happens | players_change | has_result | table_closes | table_is_used
@@ -144,45 +227,6 @@ test "a match doesn't go back after a change to it or its table, even one that's
   expect tournament.shown() == if meanwhile == :nothing_happens { "1: 7" } else { "1: free" }
 }
 
-fn on_table(table: Int, number: MatchNumber, top: PlayerId, bottom: PlayerId) -> Assignment {
-  Assignment { table, pairing: Pairing { number, top, bottom } }
-}
-
-test "a correction stops the matches whose players change, though they're still ready" {
-  var tournament = eight_with_tables([1, 2, 3])
-  tournament.play_by_form([1, 2])
-  for (number, table) in [(5, 1), (7, 2), (3, 3)] { tournament.start(number, table) }
-  expect tournament.stopped_by(:replace(beat(1, ana, hugo))) == []
-  expect tournament.stopped_by(:replace(beat(1, hugo, ana)))
-    == [on_table(1, 5, hugo, eli), on_table(2, 7, ana, dani)]
-  expect tournament.correct(:replace(beat(1, hugo, ana))) == []
-  expect tournament.shown() == "1: free, 2: free, 3: 3"
-  expect listed(tournament.queue()) == [(4, caro, fede), (5, ana, eli), (7, hugo, dani)]
-
-  _ = tournament.correct(:replace(beat(1, ana, hugo)))
-  expect tournament.shown() == "1: free, 2: free, 3: 3"
-}
-
-test "a correction stops a match whose players now come by other paths" {
-  var tournament = field_of(3)
-  tournament.play_by_form([1, 2])
-  tournament.withdraw(caro)
-  tournament.open_table(1)
-  tournament.start(4, 1)
-  expect tournament.stopped_by(:replace(beat(1, caro, beto))) == [on_table(1, 4, ana, beto)]
-
-  _ = tournament.correct(:replace(beat(1, caro, beto)))
-  expect tournament.ready_matches() == [Pairing { number: 4, top: ana, bottom: beto }]
-  expect tournament.shown() == "1: free"
-}
-
-test "the preview of what's stopped is refused as the correction is" {
-  tournament = eight_with_tables([1])
-  expect tournament.stopped_by(:erase(16)) fails :unknown_match(16)
-  expect tournament.stopped_by(:replace(beat(1, ana, hugo))) fails :not_played(1)
-  expect tournament.stopped_by(:reinstate(ana)) fails :not_withdrawn(ana)
-}
-
 test "the preview of what's put back is refused as the correction is" {
   var tournament = eight_with_tables([1])
   tournament.play_by_form([2])
@@ -193,43 +237,7 @@ test "the preview of what's put back is refused as the correction is" {
   expect tournament.put_back_by(:reinstate(9)) fails :unknown_player(9)
 }
 
-// Ana has withdrawn from match 1 on table 1, and Hugo has gone on to start match 7 on table 2.
-fn ana_off_her_table() -> Tournament {
-  var tournament = eight_with_tables([1, 2])
-  tournament.play_by_form([2])
-  tournament.start(1, 1)
-  tournament.withdraw(ana)
-  expect tournament.shown() == "1: free, 2: free"
-
-  tournament.start(7, 2)
-  tournament
-}
-
-test "taking back a withdrawal stops what followed from it, and puts its match back" {
-  var tournament = ana_off_her_table()
-  expect tournament.stopped_by(:reinstate(ana)) == [on_table(2, 7, hugo, dani)]
-  expect tournament.put_back_by(:reinstate(ana)) == [on_table(1, 1, ana, hugo)]
-  expect tournament.correct(:reinstate(ana)) == []
-  expect tournament.shown() == "1: 1, 2: free" and tournament.next() == [3, 4]
-}
-
-test "a match doesn't go back to a table that was used meanwhile" {
-  var tournament = ana_off_her_table()
-  tournament.start(3, 1)
-  tournament.stop(1)
-  _ = tournament.correct(:reinstate(ana))
-  expect tournament.shown() == "1: free, 2: free" and tournament.next() == [1, 3, 4]
-}
-
-test "a walkover that becomes a win for the same player stops nothing" {
-  var tournament = ana_off_her_table()
-  for correction in [Correction.replace(beat(1, hugo, ana)), :reinstate(ana)] {
-    expect tournament.stopped_by(correction) == []
-    _ = tournament.correct(correction)
-  }
-
-  expect tournament.shown() == "1: free, 2: 7" and tournament.next() == [3, 4, 5]
-}
+// The queue.
 
 test "the longest rested go first, and those who have just played go last" {
   var tournament = eight_with_tables([])
@@ -278,6 +286,8 @@ test "a rest begins at the result that was entered last, even if it's for an ear
   _ = tournament.correct(:replace(beat(1, ana, hugo)))
   expect tournament.next() == [9, 12, 10]
 }
+
+// Filling the hall.
 
 test "filling the hall starts the head of the queue on the lowest free table" {
   var tournament = eight_with_tables([3, 1])
