@@ -2,8 +2,10 @@
 // their own slips, and sees only what a caller does, checks the rules in NOTES.md after every step.
 
 import random
-import ../knockout {
-  Correction, Entrant, Match, MatchNumber, Pairing, PlayerId, Problem, Result, Slot, Tournament,
+import ../knockout { Correction, Match, Pairing, PlayerId, Problem, Result, Slot, Tournament }
+import ./random_play {
+  backwards_field, did_lose, each_rng, has_player, late_slips, path, random_correction,
+  random_result,
 }
 
 type Referee {
@@ -17,29 +19,8 @@ type Referee {
 }
 
 fn Referee.new(field_size: Size) -> Referee {
-  // The ids run against the seeds, to show up a place that mistakes one for the other.
-  players = List.filled_by(field_size, seed => 900 - 7 * seed)
-  tournament = Tournament.new(players.reversed().map(id => Entrant { id, ranking: 1000 - id }))
+  (players, tournament) = backwards_field(field_size)
   Referee { players, poster: tournament.matches(), tournament }
-}
-
-fn has_player(entry: Match, player: PlayerId) -> Bool {
-  entry.top == :player(player) or entry.bottom == :player(player)
-}
-
-fn did_lose(entry: Match, player: PlayerId) -> Bool {
-  has_player(entry, player) and match entry.progress {
-    :won_by(winner) => winner != player
-    :forfeited_by(absent) => absent == player
-    else => false
-  }
-}
-
-// Returns each match that a player went through on the way to one, and whether they lost it.
-pub fn path(board: [Match], player: PlayerId, number: MatchNumber) -> List<(MatchNumber, Bool)> {
-  board[..number]
-    .filter(it => has_player(it, player))
-    .map(it => (it.number, it.number < number and did_lose(it, player)))
 }
 
 // Returns what a slot on the poster should show by now.
@@ -128,25 +109,6 @@ fn Referee.withdraw(edit self, player: PlayerId) {
   @gone.add(player)
 }
 
-pub fn turned_round(slip: Result) -> Result {
-  Result { ..slip, winner: slip.loser, loser: slip.winner }
-}
-
-// Returns each slip that could arrive for a match after it has become a walkover.
-pub fn late_slips(board: [Match]) -> List<Result> {
-  var slips = List<Result>()
-  for entry in board {
-    if entry.progress is :forfeited_by(_)
-        and entry.top is :player(winner)
-        and entry.bottom is :player(loser) {
-      slip = Result { number: entry.number, winner, loser }
-      slips.extend([slip, turned_round(slip)])
-    }
-  }
-
-  slips
-}
-
 fn Referee.take_step(edit self, edit rng: random.Rng) {
   roll = rng.below(22)
   player = @players[rng.below(@players.size)]
@@ -154,19 +116,13 @@ fn Referee.take_step(edit self, edit rng: random.Rng) {
     @withdraw(player)
   } else if roll <= 2 and not @slips.is_empty() {
     slip = @slips[rng.below(@slips.size)]
-    @correct(if rng.below(3) == 0 { :erase(slip.number) } else { :replace(turned_round(slip)) })
+    @correct(random_correction(slip, edit rng))
   } else if roll == 3 and rng.choice(late_slips(@tournament.matches())) is some(slip) {
     @correct(:replace(slip))
   } else if roll == 4 and @gone.has(player) {
     @correct(:reinstate(player))
   } else if rng.choice(@tournament.ready_matches()) is some(pairing) {
-    (winner, loser) = if rng.below(2) == 0 {
-      (pairing.top, pairing.bottom)
-    } else {
-      (pairing.bottom, pairing.top)
-    }
-
-    slip = Result { number: pairing.number, winner, loser }
+    slip = random_result(pairing, edit rng)
     @tournament.record(slip)
     @slips.push(slip)
   }
@@ -174,7 +130,7 @@ fn Referee.take_step(edit self, edit rng: random.Rng) {
 
 test "the rules hold through any mix of results, withdrawals and corrections" {
   field_size = each(1, 2, 3, 4, 5, 6, 7, 8, 9, 12, 16, 21)
-  var referee = Referee.new(field_size), rng = random.new(each(0..60) * 100 + field_size)
+  var referee = Referee.new(field_size), rng = each_rng(60, field_size)
   for _ in 0..10 * field_size {
     referee.take_step(edit rng)
     referee.check_board()
@@ -193,7 +149,7 @@ fn Referee.check_mistake(self, player: PlayerId) {
 
 test "the rules hold while players keep leaving and coming back" {
   field_size = each(1, 2, 3, 4, 5, 6, 7, 8, 9, 12, 16)
-  var referee = Referee.new(field_size), rng = random.new(each(0..30) * 100 + field_size)
+  var referee = Referee.new(field_size), rng = each_rng(30, field_size)
   for _ in 0..12 * field_size {
     player = referee.players[rng.below(field_size)]
     if rng.below(3) > 0 {
@@ -270,7 +226,7 @@ fn Referee.swap_any(edit self, edit rng: random.Rng) {
 
 test "the rules hold while players are swapped" {
   field_size = each(1, 2, 3, 4, 5, 6, 7, 8, 9, 12, 16, 21)
-  var referee = Referee.new(field_size), rng = random.new(each(0..30) * 100 + field_size)
+  var referee = Referee.new(field_size), rng = each_rng(30, field_size)
   byes = referee.tournament.byes()
   for _ in 0..12 * field_size {
     // Erasing results and taking back withdrawals keep freeing players to be swapped.
@@ -311,7 +267,7 @@ fn add_meetings(tournament: Tournament, watched: [PlayerId], edit met: Set<(Play
 
 test "the possible next opponents are those that some run of results would give" {
   field_size = each(2..=9)
-  var referee = Referee.new(field_size), rng = random.new(each(0..20) * 100 + field_size)
+  var referee = Referee.new(field_size), rng = each_rng(20, field_size)
   has_swaps = each(false, true)
   for _ in 0..4 * field_size {
     if has_swaps { referee.swap_any(edit rng) }
@@ -331,7 +287,7 @@ test "the possible next opponents are those that some run of results would give"
 // those that they could after one result or the other, until their match is ready.
 test "in a larger field, the possible next opponents are those that either result would leave" {
   field_size = each(11, 16, 19, 33)
-  var referee = Referee.new(field_size), rng = random.new(each(0..5) * 100 + field_size)
+  var referee = Referee.new(field_size), rng = each_rng(5, field_size)
   for _ in 0..4 * field_size {
     if rng.choice(referee.tournament.ready_matches()) is some(Pairing { number, top, bottom }) {
       var one = copy referee.tournament, other = copy referee.tournament

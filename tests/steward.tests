@@ -3,9 +3,11 @@
 
 import random
 import ../knockout {
-  Assignment, Correction, Entrant, Match, MatchNumber, Pairing, PlayerId, Result, Table, Tournament,
+  Assignment, Correction, Match, MatchNumber, Pairing, PlayerId, Result, Table, Tournament,
 }
-import ./referee { late_slips, path, turned_round }
+import ./random_play {
+  backwards_field, each_rng, late_slips, path, random_correction, random_result,
+}
 
 const table_count = 4
 
@@ -22,9 +24,7 @@ type Steward {
 }
 
 fn Steward.new(field_size: Size) -> Steward {
-  // The ids run against the seeds, to show up a place that mistakes one for the other.
-  players = List.filled_by(field_size, seed => 900 - 7 * seed)
-  tournament = Tournament.new(players.map(id => Entrant { id }))
+  (players, tournament) = backwards_field(field_size)
   poster = tournament.matches()
   Steward { players, roads: poster.map(entry => road(poster, entry.number)), tournament }
 }
@@ -203,22 +203,17 @@ fn Steward.take_step(edit self, edit rng: random.Rng, edit gone: List<PlayerId>)
       gone.push_unique(player)
     }
     10..=12 => if not gone.is_empty() { @correct(:reinstate(gone.remove(rng.below(gone.size)))) }
-    13 => if rng.choice(@slips) is some(slip) {
-      @correct(if rng.below(3) == 0 { :erase(slip.number) } else { :replace(turned_round(slip)) })
-    }
+    13 => if rng.choice(@slips) is some(slip) { @correct(random_correction(slip, edit rng)) }
     14 => if rng.choice(late_slips(@tournament.matches())) is some(slip) {
       @correct(:replace(slip))
     }
-    else => if rng.choice(ready) is some(Pairing { number, top, bottom }) {
-      slip = Result { number, winner: top, loser: bottom }
-      @record(if rng.below(2) == 0 { slip } else { turned_round(slip) })
-    }
+    else => if rng.choice(ready) is some(pairing) { @record(random_result(pairing, edit rng)) }
   }
 }
 
 test "the tables and the queue agree with the steward's through any mix of calls" {
   field_size = each(1, 2, 3, 4, 5, 6, 7, 8, 9, 12, 16, 21)
-  var steward = Steward.new(field_size), rng = random.new(each(0..40) * 100 + field_size)
+  var steward = Steward.new(field_size), rng = each_rng(40, field_size)
   var gone = List<PlayerId>()
   has_swaps = each(false, true)
   for _ in 0..20 * field_size + 40 {
