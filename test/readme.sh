@@ -17,6 +17,13 @@ runs_as_shown() {
   prints 0 "$dist/example" "$2"
 }
 
+# The short tournament is typed where out/ is this script's build.
+compile hosts/c/scoreboard.c
+block 'Try it' sh >"$dist/typed"
+block 'Try it' text >"$dist/shown"
+type_it() { sed "s|^out/|$dist/|" "$dist/typed" | sh; }
+prints_file 0 type_it "$dist/shown"
+
 runs_as_shown 'Call it' '102 v 103'
 
 # It records a result as usual, erases it inside knockout_TRY, and frees all that it was given.
@@ -30,5 +37,5 @@ until "$dist/example" >/dev/null 2>&1; do
 done
 test "$ALLOWED" -gt 0
 
-# README.md has no other example.
+# README.md has no other example in C.
 test "$(grep -c '^```c$' README.md)" = 2
