@@ -178,11 +178,13 @@ that one, but load it again from the calls that you saved. Its memory isn't give
   nothing and gives a true reason.
 - Players are seeded by ranking, and the opening byes go to the highest seeds. A swap moves just its
   two players, and swapping them again at once undoes it.
-- Every match has the players that the earlier ones send it. Nobody is out before two played losses
-  unless they withdraw, or is in two ready matches, and a match is ready until there's a champion.
+- Every match has the players that the earlier ones send it. Nobody is in two ready matches at once,
+  and there's one to play until there's a champion.
+- Nobody is out before two losses unless they withdraw, and a bye or a forfeit is never a loss.
 - Only a correction takes a result away. It keeps just the other results whose players and paths are
   unchanged, and it voids, stops and puts back just what its previews listed.
-- A withdrawal that's taken back leaves no forfeit, and no trace at all if that's done at once.
+- Once a withdrawal is taken back, no forfeit stands against that player. If a player who wasn't
+  withdrawn is withdrawn and reinstated at once, the tournament is as it was.
 - A player's next opponents are just those who are still in, and have a route through the draw to the
   other side of that player's match.
 - Nobody is on two tables. The queue has just the ready matches that are on none, in the order that
@@ -190,8 +192,8 @@ that one, but load it again from the calls that you saved. Its memory isn't give
 
 **These are only tested:**
 - No rematch comes before the last two to six rounds of the losers' bracket, in fields of 5 to 128 and
-  seven larger ones. In fields of up to 130 with no swap, the best seeds are kept apart, and the
-  losers' byes fall as NOTES.md says.
+  seven larger ones. In fields of up to 130 with no swap, if the favourites win, the best seeds are
+  kept apart, there's no rematch before the losers' final, and the losers' byes fall as NOTES.md says.
 - Some run of results really brings each of a player's next opponents.
 - Saved files still load, since the draws (up to 130 players) and the order of play (up to 40) don't
   change between versions.
