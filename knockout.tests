@@ -1,4 +1,4 @@
-// The helpers that the tests in tournament/ share. Each player's id is their seed.
+// These helpers are for the tests in tournament/ too. Each player's id is their seed.
 //
 // In a field of four, match 1 is Ana v Dani, and 2 is Beto v Caro. Their losers meet in 3 and their
 // winners in 4. Match 5 is the losers' final, 6 the final and 7 the decider.
@@ -30,6 +30,36 @@ fn Tournament.play(edit self, results: [(MatchNumber, PlayerId, PlayerId)]) {
 
 fn listed(pairings: [Pairing]) -> List<(MatchNumber, PlayerId, PlayerId)> {
   pairings.map(it => (it.number, it.top, it.bottom))
+}
+
+test "seeds go by ranking, then by order of entry, with the unranked last" {
+  tournament = Tournament.new([
+    Entrant { id: 50 },
+    Entrant { id: 40, ranking: Int.max_value() },
+    Entrant { id: 30, ranking: 7 },
+    Entrant { id: -20 },
+    Entrant { id: 10, ranking: 7 },
+    Entrant { id: 0, ranking: -3 },
+  ])
+
+  expect tournament.seeds() == [0, 30, 10, 40, 50, -20]
+  expect tournament.byes() == [0, 30]
+  expect listed(tournament.ready_matches()) == [(1, 40, 50), (2, 10, -20)]
+  expect tournament.standing(10) == Standing { seed: 3, losses: 0, status: :playing }
+}
+
+test "a field that's empty or has a player twice is refused" {
+  expect Tournament.new([]) fails :no_entrants
+  expect Tournament.new([
+    Entrant { id: 4 },
+    Entrant { id: 5 },
+    Entrant { id: 4, ranking: 1 },
+  ]) fails :entered_twice(4)
+}
+
+test "a lone entrant is the champion" {
+  tournament = field_of(1)
+  expect tournament.champion() == 1 and tournament.matches() == [] and tournament.byes() == []
 }
 
 test "a refusal names the player who isn't in the field" {
